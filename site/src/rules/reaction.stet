@@ -1,0 +1,61 @@
+// How a worker takes an answer: the word itself, the reason for it, and the company in the box.
+import ./request { Kind, Request }
+import ./stamp { Answer, Stamp }
+
+pub table Fit      | mood: Int {
+  apt              | 1
+  beside_the_point | -1
+  backwards        | -2
+}
+
+pub table Company | mood: Int {
+  inspired        | 1
+  unmoved         | 0
+  offended        | -2
+}
+
+pub table answer_mood(answer: Answer) -> Int {
+  :yes => 1
+  :no  => -1
+}
+
+// A reason is backwards if it's the best argument for the other answer, as when a handrail is
+// refused for not being safe.
+pub fn judge(request: Request, stamp: Stamp) -> Fit {
+  claim (result == :apt)
+    == (stamp == Stamp { answer: :yes, reason: request.merit }
+      or stamp == Stamp { answer: :no, reason: request.snag })
+  claim (result == :backwards)
+    == (stamp == Stamp { answer: :no, reason: request.merit }
+      or stamp == Stamp { answer: :yes, reason: request.snag })
+
+  (supporting, opposing) = match stamp.answer {
+    :yes => (request.merit, request.snag)
+    :no => (request.snag, request.merit)
+  }
+
+  if stamp.reason == supporting { return :apt }
+  if stamp.reason == opposing { :backwards } else { :beside_the_point }
+}
+
+// Anyone with a serious request is offended to be boxed with a whim. Failing that, someone else's
+// grand plan is inspiring.
+pub fn compare_notes(own: Kind, mates: [Kind]) -> Company {
+  claim (result == :offended) == (own != :whim and mates.has(:whim))
+  claim (result == :inspired) == (result != :offended and mates.has(:grand))
+
+  if own != :whim and mates.has(:whim) { return :offended }
+  if mates.has(:grand) { :inspired } else { :unmoved }
+}
+
+pub data Reaction { answer: Answer, fit: Fit, company: Company }
+
+pub fn Reaction.mood(self) -> Int {
+  // A straight answer never upsets anyone, unless their box mates do.
+  claim if @fit == :apt and @company != :offended { result >= 0 }
+
+  // A nonsensical one never pleases, whatever the company.
+  claim if @fit == :backwards { result <= 0 }
+
+  answer_mood(@answer) + @fit.mood + @company.mood
+}

@@ -1,0 +1,36 @@
+// What a worker asks the manager for.
+import ./stamp { Reason }
+import ./worker { Worker }
+
+// How seriously a request takes itself, which has nothing to do with whether it's a good idea.
+pub table Kind | label: Str {
+  grand        | "Grand plan"
+  chore        | "Chore"
+  whim         | "Whim"
+}
+
+// The factory has one of each, and a request that uses one has it for the whole day.
+pub table Resource | label: Str {
+  vat              | "vat"
+  van              | "van"
+  oven             | "oven"
+  ladder           | "ladder"
+  yard             | "yard"
+}
+
+pub type Crates = Int where -9 <= it <= 9
+
+pub data Request {
+  sender: Worker,
+  kind: Kind,
+  // The best reason to say yes, and the best reason to say no.
+  merit: Reason,
+  snag: Reason,
+  needs: Resource? = none,
+  // What the factory gains or loses if it goes ahead undisturbed.
+  crates: Crates,
+  // How it's asked for, what people call it afterward, and what the newsletter says if it happens.
+  ask: Text = "",
+  topic: Text = "",
+  story: Text = "",
+} where merit != snag
