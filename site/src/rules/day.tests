@@ -1,0 +1,91 @@
+import ./request { Crates, Kind }
+import ./stamp { Stamp }
+
+const safe_yes = Stamp { answer: :yes, reason: :safety }
+const thrifty_no = Stamp { answer: :no, reason: :money }
+
+// Every request here is good for safety and bad for money. Otto and Dot are headstrong, and Femi,
+// Hugo and Yuki aren't.
+fn asks(sender: Worker, crates: Crates, needs: Resource? = none, kind: Kind = :chore) -> Request {
+  Request { sender, kind, merit: :safety, snag: :money, needs, crates }
+}
+
+// Packs and stamps the boxes, and lets all the other requests fall.
+fn play(
+  requests: List<Request>,
+  boxes: List<(List<Int>, Stamp)>,
+  fed_up: List<Worker> = [],
+) -> Day {
+  var played = Shift(requests.size)
+  played.advance(4000)
+  for box, (tickets, stamp) in boxes {
+    for ticket in tickets { expect played.pack(ticket, box) }
+    expect played.seal(box, stamp)
+  }
+
+  played.advance(60_000)
+  Day { requests, fed_up, shift: played }
+}
+
+fn scores(day: Day) -> List<(Int, Int)> { day.outcomes().map(it => (it.crates(), it.mood())) }
+
+test "a yes brings each request's crates, and a no brings none" {
+  day = play(
+    [asks(:femi, 3), asks(:hugo, -5), asks(:otto, 4)],
+    [([0, 1], safe_yes), ([2], thrifty_no)],
+  )
+  expect scores(day) == [(3, 2), (-5, 2), (0, 0)]
+  expect day.crates() == -2 and day.mood() == 4
+}
+
+test "of those who are ignored, the headstrong and the fed up go ahead" {
+  day = play([asks(:otto, 3), asks(:femi, 4), asks(:hugo, -5)], [], fed_up: [:hugo])
+  expect scores(day) == [(3, -1), (0, -1), (-5, -1)]
+}
+
+test "approvals clash within a box, across boxes and with the floor" {
+  requests: List<Request> = [asks(:otto, 5, needs: :van), asks(:dot, -4, needs: :van)]
+  expect scores(play(requests, [([0, 1], safe_yes)])) == [(-2, 0), (-6, 0)]
+  expect scores(play(requests, [([0], safe_yes), ([1], safe_yes)])) == [(-2, 0), (-6, 0)]
+  expect scores(play(requests, [([0], safe_yes)])) == [(-2, 0), (-6, -3)]
+  expect scores(play(requests, [])) == [(-2, -3), (-6, -3)]
+}
+
+test "there's no clash with a refusal, a dropped request or another resource" {
+  day = play(
+    [
+      asks(:otto, 5, needs: :van),
+      asks(:dot, 1, needs: :van),
+      asks(:femi, 1, needs: :van),
+      asks(:yuki, 2, needs: :vat),
+    ],
+    [([0, 3], safe_yes), ([1], thrifty_no)],
+  )
+  expect scores(day) == [(5, 2), (0, 0), (0, -1), (2, 2)]
+}
+
+test "company comes from the other requests in the same box" {
+  day = play(
+    [asks(:otto, 1, kind: :grand), asks(:dot, 1), asks(:femi, 1, kind: :whim), asks(:yuki, 1)],
+    [([0, 1], safe_yes), ([2, 3], safe_yes)],
+  )
+  expect day.outcomes().map(it => it.reaction?.company)
+    == [:unmoved, :inspired, :unmoved, :offended]
+}
+
+test "the warning on a box names just the clashes that its yes would join" (
+  needs: [Resource?; 5],
+  boxes: [BoxId; 5],
+) {
+  var played = Shift(5)
+  played.advance(4000)
+  for ticket, box in boxes { _ = played.pack(ticket, box) }
+  _ = played.seal(0, safe_yes)
+  requests = needs.map(resource => asks(:otto, 1, needs: resource))
+  warned = Day { requests, fed_up: [], shift: played }.clashes_if_approved(1)
+
+  _ = played.seal(1, safe_yes)
+  clashed = Day { requests, fed_up: [], shift: played }.outcomes()
+    .filter(it => it.is_in_clash and it.fate == :answered(1, safe_yes))
+  expect warned == Resource.all.filter(resource => clashed.any(it => it.request.needs == resource))
+}
