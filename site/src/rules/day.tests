@@ -34,8 +34,8 @@ test "a yes brings each request's crates, and a no brings none" {
     [asks(:femi, 3), asks(:hugo, -5), asks(:otto, 4)],
     [([0, 1], safe_yes), ([2], thrifty_no)],
   )
-  expect scores(day) == [(3, 2), (-5, 2), (0, 0)]
-  expect day.crates() == -2 and day.mood() == 4
+  expect scores(day) == [(3, 3), (-5, 3), (0, 1)]
+  expect day.crates() == -2 and day.mood() == 7
 }
 
 test "of those who are ignored, the headstrong and the fed up go ahead" {
@@ -45,9 +45,9 @@ test "of those who are ignored, the headstrong and the fed up go ahead" {
 
 test "approvals clash within a box, across boxes and with the floor" {
   requests: List<Request> = [asks(:otto, 5, needs: :van), asks(:dot, -4, needs: :van)]
-  expect scores(play(requests, [([0, 1], safe_yes)])) == [(-2, 0), (-6, 0)]
-  expect scores(play(requests, [([0], safe_yes), ([1], safe_yes)])) == [(-2, 0), (-6, 0)]
-  expect scores(play(requests, [([0], safe_yes)])) == [(-2, 0), (-6, -3)]
+  expect scores(play(requests, [([0, 1], safe_yes)])) == [(-2, 1), (-6, 1)]
+  expect scores(play(requests, [([0], safe_yes), ([1], safe_yes)])) == [(-2, 1), (-6, 1)]
+  expect scores(play(requests, [([0], safe_yes)])) == [(-2, 1), (-6, -3)]
   expect scores(play(requests, [])) == [(-2, -3), (-6, -3)]
 }
 
@@ -61,7 +61,7 @@ test "there's no clash with a refusal, a dropped request or another resource" {
     ],
     [([0, 3], safe_yes), ([1], thrifty_no)],
   )
-  expect scores(day) == [(5, 2), (0, 0), (0, -1), (2, 2)]
+  expect scores(day) == [(5, 3), (0, 1), (0, -1), (2, 3)]
 }
 
 test "company comes from the other requests in the same box" {

@@ -3,7 +3,7 @@ import ./request { Kind, Request }
 import ./stamp { Answer, Stamp }
 
 pub table Fit      | mood: Int {
-  apt              | 1
+  apt              | 2
   beside_the_point | -1
   backwards        | -2
 }
@@ -51,8 +51,8 @@ pub fn compare_notes(own: Kind, mates: [Kind]) -> Company {
 pub data Reaction { answer: Answer, fit: Fit, company: Company }
 
 pub fn Reaction.mood(self) -> Int {
-  // A straight answer never upsets anyone, unless their box mates do.
-  claim if @fit == :apt and @company != :offended { result >= 0 }
+  // A straight answer pleases, even a no, unless the box mates spoil it.
+  claim if @fit == :apt and @company != :offended { result > 0 }
 
   // A nonsensical one never pleases, whatever the company.
   claim if @fit == :backwards { result <= 0 }

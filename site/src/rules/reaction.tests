@@ -14,7 +14,7 @@ expect compare_notes(:grand, [:whim]) == :offended
 expect compare_notes(:whim, [:whim]) == :unmoved
 expect compare_notes(:whim, [:whim, :grand]) == :inspired
 
-expect Reaction { answer: :yes, fit: :apt, company: :inspired }.mood() == 3
+expect Reaction { answer: :yes, fit: :apt, company: :inspired }.mood() == 4
 expect Reaction { answer: :yes, fit: :beside_the_point, company: :unmoved }.mood() == 0
-expect Reaction { answer: :no, fit: :apt, company: :unmoved }.mood() == 0
+expect Reaction { answer: :no, fit: :apt, company: :unmoved }.mood() == 1
 expect Reaction { answer: :no, fit: :backwards, company: :offended }.mood() == -5
