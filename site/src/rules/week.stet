@@ -1,0 +1,98 @@
+// A game is a working week. Its number decides which requests come, and in what order.
+import random
+import ../words/catalog
+import ./day { Day, Outcome }
+import ./request { Request }
+import ./shift { Shift }
+import ./worker { Worker }
+
+// `gap` is the time between one request and the next.
+pub table Weekday | label: Str  | request_count: Size | gap: Duration {
+  monday          | "Monday"    | 7                   | 7s
+  tuesday         | "Tuesday"   | 9                   | 6s
+  wednesday       | "Wednesday" | 11                  | 5s
+  thursday        | "Thursday"  | 12                  | 4s
+  friday          | "Friday"    | 14                  | 3s
+}
+
+// A worker whose mood has sunk this low stops waiting for permission.
+pub const fed_up_mood = -3
+
+// The board wants this percentage of what all the week's good requests would make.
+const quota_percent = 40
+
+pub type Week { pub readonly number: Int, pub readonly days: List<Day> }
+  // Only finished days are on the record.
+  claim @days.size <= 5 and @days.all(day => day.shift.is_over())
+
+pub fn Week.new(number: Int) -> Week { Week { number, days: [] } }
+
+// No request comes twice in a week, and no worker sends two in a day.
+pub fn deal(number: Int, weekday: Weekday) -> List<Request> {
+  // Every day shuffles each worker's requests in the same way, and takes a different one of them.
+  var weekly = random.stream(number, 0)
+  var requests = List<Request>()
+  for worker in Worker.all {
+    var own = catalog.requests.filter(request => request.sender == worker)
+    weekly.shuffle(edit own)
+    requests.push(own[Int(weekday)])
+  }
+
+  var daily = random.stream(number, 1 + Int(weekday))
+  daily.shuffle(edit requests)
+  requests.truncate(weekday.request_count)
+  requests
+}
+
+// The day that's to be played next, or none after Friday.
+pub fn Week.weekday(self) -> Weekday? { Weekday.all.get(@days.size) }
+
+pub fn Week.next_day(self) -> Day? {
+  requests = deal(@number, try @weekday())
+  fed_up = Worker.all.filter(worker => @mood_of(worker) <= fed_up_mood)
+  Day { requests, fed_up, shift: Shift(requests.size) }
+}
+
+// Records how the next day went. Returns false if the shift isn't a finished one for that day.
+pub fn Week.finish_day(edit self, shift: Shift) -> Bool {
+  claim @number == old @number
+  claim if result { @days.size == old @days.size + 1 } else { identical(self, old self) }
+  claim every i, earlier in old @days { @days[i] == earlier }
+
+  next = @next_day() else return false
+  if shift.places.size != next.requests.size or not shift.is_over() { return false }
+  @days.push(Day { ..next, shift })
+  true
+}
+
+pub fn Week.outcomes(self) -> List<Outcome> { @days.flat_map(day => day.outcomes()) }
+
+pub fn Week.mood_of(self, worker: Worker) -> Int {
+  @outcomes().filter(outcome => outcome.request.sender == worker).sum(outcome => outcome.mood())
+}
+
+pub fn Week.crates(self) -> Int { @days.sum(day => day.crates()) }
+
+pub fn Week.morale(self) -> Int { @days.sum(day => day.mood()) }
+
+pub fn Week.quota(self) -> Int {
+  requests = Weekday.all.flat_map(weekday => deal(@number, weekday))
+  requests.sum(request => max(Int(request.crates), 0)) * quota_percent / 100
+}
+
+pub type Verdict = legend | kept_on | feared | loved | dismissed
+
+// A legend ends the week with this many crates to spare, and with morale this high.
+pub const legend_margin = 25
+
+pub fn Week.verdict(self) -> Verdict { judge(@crates() - @quota(), @morale()) }
+
+fn judge(spare_crates: Int, morale: Int) -> Verdict {
+  if min(spare_crates, morale) >= legend_margin { return :legend }
+  match (spare_crates >= 0, morale >= 0) {
+    (true, true) => :kept_on
+    (true, false) => :feared
+    (false, true) => :loved
+    (false, false) => :dismissed
+  }
+}
