@@ -19,3 +19,21 @@
 .reason-money { --foil: #35b0a0; --dye: #0b6b61 }
 .reason-taste { --foil: #f0699b; --dye: #b3205c }
 .reason-tradition { --foil: #7b7fe0; --dye: #4546ab }
+
+body { background: #2b150d }
+
+/* The game is laid out in ems, and this sizes it to fit the window. */
+main {
+  max-width: 96em;
+  min-height: 100dvh;
+  margin: 0 auto;
+  padding: 0;
+  color: var(--ink);
+  font-size: clamp(12px, min(1.17vw, 2.1vh), 22px);
+}
+
+h1, h2, h3, p { margin: 0 }
+
+@media (prefers-reduced-motion: reduce) {
+  *, ::before, ::after { animation: none !important }
+}

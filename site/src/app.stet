@@ -1,18 +1,10 @@
-import ./rules/week
-import ./views/chocolate { Chocolate, Tag }
+import ./game
+import ./views/belt { Belt }
+import ./views/briefing { Briefing }
 
 view Page() {
-  <main class="light row">
-    for request in week.deal(1, :friday) key request.topic {
-      <div style.width="14em">
-        <Tag
-          request={request}
-          mood={0}
-          acts_alone={request.sender.is_headstrong}
-          is_contested={false}
-        />
-        <Chocolate request={request}/>
-      </div>
-    }
+  <main class="light">
+    <Belt/>
+    if game.phase == :briefing { <Briefing/> }
   </main>
 }

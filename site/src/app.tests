@@ -1,5 +1,38 @@
-import test_tabs { css, open_tab }
+// Week 1's Monday brings these, seven seconds apart. The first is 2.6 gaps along a belt of 5.
+//
+//   Priya  the salted caramel  grand  pro taste      con tradition  vat     +9  headstrong
+//   Otto   the pipe repair     chore  pro safety     con money      ladder  +4  headstrong
+//   Dot    the milk race       whim   pro tradition  con safety     van     -3  headstrong
+//   Yuki   the rabbit mold     chore  pro money      con tradition          +3
+//   Greta  the kippers         whim   pro tradition  con taste      oven    -3  headstrong
+//   Inés   the love notes      whim   pro tradition  con money              +2
+//   Jun    the slicer lesson   chore  pro safety     con money              +3  headstrong
+import test_tabs { css, open_tab, wait }
 
-test "each of Friday's requests has a tag" with test_tabs {
-  expect open_tab("/").count(css(".tag")) == 14
+with test_tabs
+
+test "the first requests wait on the belt until it's started, and their tags say what they are" {
+  tab = open_tab("/")
+  wait(1m)
+  expect tab.texts(css(".rider .from b")) == ["Priya", "Otto", "Dot"]
+  expect tab.texts(css(".rider .kind")) == ["Grand plan", "Chore", "Whim"]
+  expect tab.texts(css(".rider .pro")) == ["Pro Taste", "Pro Safety", "Pro Tradition"]
+  expect tab.texts(css(".rider .con")) == ["Con Tradition", "Con Money", "Con Safety"]
+  expect tab.texts(css(".rider .resource")) == ["vat", "ladder", "van"]
+  expect tab.is_visible("4 more to come")
+}
+
+test "a request falls off the end, and its sender does as the tag said" {
+  tab = open_tab("/")
+  tab.set_frame_rate(10)
+  tab.click("Start the belt")
+  wait(16s)
+  expect tab.count(css(".fallen")) == 0
+  expect tab.texts(css(".rider .from b")) == ["Priya", "Otto", "Dot", "Yuki", "Greta"]
+  expect tab.texts(css(".rider .temper"))[2..4] == ["If ignored: does it", "If ignored: drops it"]
+  wait(2s)
+  expect tab.is_visible("Unanswered, Priya goes ahead with the salted caramel.")
+  wait(21s)
+  expect tab.is_visible("Unanswered, Yuki gives up on the rabbit mold.")
+  expect tab.count(css(".fallen")) == 4
 }

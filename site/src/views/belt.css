@@ -1,0 +1,57 @@
+.factory { --end: 13em; position: relative; height: 20.5em; overflow: clip; user-select: none }
+.lane { position: absolute; inset: 0 var(--end) 3.6em 0; container-type: inline-size }
+.track { position: absolute; inset: auto -1em 0 0 }
+
+/* The belt's legs. */
+.track::after {
+  content: "";
+  position: absolute;
+  inset: 100% 3em auto 6%;
+  height: 1.6em;
+  background: linear-gradient(90deg, transparent calc(100% - .9em), #4d382e 0) right / 25% 100%;
+}
+
+/* In 5,000 steps, a rider goes from just out of sight to having its middle over the end. */
+.rider {
+  position: absolute;
+  bottom: 1.95em;
+  left: -20.5cqw;
+  width: 21cqw;
+  translate: calc(var(--progress) * .022cqw);
+  display: grid;
+}
+.sweet { position: relative; justify-self: center; margin-top: .35em; --chocolate: 5.2em; transform-origin: bottom }
+.sweet::before { content: ""; position: absolute; z-index: -1; inset: -.5em auto 1em 50%; border-left: 2px solid var(--ink) }
+.teetering .sweet { animation: teeter .22s infinite alternate }
+
+.boss { position: absolute; z-index: 1; right: .8em; bottom: .7em; height: 15.5em; pointer-events: none }
+
+.floor {
+  position: absolute;
+  inset: auto 0 0;
+  height: 2.2em;
+  display: flex;
+  align-items: center;
+  justify-content: space-between;
+  gap: 1em;
+  padding: 0 calc(var(--end) + 5em) 0 1em;
+  border-top: 2px solid var(--ink);
+  background: #e9d3ab;
+  white-space: nowrap;
+}
+.floor p { margin: 0 }
+.queue { font-weight: 700 }
+.mutter span { display: block; font-style: italic; animation: appear .4s }
+
+.fallen {
+  --chocolate: 3em;
+  position: absolute;
+  right: calc(var(--end) - 4em + var(--column) * 1.7em);
+  bottom: calc(.3em + var(--row) * .8em);
+  rotate: var(--tilt);
+  animation: fall .55s cubic-bezier(.5, 0, .9, .6);
+}
+
+@keyframes teeter { from { rotate: -5deg } to { rotate: 6deg } }
+@keyframes fall { from { right: calc(var(--end) - 1.5em); bottom: 6.3em; scale: 1.7; rotate: 0deg } 40% { right: calc(var(--end) - 4em); bottom: 5em } }
+@keyframes appear { from { opacity: 0; translate: 0 .6em } }

@@ -1,0 +1,61 @@
+// The factory floor: the belt, what's riding on it, and what has fallen off.
+import ../game
+import ./chocolate { Chocolate, Tag }
+import ./scenery
+
+pub view Belt() {
+  <section class="factory" aria-label="The belt">
+    <scenery.Wall/>
+    <div class="lane">
+      for ticket in game.riding { <Rider ticket={ticket}/> }
+      <div class="track"><scenery.Conveyor travel={game.day.shift.travel}/></div>
+    </div>
+    <div class="boss"><scenery.Manager strain={game.riding.size}/></div>
+    <Floor/>
+  </section>
+}
+
+view Rider(ticket: Int) {
+  live progress = game.day.shift.progress(ticket)
+
+  <div class="rider" class.teetering={@progress > 4300} style.--progress="{@progress}">
+    <RequestTag ticket={ticket}/>
+    <span class="sweet"><Chocolate request={game.day.requests[ticket]}/></span>
+  </div>
+}
+
+view RequestTag(ticket: Int) {
+  live request = game.day.requests[ticket]
+
+  <Tag
+    request={@request}
+    mood={game.mood_of(@request.sender)}
+    acts_alone={game.day.acts_alone(@request.sender)}
+    is_contested={game.day.is_contested(ticket)}
+  />
+}
+
+view Floor() {
+  live fallen = game.day.shift.tickets_at(:floor)
+
+  <div class="floor">
+    <p class="queue">"{game.still_to_come} more to come"</p>
+    <p class="mutter" role="status">
+      if @fallen.last() is some(ticket) {
+        request = game.day.requests[ticket]
+        deed = if game.day.is_approved(ticket) { "goes ahead with" } else { "gives up on" }
+        <span key={ticket}>"Unanswered, {request.sender.first_name} {deed} {request.topic}."</span>
+      }
+    </p>
+    for i, ticket in @fallen key ticket {
+      <span
+        class="fallen"
+        style.--row="{i / 4}"
+        style.--column="{i % 4}"
+        style.--tilt="{ticket * 67 % 90 - 45}deg"
+      >
+        <Chocolate request={game.day.requests[ticket]}/>
+      </span>
+    }
+  </div>
+}
