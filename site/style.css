@@ -26,8 +26,11 @@ body { background: #2b150d }
 main {
   max-width: 96em;
   min-height: 100dvh;
+  display: flex;
+  flex-direction: column;
   margin: 0 auto;
   padding: 0;
+  background: repeating-linear-gradient(#0000 0 5.4em, #0003 0 5.5em), linear-gradient(#5d3521, #3f2114);
   color: var(--ink);
   font-size: clamp(12px, min(1.17vw, 2.1vh), 22px);
 }

@@ -1,6 +1,6 @@
 // The state of the game, and everything that the player can do to it.
 import ./rules/day { Day }
-import ./rules/shift { spacing }
+import ./rules/shift { BoxId, spacing }
 import ./rules/week { Week, Weekday }
 import ./rules/worker { Worker }
 
@@ -12,12 +12,20 @@ const head_start = 2600
 pub var week = Week(1)
 pub var day = morning_of(Week(1))
 pub var phase = Phase.briefing
+var cursor = 0
 
 pub live weekday = @week.weekday() else Weekday.friday
 pub live moods = Map.of(Worker.all, worker => (worker, @week.mood_of(worker)))
 pub live riding = @day.shift.tickets_at(:belt).filter(ticket => @day.shift.is_riding(ticket))
 pub live still_to_come = @day.shift.tickets_at(:belt).size - @riding.size
 pub live is_belt_running = @phase == :working and @day.shift.places.has(:belt)
+
+// The request that a box's button would pack. If it falls, the one behind it is chosen.
+pub live chosen: Int? = if @riding.first_where(ticket => ticket >= @cursor) is some(ticket) {
+  ticket
+} else {
+  @riding.first()
+}
 
 fn morning_of(current: Week) -> Day {
   var next = current.next_day() else panic("the week is over")
@@ -29,6 +37,22 @@ fn morning_of(current: Week) -> Day {
 pub fn mood_of(worker: Worker) -> Int { @moods.get(worker) else panic("everyone has a mood") }
 
 pub fn start_belt() { @phase = :working }
+
+pub fn choose(ticket: Int) { @cursor = ticket }
+
+pub fn pack(ticket: Int, box: BoxId) {
+  if not @day.shift.pack(ticket, box) { return }
+
+  // Settle on a request that's already in sight, or the choice would jump when the next one
+  // appears.
+  @cursor = @riding.first_where(other => other > ticket) else (@riding.first() else 0)
+}
+
+pub fn pack_chosen(box: BoxId) { pack(@chosen else return, box) }
+
+pub fn unpack(ticket: Int) {
+  if @day.shift.unpack(ticket) { choose(ticket) }
+}
 
 task run_belt {
   run while @is_belt_running

@@ -77,6 +77,16 @@ pub fn Day.company(self, ticket: Int, box: BoxId) -> Company {
   reaction.compare_notes(@requests[ticket].kind, @mates(ticket, box).map(mate => mate.kind))
 }
 
+// Who would newly come to feel this way if the request were packed in this box.
+pub fn Day.stirred_by(self, ticket: Int, box: BoxId, feeling: Company) -> List<Worker> {
+  var packed = self
+  if not packed.shift.pack(ticket, box) { return [] }
+  packed.shift.tickets_at(:boxed(box))
+    .filter(other => packed.company(other, box) == feeling)
+    .filter(other => other == ticket or @company(other, box) != feeling)
+    .map(other => @requests[other].sender)
+}
+
 pub data Outcome {
   ticket: Int,
   request: Request,

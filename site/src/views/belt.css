@@ -19,9 +19,31 @@
   width: 21cqw;
   translate: calc(var(--progress) * .022cqw);
   display: grid;
+  grid-template-columns: 100%;
+  gap: 0;
+  padding: 0;
+  background: none;
+  font: inherit;
+  opacity: 1;
+  white-space: normal;
+}
+.rider > :global(.tag) { transition: translate .15s, box-shadow .15s }
+.rider:enabled:hover > :global(.tag) { translate: 0 -.2em }
+.rider[aria-pressed=true]:enabled > :global(.tag) { translate: 0 -.4em; box-shadow: 0 0 0 .3em var(--gold), 0 0 0 calc(.3em + 1.5px) var(--ink), 0 .7em .8em #0004 }
+
+/* The paper cup that a packed request has left behind. */
+.cup {
+  position: absolute;
+  bottom: 2.1em;
+  left: calc(-10cqw - 2em);
+  width: 4em;
+  height: 1em;
+  translate: calc(var(--progress) * .022cqw);
+  background: repeating-linear-gradient(90deg, #8a5636 0 .3em, #5e3520 0 .45em);
+  clip-path: polygon(0 0, 100% 0, 88% 100%, 12% 100%);
 }
 .sweet { position: relative; justify-self: center; margin-top: .35em; --chocolate: 5.2em; transform-origin: bottom }
-.sweet::before { content: ""; position: absolute; z-index: -1; inset: -.5em auto 1em 50%; border-left: 2px solid var(--ink) }
+.sweet::before { content: ""; position: absolute; z-index: -1; inset: -.9em auto 1em 50%; border-left: 2px solid var(--ink) }
 .teetering .sweet { animation: teeter .22s infinite alternate }
 
 .boss { position: absolute; z-index: 1; right: .8em; bottom: .7em; height: 15.5em; pointer-events: none }

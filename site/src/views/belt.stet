@@ -8,6 +8,11 @@ pub view Belt() {
     <scenery.Wall/>
     <div class="lane">
       for ticket in game.riding { <Rider ticket={ticket}/> }
+      for ticket in 0..game.day.requests.size {
+        if game.day.shift.can_unpack(ticket) {
+          <span class="cup" style.--progress="{game.day.shift.progress(ticket)}"></span>
+        }
+      }
       <div class="track"><scenery.Conveyor travel={game.day.shift.travel}/></div>
     </div>
     <div class="boss"><scenery.Manager strain={game.riding.size}/></div>
@@ -18,10 +23,17 @@ pub view Belt() {
 view Rider(ticket: Int) {
   live progress = game.day.shift.progress(ticket)
 
-  <div class="rider" class.teetering={@progress > 4300} style.--progress="{@progress}">
+  <button
+    class="plain rider"
+    class.teetering={@progress > 4300}
+    style.--progress="{@progress}"
+    aria-pressed={game.chosen == ticket}
+    disabled={game.phase != :working}
+    on.click={game.choose(ticket)}
+  >
     <RequestTag ticket={ticket}/>
     <span class="sweet"><Chocolate request={game.day.requests[ticket]}/></span>
-  </div>
+  </button>
 }
 
 view RequestTag(ticket: Int) {
@@ -39,7 +51,9 @@ view Floor() {
   live fallen = game.day.shift.tickets_at(:floor)
 
   <div class="floor">
-    <p class="queue">"{game.still_to_come} more to come"</p>
+    <p class="queue">
+      if game.still_to_come > 0 { "{game.still_to_come} more to come" } else { "No more today" }
+    </p>
     <p class="mutter" role="status">
       if @fallen.last() is some(ticket) {
         request = game.day.requests[ticket]

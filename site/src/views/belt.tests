@@ -1,12 +1,3 @@
-// Week 1's Monday brings these, seven seconds apart. The first is 2.6 gaps along a belt of 5.
-//
-//   Priya  the salted caramel  grand  pro taste      con tradition  vat     +9  headstrong
-//   Otto   the pipe repair     chore  pro safety     con money      ladder  +4  headstrong
-//   Dot    the milk race       whim   pro tradition  con safety     van     -3  headstrong
-//   Yuki   the rabbit mold     chore  pro money      con tradition          +3
-//   Greta  the kippers         whim   pro tradition  con taste      oven    -3  headstrong
-//   Inés   the love notes      whim   pro tradition  con money              +2
-//   Jun    the slicer lesson   chore  pro safety     con money              +3  headstrong
 import test_tabs { css, open_tab, wait }
 
 with test_tabs

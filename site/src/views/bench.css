@@ -1,0 +1,60 @@
+.bench {
+  display: grid;
+  grid-template-columns: repeat(3, minmax(0, 1fr));
+  gap: 1.3em;
+  padding: 1em 1.3em;
+  border-top: .5em solid #8a5636;
+  outline: none;
+}
+
+.box {
+  position: relative;
+  display: flex;
+  flex-direction: column;
+  gap: .45em;
+  min-height: 22.4em;
+  padding: .6em;
+  border-radius: .7em;
+  background: var(--wine);
+  box-shadow: inset 0 0 0 2px #d9a441, 0 .35em 0 #4c0f1a, 0 .7em .9em #0006;
+}
+
+.pack {
+  display: flex;
+  align-items: center;
+  gap: .6em;
+  justify-content: start;
+  height: 2.9em;
+  padding: 0 .5em;
+  border-radius: .45em;
+  background: var(--gold);
+  color: var(--ink);
+  font: inherit;
+  line-height: 1.15;
+  text-align: start;
+}
+.pack:enabled:hover { background: #ffd772 }
+.pack:disabled { background: #0003; color: #e8c3b0; opacity: 1 }
+.numeral { flex: none; width: 1.5em; border: 2px solid; border-radius: .3em; font: 700 1.25em/1.3 var(--font-heading); text-align: center }
+.forecast { min-width: 0; overflow: hidden; text-overflow: ellipsis; white-space: nowrap }
+.forecast b { display: block }
+.forecast small { display: inline; font-size: .85em; font-weight: 700 }
+.forecast .bad { color: #961a15 }
+.forecast .good { color: #14532f }
+
+.tray { flex: 1; display: grid; grid-template: 1fr 1fr / repeat(2, minmax(0, 1fr)); gap: .35em; margin: 0; padding: .35em; border-radius: .45em; background: #3a0d15; list-style: none }
+.tray li { min-height: 5.2em; margin: 0; border-radius: .4em }
+.gap { background: radial-gradient(closest-side, #2a080e 78%, #0000 80%) center / 4.4em 4.4em no-repeat, #4b141e }
+
+.cell { position: relative; display: flex; align-items: center; gap: .35em; padding: .2em .3em; background: var(--paper); line-height: 1.15; animation: land .25s ease-out }
+.nest { flex: none; display: grid; justify-items: center; gap: .3em; width: 3.7em; --chocolate: 3.5em }
+.nest :global(.resource) { font-size: .68em; white-space: normal }
+.label { display: grid; min-width: 0; font-size: .8em }
+.label b { font: 700 1.15em/1 var(--font-heading) }
+.sender, .side { color: var(--faded); white-space: nowrap }
+.offended { color: var(--no); font-weight: 700 }
+.inspired { color: var(--yes); font-weight: 700 }
+.put-back { position: absolute; right: 0; bottom: 0; display: grid; place-items: center; width: 1.9em; height: 1.9em; padding: 0; border-radius: .4em 0; background: #e9dcc6; font: inherit }
+.put-back:hover { background: var(--gold) }
+
+@keyframes land { from { translate: 0 -2.5em; scale: 1.15; opacity: 0 } }

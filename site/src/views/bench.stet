@@ -1,0 +1,89 @@
+// The manager's bench, with the day's boxes on it.
+import icons { Icon }
+import ../game
+import ../rules/reaction { Company }
+import ../rules/shift { BoxId, box_count, box_size }
+import ../words/phrases { capitalized, listed }
+import ./chocolate { Chocolate, ReasonChip, ResourceChip }
+
+pub view Bench() {
+  <section class="bench" aria-label="Your boxes" tabindex="-1">
+    for box in 0..box_count { <OpenBox box={box}/> }
+  </section>
+}
+
+view OpenBox(box: BoxId) {
+  live packed = game.day.shift.tickets_at(:boxed(box))
+
+  <article class="box" id="box-{box + 1}" aria-label="Box {box + 1}">
+    <PackButton box={box}/>
+    <ul class="tray">
+      for ticket in @packed { <Cell ticket={ticket} box={box}/> }
+      for gap in @packed.size..box_size { <li class="gap" aria-hidden="true"></li> }
+    </ul>
+  </article>
+}
+
+view PackButton(box: BoxId) {
+  live offended = stirred(box, :offended)
+  live inspired = stirred(box, :inspired)
+
+  <button
+    class="plain pack"
+    aria-label="Pack into box {box + 1}"
+    aria-describedby="forecast-{box + 1}"
+    disabled={game.chosen is none or not game.day.shift.has_room(box)}
+    on.click={game.pack_chosen(box)}
+  >
+    <span class="numeral">"{box + 1}"</span>
+    <span class="forecast" id="forecast-{box + 1}">
+      if not game.day.shift.has_room(box) {
+        <b>"Full"</b>
+      } else if game.chosen is some(ticket) {
+        <b>"Pack " <span class="topic">{game.day.requests[ticket].topic}</span></b>
+        if not @offended.is_empty() { <small class="bad">"Offends {@offended}. "</small> }
+        if not @inspired.is_empty() { <small class="good">"Inspires {@inspired}."</small> }
+      } else {
+        <b>"Nothing to pack"</b>
+      }
+    </span>
+  </button>
+}
+
+fn stirred(box: BoxId, feeling: Company) -> Text {
+  ticket = game.chosen else return ""
+  listed(game.day.stirred_by(ticket, box, feeling).map(worker => "{worker.first_name}"))
+}
+
+view Cell(ticket: Int, box: BoxId) {
+  live request = game.day.requests[ticket]
+  live company = game.day.company(ticket, box)
+
+  <li class="cell" title={@request.ask}>
+    <span class="nest">
+      <Chocolate request={@request}/>
+      if @request.needs is some(resource) {
+        <ResourceChip resource={resource} is_taken={game.day.is_contested(ticket)}/>
+      }
+    </span>
+    <span class="label">
+      <b>{capitalized(@request.topic)}</b>
+      <span class="sender {@company.name}">
+        {@request.sender.first_name}
+        if @company != :unmoved { " is {@company.name}" }
+      </span>
+      <span class="side">"Pro " <ReasonChip reason={@request.merit}/></span>
+      <span class="side">"Con " <ReasonChip reason={@request.snag}/></span>
+    </span>
+    if game.day.shift.can_unpack(ticket) {
+      <button
+        class="plain put-back"
+        aria-label="Put back {@request.topic}"
+        title="Put it back on the belt"
+        on.click={game.unpack(ticket)}
+      >
+        <Icon name={icons.undo_2}/>
+      </button>
+    }
+  </li>
+}
