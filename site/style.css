@@ -35,6 +35,9 @@ main {
   font-size: clamp(12px, min(1.17vw, 2.1vh), 22px);
 }
 
+.gain { color: var(--yes) }
+.loss { color: var(--no) }
+
 h1, h2, h3, p { margin: 0 }
 
 @media (prefers-reduced-motion: reduce) {

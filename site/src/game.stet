@@ -1,6 +1,7 @@
 // The state of the game, and everything that the player can do to it.
 import ./rules/day { Day }
 import ./rules/shift { BoxId, spacing }
+import ./rules/stamp { Stamp }
 import ./rules/week { Week, Weekday }
 import ./rules/worker { Worker }
 
@@ -53,6 +54,8 @@ pub fn pack_chosen(box: BoxId) { pack(@chosen else return, box) }
 pub fn unpack(ticket: Int) {
   if @day.shift.unpack(ticket) { choose(ticket) }
 }
+
+pub fn seal(box: BoxId, given: Stamp) { _ = @day.shift.seal(box, given) }
 
 task run_belt {
   run while @is_belt_running

@@ -31,3 +31,9 @@ pub fn on_belt(tab: BrowserTab) -> List<Text> { tab.texts(css(".rider .from b"))
 pub fn chosen(tab: BrowserTab) -> List<Text> { tab.texts(css(".rider[aria-pressed=true] .from b")) }
 
 pub fn senders_in(tab: BrowserTab, box: Int) -> List<Text> { tab.texts(css("#box-{box} .sender")) }
+
+// `answer` is "yes" or "no".
+pub fn stamp(tab: BrowserTab, box: Int, answer: Str, reason: Str) {
+  tab.click(css("#box-{box} .reasons button", text: reason))
+  tab.click(css("#box-{box} .rubber.{answer}"))
+}

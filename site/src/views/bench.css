@@ -4,7 +4,6 @@
   gap: 1.3em;
   padding: 1em 1.3em;
   border-top: .5em solid #8a5636;
-  outline: none;
 }
 
 .box {
@@ -52,9 +51,10 @@
 .label { display: grid; min-width: 0; font-size: .8em }
 .label b { font: 700 1.15em/1 var(--font-heading) }
 .sender, .side { color: var(--faded); white-space: nowrap }
+.lit { justify-self: start; margin-left: -.2em; padding: 0 .2em; border-radius: .25em; background: #ffe08a; color: var(--ink) }
 .offended { color: var(--no); font-weight: 700 }
 .inspired { color: var(--yes); font-weight: 700 }
-.put-back { position: absolute; right: 0; bottom: 0; display: grid; place-items: center; width: 1.9em; height: 1.9em; padding: 0; border-radius: .4em 0; background: #e9dcc6; font: inherit }
+.put-back { position: absolute; right: -.35em; top: -.45em; display: grid; place-items: center; width: 1.6em; height: 1.6em; padding: 0; border-radius: 50%; background: #e9dcc6; box-shadow: 0 0 0 1.5px var(--ink); font: inherit }
 .put-back:hover { background: var(--gold) }
 
 @keyframes land { from { translate: 0 -2.5em; scale: 1.15; opacity: 0 } }

@@ -3,25 +3,35 @@ import icons { Icon }
 import ../game
 import ../rules/reaction { Company }
 import ../rules/shift { BoxId, box_count, box_size }
+import ../rules/stamp { Reason }
 import ../words/phrases { capitalized, listed }
 import ./chocolate { Chocolate, ReasonChip, ResourceChip }
+import ./stamping { Lid, Stamps }
 
 pub view Bench() {
-  <section class="bench" aria-label="Your boxes" tabindex="-1">
-    for box in 0..box_count { <OpenBox box={box}/> }
+  <section class="bench" aria-label="Your boxes">
+    for box in 0..box_count {
+      <article class="box" id="box-{box + 1}" aria-label="Box {box + 1}" tabindex="-1">
+        if game.day.shift.stamps[box] is some(given) {
+          <Lid box={box} given={given}/>
+        } else {
+          <OpenBox box={box}/>
+        }
+      </article>
+    }
   </section>
 }
 
 view OpenBox(box: BoxId) {
+  var reason: Reason? = none
   live packed = game.day.shift.tickets_at(:boxed(box))
 
-  <article class="box" id="box-{box + 1}" aria-label="Box {box + 1}">
-    <PackButton box={box}/>
-    <ul class="tray">
-      for ticket in @packed { <Cell ticket={ticket} box={box}/> }
-      for gap in @packed.size..box_size { <li class="gap" aria-hidden="true"></li> }
-    </ul>
-  </article>
+  <PackButton box={box}/>
+  <ul class="tray">
+    for ticket in @packed { <Cell ticket={ticket} box={box} reason={@reason}/> }
+    for gap in @packed.size..box_size { <li class="gap" aria-hidden="true"></li> }
+  </ul>
+  <Stamps box={box} reason={edit @reason}/>
 }
 
 view PackButton(box: BoxId) {
@@ -55,7 +65,8 @@ fn stirred(box: BoxId, feeling: Company) -> Text {
   listed(game.day.stirred_by(ticket, box, feeling).map(worker => "{worker.first_name}"))
 }
 
-view Cell(ticket: Int, box: BoxId) {
+// Its pro or its con lights up if that's the `reason` that the manager has in mind.
+view Cell(ticket: Int, box: BoxId, reason: Reason?) {
   live request = game.day.requests[ticket]
   live company = game.day.company(ticket, box)
 
@@ -72,8 +83,12 @@ view Cell(ticket: Int, box: BoxId) {
         {@request.sender.first_name}
         if @company != :unmoved { " is {@company.name}" }
       </span>
-      <span class="side">"Pro " <ReasonChip reason={@request.merit}/></span>
-      <span class="side">"Con " <ReasonChip reason={@request.snag}/></span>
+      <span class="side" class.lit={reason == @request.merit}>
+        "Pro " <ReasonChip reason={@request.merit}/>
+      </span>
+      <span class="side" class.lit={reason == @request.snag}>
+        "Con " <ReasonChip reason={@request.snag}/>
+      </span>
     </span>
     if game.day.shift.can_unpack(ticket) {
       <button

@@ -1,0 +1,60 @@
+.reasons, .stamps { display: flex; gap: .35em }
+.reasons button { flex: auto; display: flex; align-items: center; justify-content: center; gap: .25em; height: 2.3em; padding: 0 .3em; border-radius: .4em; background: var(--paper); color: var(--dye); font: 700 .88em var(--font-sans) }
+.reasons button:enabled:hover { background: #fff }
+.reasons button[aria-pressed=true]:enabled { background: var(--dye); color: #fff; box-shadow: 0 0 0 2px var(--paper) }
+.reasons button:disabled { background: #0003; color: #e8c3b0; opacity: .7 }
+
+.yes { --stamp: var(--yes) }
+.no { --stamp: var(--no) }
+
+.rubber {
+  flex: 1;
+  display: flex;
+  align-items: center;
+  justify-content: start;
+  gap: .5em;
+  height: 3.1em;
+  padding: 0 .55em;
+  border-radius: .45em;
+  background: var(--stamp);
+  box-shadow: inset 0 0 0 2px #fff7e6cc, 0 .22em 0 #2a080e;
+  color: #fff;
+  font: inherit;
+  line-height: 1.1;
+  text-align: start;
+  white-space: normal;
+}
+.rubber b { font: 900 1.45em var(--font-heading) }
+.rubber span { font-size: .85em }
+.rubber:enabled:hover { filter: brightness(1.15) }
+.rubber:enabled:active { translate: 0 .2em }
+.rubber:disabled { background: #0003; box-shadow: none; color: #e8c3b0; opacity: 1 }
+.clash { display: block; margin-top: .1em; padding: 0 .25em; border-radius: .2em; background: var(--gold); color: var(--ink); font-size: .92em }
+
+.imprint {
+  display: inline-flex;
+  align-items: center;
+  gap: .5em;
+  padding: .05em .6em;
+  border: .28em double;
+  border-radius: .4em;
+  color: var(--stamp);
+  font: 700 1em/1.1 var(--font-heading);
+  rotate: -2.5deg;
+}
+.imprint b { font-size: 1.9em; font-weight: 900 }
+
+.lid { flex: 1; display: flex; flex-direction: column; gap: .6em; padding: .8em .7em .4em; border-radius: .4em; background: var(--paper); animation: close .2s ease-out }
+.lid .imprint { align-self: center; font-size: 1.25em; animation: thump .25s .15s ease-in backwards }
+.lid ul { display: grid; margin: 0; padding: 0; list-style: none; animation: speak .4s .45s backwards }
+.reply { display: flex; align-items: center; gap: .5em; margin: 0; padding: .3em 0; --portrait: 3.1em; line-height: 1.15 }
+.reply + .reply { border-top: 1px dashed #cdb99b }
+.words { flex: 1; display: grid }
+.feelings { color: var(--faded); font-size: .82em }
+.feelings b { color: var(--ink) }
+.words q { font: italic 1em/1.1 var(--font-heading) }
+.change { font-size: 1.25em }
+
+@keyframes close { from { translate: 0 -30%; opacity: 0 } }
+@keyframes thump { from { scale: 2.6; rotate: -14deg; opacity: 0 } }
+@keyframes speak { from { opacity: 0 } }

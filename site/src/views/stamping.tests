@@ -1,0 +1,48 @@
+import test_tabs { css, wait }
+import ../playing { at_work, pack, senders_in, stamp }
+
+with test_tabs
+
+test "a stamp needs something in the box, and a reason" {
+  tab = at_work()
+  yes = css("#box-1 .rubber.yes")
+  expect tab.is_disabled(yes) and tab.is_disabled(css("#box-1 .reasons button", text: "Taste"))
+  pack(tab, "Priya", 1)
+  expect tab.is_disabled(yes)
+  tab.click(css("#box-1 .reasons button", text: "Taste"))
+  expect tab.texts(css("#box-1 .rubber")) == ["YES It’ll taste better", "NO It’d spoil the taste"]
+  expect tab.texts(css(".lit")) == ["Pro Taste"] and not tab.is_disabled(yes)
+
+  tab.click("Put back the salted caramel")
+  expect tab.is_disabled(yes)
+}
+
+test "one stamp answers everyone in the box, and each judges it by their own request" {
+  tab = at_work()
+  for name in ["Priya", "Otto", "Dot"] { pack(tab, name, 2) }
+  stamp(tab, 2, "no", "Safety")
+  expect tab.texts(css("#box-2 .imprint")) == ["NO It isn’t safe"]
+  expect tab.texts(css(".feelings")) == [
+    "Priya irrelevant reason, offended",
+    "Otto backwards reason, offended",
+    "Dot good reason, inspired",
+  ]
+  expect tab.texts(css(".reply .change")) == ["−4", "−5", "+2"]
+  expect tab.texts(css(".reply q")) == [
+    "I have a doctorate, and I was put with the milk race.",
+    "Boxed with the milk race. I need to go and hit a pipe.",
+    "Riding with the salted caramel! I’m taking the fast road home.",
+  ]
+}
+
+test "a stamped box is closed for good, and the others stay open" {
+  tab = at_work()
+  pack(tab, "Priya", 1)
+  pack(tab, "Otto", 2)
+  stamp(tab, 2, "no", "Safety")
+  expect tab.texts(css(".reply q")) == ["Safety was the whole point of the pipe repair!"]
+  expect tab.count(css("#box-2 button")) == 0
+  wait(1s)
+  pack(tab, "Dot", 1)
+  expect senders_in(tab, 1) == ["Priya is offended", "Dot is inspired"]
+}
