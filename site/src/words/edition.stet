@@ -1,0 +1,88 @@
+// Sorts a finished day into the newsletter's stories.
+import ../rules/day { Day, Outcome }
+import ../rules/request { Resource }
+import ./phrases { capitalized, listed }
+
+pub data Clash { resource: Resource, parties: List<Outcome> }
+
+// Each request is in one of the three lists. The biggest news comes first.
+pub data Edition { clashes: List<Clash>, happened: List<Outcome>, shelved: List<Outcome> }
+
+pub fn of(today: Day) -> Edition {
+  outcomes = today.outcomes()
+  clashes = Resource.all.map(resource => Clash {
+    resource,
+    parties: outcomes.filter(it => it.is_in_clash and it.request.needs == resource),
+  })
+
+  Edition {
+    clashes: clashes
+      .filter(clash => not clash.parties.is_empty())
+      .sorted_by(clash => clash.crates()),
+    happened: outcomes
+      .filter(it => it.is_approved and not it.is_in_clash)
+      .sorted_by(it => -it.crates().abs()),
+    shelved: outcomes.filter(it => not it.is_approved),
+  }
+}
+
+pub fn Edition.headline(self) -> Text {
+  if @clashes.first() is some(clash) { return clash.headline() }
+  best = @happened.first_where(it => it.crates() > 0)
+  worst = @happened.first_where(it => it.crates() < 0)
+  match (best, worst) {
+    (some(good), some(bad)) => "Joy over {good.request.topic}, inquiry into {bad.request.topic}"
+    (some(good), none) => "Three cheers for {good.request.topic}"
+    (none, some(bad)) => "Questions asked about {bad.request.topic}"
+    (none, none) => "Nothing happens at chocolate factory"
+  }
+}
+
+// The requests that the headline names, for the front page's picture.
+pub fn Edition.pictured(self) -> List<Outcome> {
+  if @clashes.first() is some(clash) { return clash.parties }
+  [1, -1].filter_map(sign => @happened.first_where(it => it.crates() * sign > 0))
+}
+
+pub fn Clash.crates(self) -> Int { @parties.sum(party => party.crates()) }
+
+fn Clash.headline(self) -> Text {
+  "{capitalized(listed(@parties.map(party => party.request.topic)))} {collision(@resource)}"
+}
+
+pub fn Clash.story(self) -> Text {
+  claims = @parties.map(party => {
+    permission = if party.fate == :fell { ", without waiting to be told" } else { "" }
+    "{party.request.sender.first_name} took it for {party.request.topic}{permission}."
+  })
+
+  "There is only one {@resource.label}. {claims.join(" ")} {aftermath(@resource)}"
+}
+
+// Who decided, as in "Otto, approved in box 2".
+pub fn byline(outcome: Outcome) -> Text {
+  how = match (outcome.fate, outcome.is_approved) {
+    (:answered(box, _), true) => "approved in box {box + 1}"
+    (:answered(box, _), false) => "refused in box {box + 1}"
+    (:fell, true) => "went ahead unanswered"
+    (:fell, false) => "gave up unanswered"
+  }
+
+  "{outcome.request.sender.first_name}, {how}"
+}
+
+table collision(resource: Resource) -> Str {
+  :vat    => "end up in same vat"
+  :van    => "leave in same van"
+  :oven   => "go into same oven"
+  :ladder => "meet halfway up ladder"
+  :yard   => "collide in yard"
+}
+
+table aftermath(resource: Resource) -> Str {
+  :vat    => "The mixture has since set, and a man is coming with a drill."
+  :van    => "It was last seen circling the roundabout, signaling both ways."
+  :oven   => "The fire brigade called the smell “confusing.”"
+  :ladder => "Nobody would climb down first, and sandwiches are being thrown up to them."
+  :yard   => "The standoff lasted until dusk, and was won by a goose."
+}

@@ -1,0 +1,46 @@
+import ../rules/shift { BoxId, spacing }
+import ../rules/stamp { Stamp }
+import ../rules/week { Weekday }
+
+fn played(number: Int, weekday: Weekday, boxes: [BoxId?], stamps: [Stamp]) -> Day {
+  requests = week.deal(number, weekday)
+  var today = Day { requests, fed_up: [], shift: shift.Shift(requests.size) }
+  for ticket, choice in boxes {
+    if choice is some(box) { _ = today.shift.pack(ticket, box) }
+    today.shift.advance(spacing)
+  }
+
+  today.shift.advance(60_000)
+  for box, given in stamps { _ = today.shift.seal(box, given) }
+  today
+}
+
+test "the newsletter reports each request once, and every clash that there should be" (
+  number: u16,
+  boxes: [BoxId?; 14],
+  stamps: [Stamp; 3],
+) {
+  friday = played(number, :friday, boxes, stamps)
+  paper = of(friday)
+  reported = paper.clashes.flat_map(clash => clash.parties) + paper.happened + paper.shelved
+  expect reported.map(it => it.ticket).sorted() == List.filled_by(14, ticket => ticket)
+  expect paper.clashes.sum(clash => clash.crates()) + paper.happened.sum(it => it.crates())
+    == friday.crates()
+
+  for resource in Resource.all {
+    users = reported.count(it => it.is_approved and it.request.needs == resource)
+    expect paper.clashes.any(clash => clash.resource == resource) == (users > 1)
+  }
+}
+
+test "the headline has the best news and the worst" {
+  no = Stamp { answer: :no, reason: :money }
+  expect of(played(1, :monday, [], [])).headline()
+    == "Joy over the salted caramel, inquiry into the milk race"
+  expect of(played(1, :monday, [0, none, 0, 0, 0], [no])).headline()
+    == "Three cheers for the pipe repair"
+  expect of(played(1, :monday, [0, 0, 0, none, none, 1, 1], [no, no])).headline()
+    == "Questions asked about the kippers"
+  expect of(played(1, :monday, [0, 0, 0, 0, 1, 1, 1], [no, no])).headline()
+    == "Nothing happens at chocolate factory"
+}
