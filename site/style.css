@@ -38,6 +38,20 @@ main {
 .gain { color: var(--yes) }
 .loss { color: var(--no) }
 
+/* The button that moves the game on. */
+.brass {
+  height: auto;
+  padding: .55em 1.4em;
+  border: 2px solid var(--ink);
+  border-radius: .5em;
+  background: var(--gold);
+  box-shadow: 0 .2em 0 var(--ink);
+  color: var(--ink);
+  font: 700 1.2em var(--font-heading);
+}
+.brass:hover { background: #ffd772 }
+.brass:active { translate: 0 .2em; box-shadow: none }
+
 h1, h2, h3, p { margin: 0 }
 
 @media (prefers-reduced-motion: reduce) {

@@ -2,10 +2,17 @@ import ./game
 import ./views/belt { Belt }
 import ./views/bench { Bench }
 import ./views/briefing { Briefing }
+import ./views/newsletter { Newsletter }
 
 view Page() {
   <main class="light">
-    <Belt/>
-    if game.phase == :briefing { <Briefing/> } else { <Bench/> }
+    match game.phase {
+      :briefing | :working => {
+        <Belt/>
+        if game.phase == :briefing { <Briefing/> } else { <Bench/> }
+      }
+      :newsletter => <Newsletter/>
+      :review => <p>"That’s the end of the week."</p>
+    }
   </main>
 }

@@ -5,17 +5,17 @@ import ./rules/stamp { Stamp }
 import ./rules/week { Week, Weekday }
 import ./rules/worker { Worker }
 
-pub type Phase = briefing | working
+pub type Phase = briefing | working | newsletter | review
 
 // The first three requests are out before the belt starts, so there's something to read.
 const head_start = 2600
 
 pub var week = Week(1)
+pub var weekday = Weekday.monday
 pub var day = morning_of(Week(1))
 pub var phase = Phase.briefing
 var cursor = 0
 
-pub live weekday = @week.weekday() else Weekday.friday
 pub live moods = Map.of(Worker.all, worker => (worker, @week.mood_of(worker)))
 pub live riding = @day.shift.tickets_at(:belt).filter(ticket => @day.shift.is_riding(ticket))
 pub live still_to_come = @day.shift.tickets_at(:belt).size - @riding.size
@@ -56,6 +56,22 @@ pub fn unpack(ticket: Int) {
 }
 
 pub fn seal(box: BoxId, given: Stamp) { _ = @day.shift.seal(box, given) }
+
+pub fn open_newsletter() {
+  if @phase == :working and @week.finish_day(@day.shift) { @phase = :newsletter }
+}
+
+pub fn turn_page() {
+  next = @week.weekday() else {
+    @phase = :review
+    return
+  }
+
+  @weekday = next
+  @day = morning_of(@week)
+  @cursor = 0
+  @phase = :briefing
+}
 
 task run_belt {
   run while @is_belt_running

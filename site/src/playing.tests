@@ -9,7 +9,7 @@
 //   Greta  the kippers         whim   pro tradition  con taste      oven    -3  headstrong
 //   Inés   the love notes      whim   pro tradition  con money              +2
 //   Jun    the slicer lesson   chore  pro safety     con money              +3  headstrong
-import test_tabs { BrowserTab, css, open_tab }
+import test_tabs { BrowserTab, css, open_tab, wait }
 
 // A tab whose belt has just been started.
 pub fn at_work() -> BrowserTab {
@@ -36,4 +36,34 @@ pub fn senders_in(tab: BrowserTab, box: Int) -> List<Text> { tab.texts(css("#box
 pub fn stamp(tab: BrowserTab, box: Int, answer: Str, reason: Str) {
   tab.click(css("#box-{box} .reasons button", text: reason))
   tab.click(css("#box-{box} .rubber.{answer}"))
+}
+
+// Box 1 approves Priya and Otto for safety, and box 2 refuses Dot and Greta for taste. Yuki, Inés
+// and Jun fall off. That makes 16 crates, and changes morale by 0.
+pub fn play_monday(tab: BrowserTab) {
+  pack(tab, "Priya", 1)
+  pack(tab, "Otto", 1)
+  pack(tab, "Dot", 2)
+  stamp(tab, 1, "yes", "Safety")
+  wait(11s)
+  pack(tab, "Greta", 2)
+  stamp(tab, 2, "no", "Taste")
+  read_newsletter(tab)
+}
+
+// Lets the rest of the day's requests fall.
+pub fn read_newsletter(tab: BrowserTab) {
+  wait(80s)
+  tab.click("Read the newsletter")
+}
+
+// Ignores every request from today until that day, and starts its belt.
+pub fn skip_to(tab: BrowserTab, weekday: Str) {
+  loop {
+    read_newsletter(tab)
+    has_arrived = tab.is_visible("On to {weekday}")
+    tab.click(css(".newsletter footer button"))
+    tab.click("Start the belt")
+    if has_arrived { return }
+  }
 }

@@ -74,6 +74,10 @@
   animation: fall .55s cubic-bezier(.5, 0, .9, .6);
 }
 
+.closing { position: absolute; top: 2.8em; left: 50%; translate: -50%; display: grid; justify-items: center; gap: .5em; width: max-content; max-width: 92%; padding: 1em 2em 1.2em; border: 2px solid; border-radius: .7em; background: var(--paper); box-shadow: 0 .4em 0 #0003; text-align: center; animation: hang .4s }
+.closing p { font: 700 1.7em var(--font-heading) }
+
+@keyframes hang { from { top: -8em } }
 @keyframes teeter { from { rotate: -5deg } to { rotate: 6deg } }
 @keyframes fall { from { right: calc(var(--end) - 1.5em); bottom: 6.3em; scale: 1.7; rotate: 0deg } 40% { right: calc(var(--end) - 4em); bottom: 5em } }
 @keyframes appear { from { opacity: 0; translate: 0 .6em } }

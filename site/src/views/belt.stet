@@ -17,6 +17,7 @@ pub view Belt() {
     </div>
     <div class="boss"><scenery.Manager strain={game.riding.size}/></div>
     <Floor/>
+    if game.phase == :working and not game.is_belt_running { <ClosingTime/> }
   </section>
 }
 
@@ -70,6 +71,20 @@ view Floor() {
       >
         <Chocolate request={game.day.requests[ticket]}/>
       </span>
+    }
+  </div>
+}
+
+view ClosingTime() {
+  <div class="closing" role="status">
+    if game.day.shift.is_over() {
+      <p>"That’s {game.weekday.label} done."</p>
+      <button class="brass" autofocus on.click={game.open_newsletter()}>
+        "Read the newsletter"
+      </button>
+    } else {
+      <p>"The belt has stopped."</p>
+      "Give each packed box a reason and a stamp. There’s no hurry now."
     }
   </div>
 }

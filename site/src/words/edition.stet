@@ -52,11 +52,11 @@ fn Clash.headline(self) -> Text {
 
 pub fn Clash.story(self) -> Text {
   claims = @parties.map(party => {
-    permission = if party.fate == :fell { ", without waiting to be told" } else { "" }
-    "{party.request.sender.first_name} took it for {party.request.topic}{permission}."
+    got = if party.fate == :fell { "just took" } else { "was promised" }
+    "{party.request.sender.first_name} {got} it for {party.request.topic}."
   })
 
-  "There is only one {@resource.label}. {claims.join(" ")} {aftermath(@resource)}"
+  "{claims.join(" ")} {aftermath(@resource)}"
 }
 
 // Who decided, as in "Otto, approved in box 2".

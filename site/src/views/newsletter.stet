@@ -1,0 +1,133 @@
+// The factory's newsletter, which reports how the day went.
+import ../game
+import ../rules/day { Outcome }
+import ../rules/shift { BoxId, box_count }
+import ../words/edition { Edition, byline }
+import ../words/phrases { capitalized, signed }
+import ../words/remarks
+import ./chocolate { Chocolate }
+import ./portrait { Portrait }
+import ./stamping { Imprint }
+
+pub view Newsletter() {
+  live paper = edition.of(game.day)
+
+  <article class="newsletter">
+    <header>
+      <h2 tabindex="-1" autofocus>"The Daily Wrapper"</h2>
+      <p class="dateline">
+        <span>"{game.weekday.label} evening, week {game.week.number}"</span>
+        <span>"All the news that fits in a box"</span>
+        <span>"Price: one nougat"</span>
+      </p>
+    </header>
+    <FrontPage paper={@paper}/>
+    <div class="pages">
+      <Results paper={@paper}/>
+      <Gossip/>
+    </div>
+    <footer>
+      <button class="brass" on.click={game.turn_page()}>
+        if game.week.weekday() is some(next) { "On to {next.label}" } else { "Face the board" }
+      </button>
+    </footer>
+  </article>
+}
+
+view FrontPage(paper: Edition) {
+  <div class="front">
+    <div class="photo" aria-hidden="true">
+      for outcome in paper.pictured() key outcome.ticket {
+        <span>
+          <Portrait
+            worker={outcome.request.sender}
+            mood={if outcome.crates() > 0 { 4 } else { -4 }}
+          />
+          <Chocolate request={outcome.request}/>
+        </span>
+      }
+      if paper.pictured().is_empty() { <i>"The scene today"</i> }
+    </div>
+    <h3 class="headline">{paper.headline()}</h3>
+    <dl class="totals">
+      <div><dt>"Crates today"</dt><dd><Change amount={game.day.crates()}/></dd></div>
+      <div><dt>"Morale today"</dt><dd><Change amount={game.day.mood()}/></dd></div>
+    </dl>
+  </div>
+}
+
+view Results(paper: Edition) {
+  <section class="results">
+    <h3>"What happened" <small>"Crates"</small></h3>
+    for clash in paper.clashes key clash.resource {
+      <div class="item clash">
+        <p><b>"Clash over the {clash.resource.label}. "</b>{clash.story()}</p>
+        <Change amount={clash.crates()}/>
+      </div>
+    }
+    for outcome in paper.happened key outcome.ticket {
+      <div class="item story">
+        <Chocolate request={outcome.request}/>
+        <p>
+          <b>"{capitalized(outcome.request.topic)}. "</b>
+          {outcome.request.story} <small>{byline(outcome)}</small>
+        </p>
+        <Change amount={outcome.crates()}/>
+      </div>
+    }
+    if paper.pictured().is_empty() {
+      <p class="item">"Nothing at all. The day passed off peacefully."</p>
+    }
+    if not paper.shelved.is_empty() { <h3>"What didn’t"</h3> }
+    for outcome in paper.shelved key outcome.ticket {
+      crates = outcome.request.crates
+      <p class="item shelved">
+        <span>
+          <b>{capitalized(outcome.request.topic)}</b>
+          " would have {if crates > 0 { "made" } else { "cost" }} {crates.abs()} crates."
+          <small>{byline(outcome)}</small>
+        </span>
+      </p>
+    }
+  </section>
+}
+
+view Gossip() {
+  live ignored = game.day.outcomes().filter(outcome => outcome.fate == :fell)
+
+  <section class="gossip">
+    <h3>"Overheard in the canteen" <small>"Morale"</small></h3>
+    for box in 0..box_count { <BoxMates box={box}/> }
+    if not @ignored.is_empty() { <h4>"Off the end of the belt"</h4> }
+    for outcome in @ignored key outcome.ticket { <Quote outcome={outcome}/> }
+  </section>
+}
+
+view BoxMates(box: BoxId) {
+  given = game.day.shift.stamps[box] else return
+
+  <div class="box-heading"><h4>"Box {box + 1}"</h4><Imprint given={given}/></div>
+  for outcome in game.day.outcomes() key outcome.ticket {
+    if outcome.fate == :answered(box, given) { <Quote outcome={outcome}/> }
+  }
+}
+
+view Quote(outcome: Outcome) {
+  live said =
+    [remarks.about_reason(outcome), remarks.about_company(game.day, outcome)].filter_map(it => it)
+
+  <div class="item quote">
+    <Portrait worker={outcome.request.sender} mood={outcome.mood()}/>
+    <p>
+      if not @said.is_empty() { <q>{@said.join(" ")}</q> }
+      <small>
+        "{outcome.request.sender.first_name}, {outcome.request.sender.job}: {remarks.feelings(outcome)}"
+      </small>
+    </p>
+    <Change amount={outcome.mood()}/>
+  </div>
+}
+
+view Change(amount: Int) {
+  <b class="change" class.gain={amount > 0} class.loss={amount < 0}>{signed(amount)}</b>
+}

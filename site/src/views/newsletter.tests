@@ -1,0 +1,73 @@
+import test_tabs { css, wait }
+import ../playing { at_work, on_belt, pack, play_monday, read_newsletter, skip_to, stamp }
+
+with test_tabs
+
+test "the newsletter reports every request, and its figures add up" {
+  tab = at_work()
+  play_monday(tab)
+  expect tab.texts(css(".headline")) == ["Three cheers for the salted caramel"]
+  expect tab.texts(css(".story small"))
+    == ["Priya, approved in box 1", "Otto, approved in box 1", "Jun, went ahead unanswered"]
+  expect tab.texts(css(".story .change")) == ["+9", "+4", "+3"]
+  expect tab.texts(css(".shelved")) == [
+    "The milk race would have cost 3 crates. Dot, refused in box 2",
+    "The rabbit mold would have made 3 crates. Yuki, gave up unanswered",
+    "The kippers would have cost 3 crates. Greta, refused in box 2",
+    "The love notes would have made 2 crates. Inés, gave up unanswered",
+  ]
+  expect tab.texts(css(".imprint")) == ["YES It’s safer", "NO It’d spoil the taste"]
+  expect tab.texts(css(".quote small")) == [
+    "Priya, food chemist: irrelevant reason",
+    "Otto, boilerman: good reason, inspired",
+    "Dot, van driver: irrelevant reason",
+    "Greta, roaster: good reason",
+    "Yuki, mold maker: ignored",
+    "Inés, wrapper: ignored",
+    "Jun, apprentice: ignored",
+  ]
+  expect tab.texts(css(".quote .change")) == ["0", "+4", "−2", "+1", "−1", "−1", "−1"]
+  expect tab.texts(css(".totals dd")) == ["+16", "0"]
+}
+
+test "there's no newsletter until the last packed box is stamped" {
+  tab = at_work()
+  pack(tab, "Priya", 3)
+  wait(2m)
+  expect tab.is_visible("The belt has stopped.") and not tab.is_visible("Read the newsletter")
+  stamp(tab, 3, "yes", "Taste")
+  expect tab.is_focused("Read the newsletter")
+}
+
+test "the next day has new requests and empty boxes" {
+  tab = at_work()
+  play_monday(tab)
+  tab.click("On to Tuesday")
+  expect on_belt(tab) == ["Priya", "Cedric", "Nigel"] and tab.count(css(".fallen")) == 0
+  tab.click("Start the belt")
+  expect tab.count(css(".gap")) == 12
+}
+
+// On Wednesday, Greta's fast roast (-5), Jun's pretzel bar (+3) and Priya's popping candy (-4) all
+// need the oven. Priya is headstrong.
+test "everyone who's approved for the oven clashes, and the manager is warned" {
+  tab = at_work()
+  skip_to(tab, "Wednesday")
+  wait(13s)
+  pack(tab, "Greta", 1)
+  expect tab.count(css(".clash")) == 0 and tab.count(css(".taken")) == 0
+  stamp(tab, 1, "yes", "Money")
+  expect tab.texts(css(".rider .taken")) == ["oven taken"]
+  pack(tab, "Jun", 2)
+  expect tab.texts(css(".clash")) == ["Clash: the oven"]
+  stamp(tab, 2, "yes", "Taste")
+  expect tab.texts(css(".feelings"))
+    == ["Greta good reason, in a clash", "Jun good reason, in a clash"]
+
+  read_newsletter(tab)
+  expect tab.texts(css(".headline"))
+    == ["The fast roast, the pretzel bar and the ton of popping candy go into same oven"]
+  expect tab.has_text(css(".clash"), "Jun was promised it for the pretzel bar. Priya just took it")
+  expect tab.texts(css(".clash .change")) == ["−15"]
+  expect tab.texts(css(".quote .change"))[..2] == ["+1", "+1"]
+}
