@@ -113,13 +113,14 @@ view BoxMates(box: BoxId) {
 }
 
 view Quote(outcome: Outcome) {
-  live said =
-    [remarks.about_reason(outcome), remarks.about_company(game.day, outcome)].filter_map(it => it)
+  live aside = remarks.about_company(game.day, outcome)
 
   <div class="item quote">
     <Portrait worker={outcome.request.sender} mood={outcome.mood()}/>
     <p>
-      if not @said.is_empty() { <q>{@said.join(" ")}</q> }
+      <q>
+        {remarks.about_answer(outcome)} if @aside is some(aside) { " {aside}" }
+      </q>
       <small>
         "{outcome.request.sender.first_name}, {outcome.request.sender.job}: {remarks.feelings(outcome)}"
       </small>

@@ -73,7 +73,7 @@ view Reply(outcome: Outcome) {
       <span class="feelings">
         <b>{outcome.request.sender.first_name}</b>" {remarks.feelings(outcome)}"
       </span>
-      <q>{remarks.foremost(game.day, outcome) else ""}</q>
+      <q>{remarks.foremost(game.day, outcome)}</q>
     </span>
     <b class="change" class.gain={outcome.mood() > 0} class.loss={outcome.mood() < 0}>
       {signed(outcome.mood())}

@@ -1,0 +1,72 @@
+// Each worker's own way of putting things. A % stands for the topic of a box mate's request.
+import ../rules/worker { Worker }
+
+// After a yes, for a good reason.
+pub table delighted(worker: Worker) -> Str {
+  :mabel  => "Nine managers I’ve had, and this one can read."
+  :otto   => "Right answer, right reason. Hmph. Good."
+  :priya  => "Correct, and with the working shown."
+  :cedric => "It all adds up. I may frame the lid."
+  :dot    => "Green light! Knew you’d see it my way."
+  :femi   => "Properly reasoned. I feel wonderfully secure."
+  :greta  => "Just my thinking. I’m quite warm about it."
+  :hugo   => "A crisp yes, with a well-rounded reason."
+  :ines   => "Oh! They actually unwrapped it and read it."
+  :jun    => "Yes? For the reason I said? No way!"
+  :walter => "The Founder would have said the same."
+  :lola   => "Darling, you get me."
+  :nigel  => "Well, that’s made my night."
+  :yuki   => "That answer fits exactly. No seam at all."
+}
+
+// After a no, for a good reason.
+pub table persuaded(worker: Worker) -> Str {
+  :mabel  => "Well, you’re not wrong, dear."
+  :otto   => "Fair. I’d have said no to me too."
+  :priya  => "A sound objection. I withdraw the paper."
+  :cedric => "I’ve checked your reasoning twice. Alas."
+  :dot    => "Fair enough. Reversing out."
+  :femi   => "A well-signposted no. Thank you."
+  :greta  => "True. I’ll let that one cool."
+  :hugo   => "Bitter, but balanced. I accept it."
+  :ines   => "That’s a no, but very nicely put."
+  :jun    => "Oh. Yeah. I hadn’t thought of that."
+  :walter => "They said the same in 1931, and rightly."
+  :lola   => "Honest feedback! How thrilling."
+  :nigel  => "It did seem better at four in the morning."
+  :yuki   => "Yes, I see the crack in it now."
+}
+
+pub table offended(worker: Worker) -> Str {
+  :mabel  => "Forty years here, and I’m filed with %."
+  :otto   => "Boxed with %. I need to go and hit a pipe."
+  :priya  => "I have a doctorate, and I was put with %."
+  :cedric => "I see I’ve been entered in the same column as %."
+  :dot    => "In with %? I’ll be in the van, sulking."
+  :femi   => "Being boxed with % is going in the accident book."
+  :greta  => "Next to %! I am quietly smoldering."
+  :hugo   => "One does not pair my work with %."
+  :ines   => "I wrapped it so nicely, and it went in with %."
+  :jun    => "I was serious for once, and I got put with %."
+  :walter => "History will record that I was shelved with %."
+  :lola   => "I can’t be seen in a box with %."
+  :nigel  => "I’ll be up all night about %. More than usual."
+  :yuki   => "So I’m from the same mold as %. I see."
+}
+
+pub table inspired(worker: Worker) -> Str {
+  :mabel  => "In with %! I feel sixty again."
+  :otto   => "Hearing about % has got my steam up."
+  :priya  => "Since reading about %, I’ve filled two notebooks."
+  :cedric => "After %, I may try a colored pen."
+  :dot    => "Riding with %! I’m taking the fast road home."
+  :femi   => "Thinking about %, I very nearly ran."
+  :greta  => "Sharing with % has lit a fire under me."
+  :hugo   => "Ah, %. Bold, with a long finish. I am moved."
+  :ines   => "I keep thinking about %, and tying bigger bows."
+  :jun    => "Same box as %! I’ve told my mom."
+  :walter => "To think that I was there, in the box, with %."
+  :lola   => "Me and %? Darling, that’s a campaign."
+  :nigel  => "I lay awake all day dreaming of %."
+  :yuki   => "After %, I see shapes in everything."
+}
