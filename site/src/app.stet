@@ -3,9 +3,11 @@ import ./views/belt { Belt }
 import ./views/bench { Bench }
 import ./views/briefing { Briefing }
 import ./views/newsletter { Newsletter }
+import ./views/top_bar { TopBar }
 
 view Page() {
   <main class="light">
+    <TopBar/>
     match game.phase {
       :briefing | :working => {
         <Belt/>

@@ -2,21 +2,24 @@
 import ./rules/day { Day }
 import ./rules/shift { BoxId, spacing }
 import ./rules/stamp { Stamp }
-import ./rules/week { Week, Weekday }
+import ./rules/week { Pace, Week, Weekday }
 import ./rules/worker { Worker }
 
 pub type Phase = briefing | working | newsletter | review
 
 // The first three requests are out before the belt starts, so there's something to read.
-const head_start = 2600
+const head_start = 2950
 
 pub var week = Week(1)
 pub var weekday = Weekday.monday
 pub var day = morning_of(Week(1))
 pub var phase = Phase.briefing
+pub var pace = Pace.brisk
 var cursor = 0
 
-pub live moods = Map.of(Worker.all, worker => (worker, @week.mood_of(worker)))
+pub live quota = @week.quota()
+live steps_per_ms = F64(spacing) / (F64(@weekday.gap.ms()) * @pace.stretch)
+live moods = Map.of(Worker.all, worker => (worker, @week.mood_of(worker)))
 pub live riding = @day.shift.tickets_at(:belt).filter(ticket => @day.shift.is_riding(ticket))
 pub live still_to_come = @day.shift.tickets_at(:belt).size - @riding.size
 pub live is_belt_running = @phase == :working and @day.shift.places.has(:belt)
@@ -34,8 +37,10 @@ fn morning_of(current: Week) -> Day {
   next
 }
 
-// How a worker felt when today began.
+// How a worker feels after the days that have been in the newsletter.
 pub fn mood_of(worker: Worker) -> Int { @moods.get(worker) else panic("everyone has a mood") }
+
+pub fn set_pace(choice: Pace) { @pace = choice }
 
 pub fn start_belt() { @phase = :working }
 
@@ -82,7 +87,7 @@ task run_belt {
     now = await Window.next_frame()
 
     // A hidden tab gets no frames, so a long gap counts as a short one.
-    steps_owed += min(now - last_frame, 250.0) * F64(spacing) / F64(@weekday.gap.ms())
+    steps_owed += min(now - last_frame, 250.0) * @steps_per_ms
     last_frame = now
     steps = steps_owed.floor()
     steps_owed -= steps

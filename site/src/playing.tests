@@ -1,6 +1,6 @@
 // Steps that the page tests share.
 //
-// Week 1's Monday brings these, seven seconds apart. The first is 2.6 gaps along a belt of 5.
+// Week 1's Monday brings these, seven seconds apart. The first is 2.95 gaps along a belt of 5.
 //
 //   Priya  the salted caramel  grand  pro taste      con tradition  vat     +9  headstrong
 //   Otto   the pipe repair     chore  pro safety     con money      ladder  +4  headstrong

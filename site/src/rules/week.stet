@@ -15,6 +15,13 @@ pub table Weekday | label: Str  | request_count: Size | gap: Duration {
   friday          | "Friday"    | 14                  | 3s
 }
 
+// The player's choice of pace stretches or shrinks the gaps.
+pub table Pace | label: Str | stretch: F64 {
+  gentle       | "Gentle"   | 2.0
+  brisk        | "Brisk"    | 1.0
+  frantic      | "Frantic"  | 0.6
+}
+
 // A worker whose mood has sunk this low stops waiting for permission.
 pub const fed_up_mood = -3
 

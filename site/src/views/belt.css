@@ -1,4 +1,4 @@
-.factory { --end: 13em; position: relative; height: 20.5em; overflow: clip; user-select: none }
+.factory { --end: 13em; position: relative; height: 20.9em; border-bottom: .4em solid #8a5636; overflow: clip; user-select: none }
 .lane { position: absolute; inset: 0 var(--end) 3.6em 0; container-type: inline-size }
 .track { position: absolute; inset: auto -1em 0 0 }
 

@@ -17,7 +17,7 @@ test "a request falls off the end, and its sender does as the tag said" {
   tab = open_tab("/")
   tab.set_frame_rate(10)
   tab.click("Start the belt")
-  wait(16s)
+  wait(13s)
   expect tab.count(css(".fallen")) == 0
   expect tab.texts(css(".rider .from b")) == ["Priya", "Otto", "Dot", "Yuki", "Greta"]
   expect tab.texts(css(".rider .temper"))[2..4] == ["If ignored: does it", "If ignored: drops it"]

@@ -3,7 +3,6 @@
   grid-template-columns: repeat(3, minmax(0, 1fr));
   gap: 1.3em;
   padding: 1em 1.3em;
-  border-top: .5em solid #8a5636;
 }
 
 .box {

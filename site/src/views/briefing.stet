@@ -1,9 +1,73 @@
 // The memo that lies on the bench before each day's belt starts.
 import ../game
+import ../rules/shift { box_count, box_size }
+import ../rules/week { Pace, Weekday }
+import ../words/phrases { listed }
+import ./staff { Staff }
 
 pub view Briefing() {
   <section class="memo" aria-label="Memo">
-    <h2>"Welcome to Pemberton’s Chocolates. You’re the manager."</h2>
-    <button class="brass" autofocus on.click={game.start_belt()}>"Start the belt"</button>
+    <div class="message">
+      <p class="letterhead">"Pemberton’s Chocolates · Memo from the board"</p>
+      <h2>{greeting(game.weekday)}</h2>
+      if game.weekday == :monday { <Induction/> } else { <Update/> }
+    </div>
+    <div class="orders">
+      <p><b>"{game.day.requests.size} requests."</b><b>"{box_count} boxes of {box_size}."</b></p>
+      <p class="goal">"By Friday, make {game.quota} crates and keep morale at 0 or better."</p>
+      <div class="paces" role="group" aria-label="Belt speed">
+        for pace in Pace.all {
+          <button class="plain" aria-pressed={game.pace == pace} on.click={game.set_pace(pace)}>
+            {pace.label}
+          </button>
+        }
+      </div>
+      <button class="brass" autofocus on.click={game.start_belt()}>"Start the belt"</button>
+    </div>
   </section>
+}
+
+view Induction() {
+  <ol class="steps">
+    <li>
+      <b>"Pack"</b>
+      "Choose a request, then a box. Some ideas make crates of chocolate, and some are disasters. Use your head."
+    </li>
+    <li>
+      <b>"Stamp"</b>
+      "A box gets one answer and one reason. People like a yes for their request’s pro, or a no for its con."
+    </li>
+    <li>
+      <b>"Face the press"</b>
+      "Whatever falls off is decided by its sender. Box mates compare notes. It’s all in tonight’s newsletter."
+    </li>
+  </ol>
+  <p class="postscript">
+    "P.S. We own one vat, one van, one oven, one ladder and one yard. Do not promise any of them twice."
+  </p>
+}
+
+view Update() {
+  live fed_up = listed(game.day.fed_up.map(worker => "{worker.first_name}"))
+
+  <p class="advice">{advice(game.weekday)}</p>
+  <Staff/>
+  if not @fed_up.is_empty() {
+    <p class="postscript">"Fed up, and will go ahead if ignored: {@fed_up}."</p>
+  }
+}
+
+table greeting(weekday: Weekday) -> Str {
+  :monday    => "Congratulations. You’re the new manager."
+  :tuesday   => "Word has got round that you answer things."
+  :wednesday => "Otto has oiled the belt."
+  :thursday  => "We’ve installed a second suggestion slot."
+  :friday    => "The board meets tonight."
+}
+
+table advice(weekday: Weekday) -> Str {
+  :tuesday   => "Mind the company. A grand plan inspires its box mates, but a whim offends anyone with a serious request."
+  :wednesday => "A request that goes ahead unanswered still takes its vat or its van, and can clash with one that you approved."
+  :thursday  => "Short of room? A good idea from someone who’ll do it anyway needs no box. It costs only a little goodwill."
+  else       => "There are more requests today than places to put them. Choose what to drop."
 }

@@ -1,0 +1,53 @@
+import test_tabs { css, open_tab, wait }
+import ../playing { at_work, pack, play_monday, read_newsletter, stamp }
+
+with test_tabs
+
+// Week 1's good requests add up to 110 crates, of which the board wants 40%.
+test "the memo and the top bar give the goal and the standing" {
+  tab = open_tab("/")
+  tab.set_frame_rate(5)
+  expect tab.texts(css(".orders b")) == ["7 requests.", "3 boxes of 4."]
+  expect tab.is_visible("By Friday, make 44 crates and keep morale at 0 or better.")
+  expect tab.texts(css(".standing")) == ["Crates 0 of 44", "Morale 0"]
+  tab.click("Start the belt")
+  play_monday(tab)
+  tab.click("On to Tuesday")
+  expect tab.texts(css(".standing")) == ["Crates 16 of 44", "Morale 0"]
+  expect tab.texts(css("[aria-current=date]")) == ["Tue"]
+  expect tab.texts(css(".staff li")).filter(text => not text.ends_with(" 0"))
+    == ["Otto +4", "Dot −2", "Greta +1", "Inés −1", "Jun −1", "Yuki −1"]
+
+  // Of Tuesday's nine, these go ahead: -8 +7 +4 -6 +3 +4.
+  tab.click("Start the belt")
+  read_newsletter(tab)
+  expect tab.texts(css(".standing")) == ["Crates 20 of 44", "Morale −9"]
+}
+
+test "someone who's fed up is named in the memo, and stops waiting for an answer" {
+  tab = at_work()
+  wait(4s)
+  pack(tab, "Yuki", 1)
+  stamp(tab, 1, "no", "Money")
+  read_newsletter(tab)
+  tab.click("On to Tuesday")
+  expect tab.is_visible("Fed up, and will go ahead if ignored: Yuki.")
+  tab.click("Start the belt")
+  read_newsletter(tab)
+  tab.click("On to Wednesday")
+  expect tab.texts(css(".rider .from b"))[1] == "Yuki"
+  expect tab.texts(css(".rider .temper"))
+    == ["If ignored: does it", "If ignored: does it", "If ignored: drops it"]
+}
+
+test "the pace sets how soon the first request falls" {
+  (pace, time) = each(("Gentle", 28_700ms), ("Brisk", 14_350ms), ("Frantic", 8610ms))
+  tab = open_tab("/")
+  tab.set_frame_rate(10)
+  tab.click(pace)
+  tab.click("Start the belt")
+  wait(time - 300ms)
+  expect tab.count(css(".fallen")) == 0
+  wait(600ms)
+  expect tab.count(css(".fallen")) == 1
+}

@@ -1,0 +1,30 @@
+// The bar along the top, with the week's standing.
+import ../game
+import ../rules/week { Weekday }
+import ../words/phrases { figure, signed }
+
+pub view TopBar() {
+  live crates = game.week.crates()
+  live morale = game.week.morale()
+
+  <header class="top-bar">
+    <h1>"One Answer " <i>"per"</i> " Box"</h1>
+    <ol class="days" aria-label="Week {game.week.number}">
+      for weekday in Weekday.all {
+        <li
+          class.past={Int(weekday) < Int(game.weekday)}
+          aria-current={if weekday == game.weekday { "date" } else { "false" }}
+        >
+          {weekday.label[..3]}
+        </li>
+      }
+    </ol>
+    <p class="standing" class.short={@crates < game.quota}>
+      "Crates " <b>{figure(@crates)}</b> " of {game.quota}"
+      <span class="meter">
+        <span style.width="{(100 * @crates / game.quota).clamp(0, 100)}%"></span>
+      </span>
+    </p>
+    <p class="standing" class.short={@morale < 0}>"Morale " <b>{signed(@morale)}</b></p>
+  </header>
+}
