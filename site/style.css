@@ -35,8 +35,7 @@ main {
   font-size: clamp(12px, min(1.17vw, 2.1vh), 22px);
 }
 
-.gain { color: var(--yes) }
-.loss { color: var(--no) }
+.letterhead { color: var(--wine); font-size: .8em; font-weight: 700; letter-spacing: .14em; text-transform: uppercase }
 
 /* The button that moves the game on. */
 .brass {

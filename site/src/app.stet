@@ -3,6 +3,7 @@ import ./views/belt { Belt }
 import ./views/bench { Bench }
 import ./views/briefing { Briefing }
 import ./views/newsletter { Newsletter }
+import ./views/review { Review }
 import ./views/top_bar { TopBar }
 
 view Page() {
@@ -14,7 +15,7 @@ view Page() {
         if game.phase == :briefing { <Briefing/> } else { <Bench/> }
       }
       :newsletter => <Newsletter/>
-      :review => <p>"That’s the end of the week."</p>
+      :review => <Review/>
     }
   </main>
 }

@@ -66,16 +66,21 @@ pub fn open_newsletter() {
   if @phase == :working and @week.finish_day(@day.shift) { @phase = :newsletter }
 }
 
+// Goes on to the next morning, or after Friday to the board's verdict.
 pub fn turn_page() {
-  next = @week.weekday() else {
+  @weekday = @week.weekday() else {
     @phase = :review
     return
   }
 
-  @weekday = next
   @day = morning_of(@week)
   @cursor = 0
   @phase = :briefing
+}
+
+pub fn start_week(number: Int) {
+  @week = Week(number)
+  turn_page()
 }
 
 task run_belt {

@@ -11,7 +11,6 @@
 }
 
 .message { flex: 1; display: grid; grid-template-columns: minmax(0, 1fr); align-content: start; gap: .7em }
-.letterhead { color: var(--wine); font-size: .8em; font-weight: 700; letter-spacing: .14em; text-transform: uppercase }
 h2 { font: 700 2.2em/1.05 var(--font-heading) }
 .advice { font-size: 1.05em }
 .postscript { font: italic 1.1em var(--font-heading) }

@@ -39,9 +39,8 @@ section h3 { display: flex; align-items: baseline; justify-content: space-betwee
 section h3:not(:first-child) { margin-top: 1em }
 h4 { margin: .7em 0 .2em; font: 900 1.05em var(--font-heading) }
 small { display: block; color: var(--faded); font: .78rem/1.4 var(--font-sans) }
-.item { display: flex; align-items: center; gap: .7em; padding: .4em 0; border-bottom: 1px dotted #a8957a; --chocolate: 3em; --portrait: 2.7em }
+.item { display: flex; align-items: center; gap: .7em; padding: .4em 0; border-bottom: 1px dotted #a8957a; --change: 1.2em; --chocolate: 3em; --portrait: 2.7em }
 .item p { flex: 1 }
-.item .change { font-size: 1.2em }
 .clash { margin: .5em 0; padding: .6em .7em; border: 2px solid var(--no); background: #f9e0cf }
 .quote q { font-style: italic }
 .box-heading { display: flex; align-items: baseline; gap: 1em }

@@ -3,8 +3,9 @@ import ../game
 import ../rules/day { Outcome }
 import ../rules/shift { BoxId, box_count }
 import ../words/edition { Edition, byline }
-import ../words/phrases { capitalized, signed }
+import ../words/phrases { capitalized }
 import ../words/remarks
+import ./change { Change }
 import ./chocolate { Chocolate }
 import ./portrait { Portrait }
 import ./stamping { Imprint }
@@ -127,8 +128,4 @@ view Quote(outcome: Outcome) {
     </p>
     <Change amount={outcome.mood()}/>
   </div>
-}
-
-view Change(amount: Int) {
-  <b class="change" class.gain={amount > 0} class.loss={amount < 0}>{signed(amount)}</b>
 }

@@ -1,7 +1,7 @@
 // Everyone at the factory, looking as they feel.
 import ../game
 import ../rules/worker { Worker }
-import ../words/phrases { signed }
+import ./change { Change }
 import ./portrait { Portrait }
 
 pub view Staff() {
@@ -11,7 +11,7 @@ pub view Staff() {
       <li>
         <Portrait worker={worker} mood={mood}/>
         <span>"{worker.first_name} "</span>
-        <b class.gain={mood > 0} class.loss={mood < 0}>{signed(mood)}</b>
+        <Change amount={mood}/>
       </li>
     }
   </ul>

@@ -47,13 +47,12 @@
 .lid { flex: 1; display: flex; flex-direction: column; gap: .6em; padding: .8em .7em .4em; border-radius: .4em; background: var(--paper); animation: close .2s ease-out }
 .lid .imprint { align-self: center; font-size: 1.25em; animation: thump .25s .15s ease-in backwards }
 .lid ul { display: grid; margin: 0; padding: 0; list-style: none; animation: speak .4s .45s backwards }
-.reply { display: flex; align-items: center; gap: .5em; margin: 0; padding: .3em 0; --portrait: 3.1em; line-height: 1.15 }
+.reply { display: flex; align-items: center; gap: .5em; margin: 0; padding: .3em 0; --change: 1.25em; --portrait: 3.1em; line-height: 1.15 }
 .reply + .reply { border-top: 1px dashed #cdb99b }
 .words { flex: 1; display: grid }
 .feelings { color: var(--faded); font-size: .82em }
 .feelings b { color: var(--ink) }
 .words q { font: italic 1em/1.1 var(--font-heading) }
-.change { font-size: 1.25em }
 
 @keyframes close { from { translate: 0 -30%; opacity: 0 } }
 @keyframes thump { from { scale: 2.6; rotate: -14deg; opacity: 0 } }

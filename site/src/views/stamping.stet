@@ -4,8 +4,9 @@ import ../game
 import ../rules/day { Outcome }
 import ../rules/shift { BoxId }
 import ../rules/stamp { Answer, Reason, Stamp }
-import ../words/phrases { listed, signed }
+import ../words/phrases { listed }
 import ../words/remarks
+import ./change { Change }
 import ./chocolate { reason_icon }
 import ./portrait { Portrait }
 
@@ -75,8 +76,6 @@ view Reply(outcome: Outcome) {
       </span>
       <q>{remarks.foremost(game.day, outcome)}</q>
     </span>
-    <b class="change" class.gain={outcome.mood() > 0} class.loss={outcome.mood() < 0}>
-      {signed(outcome.mood())}
-    </b>
+    <Change amount={outcome.mood()}/>
   </li>
 }

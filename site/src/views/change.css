@@ -1,0 +1,3 @@
+.change { font-size: var(--change, 1em) }
+.gain { color: var(--yes) }
+.loss { color: var(--no) }

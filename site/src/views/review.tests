@@ -1,0 +1,49 @@
+import test_tabs { BrowserTab, css }
+import ../playing { at_work, on_belt, play_monday, read_newsletter, skip_to }
+
+with test_tabs
+
+// Plays Monday, and ignores the rest of the week.
+fn before_the_board() -> BrowserTab {
+  tab = at_work()
+  play_monday(tab)
+  tab.click("On to Tuesday")
+  tab.click("Start the belt")
+  skip_to(tab, "Friday")
+  read_newsletter(tab)
+  tab.click("Face the board")
+  tab
+}
+
+test "the board gives its verdict, with the week's figures" {
+  tab = before_the_board()
+  expect tab.texts(css(".verdict")) == ["Dismissed"]
+
+  // The days make 16, 4, -12, 8 and -28 crates. After Monday, 46 are ignored and 9 of them clash.
+  expect tab.texts(css(".figures dd")) == ["−12 of 44", "−64", "4 of 53", "9"]
+}
+
+test "the ledger has each request's answer and result, and can be sorted" {
+  tab = before_the_board()
+  expect tab.texts(css("tbody td"))[7..14]
+    == ["The pipe repair", "Monday", "Otto", "Yes. It’s safer", "Good reason, inspired", "+4", "+4"]
+  tab.click("Crates")
+  expect tab.texts(css("tbody td"))[..7] == [
+    "The delivery cannon",
+    "Friday",
+    "Dot",
+    "None. Went ahead",
+    "Ignored, in a clash",
+    "−10",
+    "−3",
+  ]
+}
+
+test "a week starts afresh, with the same requests or with the next week's" {
+  (button, senders) =
+    each(("Try this week again", "Priya Otto Dot"), ("Start week 2", "Dot Jun Priya"))
+  tab = before_the_board()
+  tab.click(button)
+  expect on_belt(tab).join(" ") == senders and tab.texts(css(".standing b")) == ["0", "0"]
+  expect tab.texts(css("[aria-current=date]")) == ["Mon"]
+}
