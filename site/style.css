@@ -51,6 +51,9 @@ main {
 .brass:hover { background: #ffd772 }
 .brass:active { translate: 0 .2em; box-shadow: none }
 
+/* The look's own ring is too dark to see on a box. */
+:focus-visible { outline-color: #3d9bff }
+
 h1, h2, h3, p { margin: 0 }
 
 @media (prefers-reduced-motion: reduce) {

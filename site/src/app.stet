@@ -1,13 +1,15 @@
 import ./game
+import ./keys
 import ./views/belt { Belt }
 import ./views/bench { Bench }
 import ./views/briefing { Briefing }
+import ./views/handbook { Handbook }
 import ./views/newsletter { Newsletter }
 import ./views/review { Review }
 import ./views/top_bar { TopBar }
 
 view Page() {
-  <main class="light">
+  <main class="light" on.keydown={keys.press(event)}>
     <TopBar/>
     match game.phase {
       :briefing | :working => {
@@ -17,5 +19,6 @@ view Page() {
       :newsletter => <Newsletter/>
       :review => <Review/>
     }
+    if game.is_paused { <Handbook/> }
   </main>
 }

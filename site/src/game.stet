@@ -10,15 +10,21 @@ pub type Phase = briefing | working | newsletter | review
 // The first three requests are out before the belt starts, so there's something to read.
 const head_start = 2950
 
+const hurried_steps_per_ms = 2.0
+
 pub var week = Week(1)
 pub var weekday = Weekday.monday
 pub var day = morning_of(Week(1))
 pub var phase = Phase.briefing
 pub var pace = Pace.brisk
+pub var is_paused = false
 var cursor = 0
 
+// The belt hurries until it has traveled this far.
+var hurry_until = 0
+
 pub live quota = @week.quota()
-live steps_per_ms = F64(spacing) / (F64(@weekday.gap.ms()) * @pace.stretch)
+live usual_steps_per_ms = F64(spacing) / (F64(@weekday.gap.ms()) * @pace.stretch)
 live moods = Map.of(Worker.all, worker => (worker, @week.mood_of(worker)))
 pub live riding = @day.shift.tickets_at(:belt).filter(ticket => @day.shift.is_riding(ticket))
 pub live still_to_come = @day.shift.tickets_at(:belt).size - @riding.size
@@ -44,7 +50,23 @@ pub fn set_pace(choice: Pace) { @pace = choice }
 
 pub fn start_belt() { @phase = :working }
 
+pub fn pause() { @is_paused = true }
+
+pub fn resume() { @is_paused = false }
+
+pub fn hurry() { @hurry_until = @day.shift.travel + spacing }
+
 pub fn choose(ticket: Int) { @cursor = ticket }
+
+pub fn choose_behind() {
+  current = @chosen else return
+  choose(@riding.first_where(ticket => ticket > current) else current)
+}
+
+pub fn choose_ahead() {
+  current = @chosen else return
+  choose(@riding.last_where(ticket => ticket < current) else current)
+}
 
 pub fn pack(ticket: Int, box: BoxId) {
   if not @day.shift.pack(ticket, box) { return }
@@ -75,6 +97,7 @@ pub fn turn_page() {
 
   @day = morning_of(@week)
   @cursor = 0
+  @hurry_until = 0
   @phase = :briefing
 }
 
@@ -83,8 +106,17 @@ pub fn start_week(number: Int) {
   turn_page()
 }
 
+fn steps_per_ms() -> F64 {
+  is_out_of_boxes = @day.shift.stamps.all(given => given is not none)
+  if is_out_of_boxes or @day.shift.travel < @hurry_until {
+    hurried_steps_per_ms
+  } else {
+    @usual_steps_per_ms
+  }
+}
+
 task run_belt {
-  run while @is_belt_running
+  run while @is_belt_running and not @is_paused
 
   var last_frame = await Window.next_frame()
   var steps_owed = 0.0
@@ -92,7 +124,7 @@ task run_belt {
     now = await Window.next_frame()
 
     // A hidden tab gets no frames, so a long gap counts as a short one.
-    steps_owed += min(now - last_frame, 250.0) * @steps_per_ms
+    steps_owed += min(now - last_frame, 250.0) * steps_per_ms()
     last_frame = now
     steps = steps_owed.floor()
     steps_owed -= steps

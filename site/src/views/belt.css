@@ -62,7 +62,9 @@
   white-space: nowrap;
 }
 .floor p { margin: 0 }
-.queue { font-weight: 700 }
+.hurry { display: flex; align-items: center; gap: .35em; height: 1.65em; padding: 0 .7em; border-radius: .4em; background: var(--ink); color: var(--paper); font: 700 1em var(--font-sans) }
+.hurry:enabled:hover { background: var(--wine) }
+.queue { flex: 1; font-weight: 700 }
 .mutter span { display: block; font-style: italic; animation: appear .4s }
 
 .fallen {

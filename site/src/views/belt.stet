@@ -1,4 +1,5 @@
 // The factory floor: the belt, what's riding on it, and what has fallen off.
+import icons { Icon }
 import ../game
 import ./chocolate { Chocolate, Tag }
 import ./scenery
@@ -52,6 +53,9 @@ view Floor() {
   live fallen = game.day.shift.tickets_at(:floor)
 
   <div class="floor">
+    <button class="plain hurry" disabled={not game.is_belt_running} on.click={game.hurry()}>
+      "Hurry" <Icon name={icons.fast_forward}/>
+    </button>
     <p class="queue">
       if game.still_to_come > 0 { "{game.still_to_come} more to come" } else { "No more today" }
     </p>

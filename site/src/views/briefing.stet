@@ -15,16 +15,20 @@ pub view Briefing() {
     <div class="orders">
       <p><b>"{game.day.requests.size} requests."</b><b>"{box_count} boxes of {box_size}."</b></p>
       <p class="goal">"By Friday, make {game.quota} crates and keep morale at 0 or better."</p>
-      <div class="paces" role="group" aria-label="Belt speed">
-        for pace in Pace.all {
-          <button class="plain" aria-pressed={game.pace == pace} on.click={game.set_pace(pace)}>
-            {pace.label}
-          </button>
-        }
-      </div>
+      <Paces/>
       <button class="brass" autofocus on.click={game.start_belt()}>"Start the belt"</button>
     </div>
   </section>
+}
+
+pub view Paces() {
+  <div class="paces" role="group" aria-label="Belt speed">
+    for pace in Pace.all {
+      <button class="plain" aria-pressed={game.pace == pace} on.click={game.set_pace(pace)}>
+        {pace.label}
+      </button>
+    }
+  </div>
 }
 
 view Induction() {

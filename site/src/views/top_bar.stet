@@ -1,4 +1,5 @@
 // The bar along the top, with the week's standing.
+import icons { Icon }
 import ../game
 import ../rules/week { Weekday }
 import ../words/phrases { figure, signed }
@@ -26,5 +27,14 @@ pub view TopBar() {
       </span>
     </p>
     <p class="standing" class.short={@morale < 0}>"Morale " <b>{signed(@morale)}</b></p>
+    <div class="tools">
+      <button class="plain" on.click={game.pause()}>
+        if game.is_belt_running {
+          <Icon name={icons.pause}/> "Pause"
+        } else {
+          <Icon name={icons.book_open}/> "Rules"
+        }
+      </button>
+    </div>
   </header>
 }

@@ -1,0 +1,31 @@
+// The keyboard's shortcuts.
+import widgets/shortcuts { Command }
+import ./game
+import ./rules/shift { BoxId }
+
+pub type Action = pack(BoxId) | behind | ahead | hurry | pause
+
+pub const commands: List<Command<Action>> = [
+  Command { id: :pack(0), label: "Pack into box 1", keys: "1" },
+  Command { id: :pack(1), label: "Pack into box 2", keys: "2" },
+  Command { id: :pack(2), label: "Pack into box 3", keys: "3" },
+  Command { id: :behind, label: "Choose the request behind", keys: "left" },
+  Command { id: :ahead, label: "Choose the request ahead", keys: "right" },
+  Command { id: :hurry, label: "Hurry the belt along", keys: "h" },
+  Command { id: :pause, label: "Pause, or carry on", keys: "p" },
+]
+
+var listener = shortcuts.Listener()
+
+pub fn press(event: KeyEvent) {
+  // A key that's held down would otherwise sweep the whole belt into a box, or onto the floor.
+  if game.phase != :working or game.is_paused or event.repeat { return }
+
+  match @listener.press(event, commands) else return {
+    :pack(box) => game.pack_chosen(box)
+    :behind => game.choose_behind()
+    :ahead => game.choose_ahead()
+    :hurry => game.hurry()
+    :pause => game.pause()
+  }
+}

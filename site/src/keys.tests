@@ -1,0 +1,68 @@
+import test_tabs { css, open_tab, wait }
+import ./playing { at_work, chosen, on_belt, pack, senders_in, stamp }
+
+with test_tabs
+
+test "the arrows choose a request, and the digits pack it" {
+  tab = at_work()
+  tab.press("right")
+  expect chosen(tab) == ["Priya"]
+  for _ in 0..3 { tab.press("left") }
+  expect chosen(tab) == ["Dot"]
+  tab.press("right")
+  tab.press("3")
+  tab.press("2")
+  tab.press("1")
+  tab.press("1")
+  expect [1, 2, 3].map(box => senders_in(tab, box).join(" ")) == ["Priya", "Dot", "Otto"]
+}
+
+test "keys do nothing before the belt starts, or to a stamped box" {
+  tab = open_tab("/")
+  tab.press("1")
+  tab.press("h")
+  tab.click("Start the belt")
+  expect on_belt(tab) == ["Priya", "Otto", "Dot"]
+  pack(tab, "Priya", 1)
+  stamp(tab, 1, "yes", "Taste")
+  tab.press("1")
+  expect on_belt(tab) == ["Otto", "Dot"] and tab.count(css(".reply")) == 1
+}
+
+test "nothing moves or is packed during a pause" {
+  tab = at_work()
+  tab.press("p")
+  tab.press("1")
+  wait(5m)
+  tab.press(each("escape", "p"))
+  expect on_belt(tab) == ["Priya", "Otto", "Dot"]
+  wait(15s)
+  expect tab.count(css(".fallen")) == 1
+}
+
+test "the handbook's figures are the ones that the game uses" {
+  tab = open_tab("/")
+  tab.click("Rules")
+  expect tab.texts(css(".tariff .change")) == ["+1", "−1", "+2", "−1", "−2", "−2", "+1", "−1", "−2"]
+}
+
+test "hurrying moves the belt along by one place" {
+  tab = at_work()
+  tab.press("h")
+  wait(2s)
+  expect on_belt(tab) == ["Priya", "Otto", "Dot", "Yuki", "Greta"]
+  tab.click("Hurry")
+  wait(2s)
+  expect on_belt(tab) == ["Otto", "Dot", "Yuki", "Greta", "Inés"]
+}
+
+test "once every box is stamped, the rest of the day goes by quickly" {
+  tab = at_work()
+  for box in 1..=3 {
+    tab.press("{box}")
+    stamp(tab, box, "yes", "Money")
+  }
+
+  wait(6s)
+  expect tab.is_visible("Read the newsletter") and tab.count(css(".fallen")) == 4
+}
