@@ -1,9 +1,10 @@
 // The keyboard's shortcuts.
 import widgets/shortcuts { Command }
 import ./game
+import ./hand
 import ./rules/shift { BoxId }
 
-pub type Action = pack(BoxId) | behind | ahead | hurry | pause
+pub type Action = pack(BoxId) | behind | ahead | hurry | cancel_drag | pause
 
 pub const commands: List<Command<Action>> = [
   Command { id: :pack(0), label: "Pack into box 1", keys: "1" },
@@ -12,6 +13,7 @@ pub const commands: List<Command<Action>> = [
   Command { id: :behind, label: "Choose the request behind", keys: "left" },
   Command { id: :ahead, label: "Choose the request ahead", keys: "right" },
   Command { id: :hurry, label: "Hurry the belt along", keys: "h" },
+  Command { id: :cancel_drag, label: "Cancel a drag", keys: "escape" },
   Command { id: :pause, label: "Pause, or carry on", keys: "p" },
 ]
 
@@ -26,6 +28,7 @@ pub fn press(event: KeyEvent) {
     :behind => game.choose_behind()
     :ahead => game.choose_ahead()
     :hurry => game.hurry()
+    :cancel_drag => hand.cancel()
     :pause => game.pause()
   }
 }

@@ -26,7 +26,11 @@
   font: inherit;
   opacity: 1;
   white-space: normal;
+  touch-action: none;
 }
+.rider:enabled { cursor: grab }
+.lifted .sweet { opacity: .25 }
+.in-hand { position: fixed; z-index: 5; translate: -50% -70%; rotate: -10deg; --chocolate: 6.5em; filter: drop-shadow(0 .6em .3em #0007); pointer-events: none }
 .rider > :global(.tag) { transition: translate .15s, box-shadow .15s }
 .rider:enabled:hover > :global(.tag) { translate: 0 -.2em }
 .rider[aria-pressed=true]:enabled > :global(.tag) { translate: 0 -.4em; box-shadow: 0 0 0 .3em var(--gold), 0 0 0 calc(.3em + 1.5px) var(--ink), 0 .7em .8em #0004 }

@@ -1,6 +1,7 @@
 // The factory floor: the belt, what's riding on it, and what has fallen off.
 import icons { Icon }
 import ../game
+import ../hand
 import ./chocolate { Chocolate, Tag }
 import ./scenery
 
@@ -20,6 +21,11 @@ pub view Belt() {
     <Floor/>
     if game.phase == :working and not game.is_belt_running { <ClosingTime/> }
   </section>
+  if hand.held is some(ticket) {
+    <div class="in-hand" style.left="{hand.pointer.x}px" style.top="{hand.pointer.y}px">
+      <Chocolate request={game.day.requests[ticket]}/>
+    </div>
+  }
 }
 
 view Rider(ticket: Int) {
@@ -31,7 +37,9 @@ view Rider(ticket: Int) {
     style.--progress="{@progress}"
     aria-pressed={game.chosen == ticket}
     disabled={game.phase != :working}
+    class.lifted={hand.held == ticket}
     on.click={game.choose(ticket)}
+    on.pointerdown={hand.grab(ticket, event)}
   >
     <RequestTag ticket={ticket}/>
     <span class="sweet"><Chocolate request={game.day.requests[ticket]}/></span>

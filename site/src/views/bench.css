@@ -16,6 +16,7 @@
   background: var(--wine);
   box-shadow: inset 0 0 0 2px #d9a441, 0 .35em 0 #4c0f1a, 0 .7em .9em #0006;
 }
+.targeted { outline: .3em solid var(--gold); outline-offset: .15em }
 
 .pack {
   display: flex;

@@ -1,6 +1,7 @@
 // The manager's bench, with the day's boxes on it.
 import icons { Icon }
 import ../game
+import ../hand
 import ../rules/reaction { Company }
 import ../rules/shift { BoxId, box_count, box_size }
 import ../rules/stamp { Reason }
@@ -11,7 +12,13 @@ import ./stamping { Lid, Stamps }
 pub view Bench() {
   <section class="bench" aria-label="Your boxes">
     for box in 0..box_count {
-      <article class="box" id="box-{box + 1}" aria-label="Box {box + 1}" tabindex="-1">
+      <article
+        class="box"
+        class.targeted={hand.target == box}
+        id="box-{box + 1}"
+        aria-label="Box {box + 1}"
+        tabindex="-1"
+      >
         if game.day.shift.stamps[box] is some(given) {
           <Lid box={box} given={given}/>
         } else {

@@ -35,7 +35,7 @@ view Induction() {
   <ol class="steps">
     <li>
       <b>"Pack"</b>
-      "Choose a request, then a box. Some ideas make crates of chocolate, and some are disasters. Use your head."
+      "Drag a request to a box, or click one and then the other. Some ideas make crates of chocolate, and some are disasters. Use your head."
     </li>
     <li>
       <b>"Stamp"</b>

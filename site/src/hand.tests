@@ -1,0 +1,47 @@
+import test_tabs { BrowserTab, css, wait }
+import ./playing { at_work, on_belt, pack, senders_in, stamp }
+
+with test_tabs
+
+// Picks up a request, and holds it over something.
+fn carry(tab: BrowserTab, name: Str, selector: Str) {
+  tab.point_at(css(".rider .from b", text: name), 5.0, 5.0)
+  tab.pointer_down()
+  tab.point_at(css(selector), 40.0, 20.0)
+  tab.point_at(css(selector), 60.0, 30.0)
+}
+
+test "a request can be dragged into a box" {
+  tab = at_work()
+  carry(tab, "Otto", "#box-3")
+  expect tab.count(css("#box-3.targeted")) == 1 and tab.count(css(".in-hand")) == 1
+  tab.pointer_up()
+  expect senders_in(tab, 3) == ["Otto"] and on_belt(tab) == ["Priya", "Dot"]
+  expect tab.count(css(".targeted, .in-hand")) == 0
+}
+
+test "it stays on the belt if it's dropped on a stamped box, or on no box" {
+  tab = at_work()
+  pack(tab, "Priya", 1)
+  stamp(tab, 1, "yes", "Taste")
+  carry(tab, "Otto", each("#box-1", ".top-bar"))
+  tab.pointer_up()
+  expect on_belt(tab) == ["Otto", "Dot"] and tab.count(css(".cell, .in-hand")) == 0
+}
+
+test "a drag that's interrupted packs nothing" {
+  tab = at_work()
+  carry(tab, "Otto", "#box-2")
+  tab.press(each("escape", "p"))
+  tab.pointer_up()
+  expect tab.count(css(".cell, .in-hand")) == 0
+}
+
+test "a request that falls while it's held is gone, and no other is packed in its place" {
+  tab = at_work()
+  carry(tab, "Priya", "#box-2")
+  wait(15s)
+  expect tab.count(css(".in-hand")) == 0
+  tab.pointer_up()
+  expect tab.count(css(".cell")) == 0 and tab.count(css(".fallen")) == 1
+}
