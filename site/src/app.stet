@@ -1,3 +1,4 @@
+import widgets/dialog
 import ./game
 import ./keys
 import ./views/belt { Belt }
@@ -20,5 +21,6 @@ view Page() {
       :review => <Review/>
     }
     if game.is_paused { <Handbook/> }
+    <dialog.ConfirmDialog/>
   </main>
 }

@@ -2,8 +2,9 @@
 import ./rules/day { Day }
 import ./rules/shift { BoxId, spacing }
 import ./rules/stamp { Stamp }
-import ./rules/week { Pace, Week, Weekday }
+import ./rules/week { Week, Weekday }
 import ./rules/worker { Worker }
+import ./saving
 
 pub type Phase = briefing | working | newsletter | review
 
@@ -12,11 +13,11 @@ const head_start = 2950
 
 const hurried_steps_per_ms = 2.0
 
-pub var week = Week(1)
-pub var weekday = Weekday.monday
-pub var day = morning_of(Week(1))
-pub var phase = Phase.briefing
-pub var pace = Pace.brisk
+// A week that was left half done opens at its latest newsletter.
+pub var week = saving.restore()
+pub var weekday = Weekday.all[max(@week.days.size - 1, 0)]
+pub var day: Day = @week.days.last() else morning_of(@week)
+pub var phase = if @week.days.is_empty() { Phase.briefing } else { Phase.newsletter }
 pub var is_paused = false
 var cursor = 0
 
@@ -24,7 +25,7 @@ var cursor = 0
 var hurry_until = 0
 
 pub live quota = @week.quota()
-live usual_steps_per_ms = F64(spacing) / (F64(@weekday.gap.ms()) * @pace.stretch)
+live usual_steps_per_ms = F64(spacing) / (F64(@weekday.gap.ms()) * saving.pace.stretch)
 live moods = Map.of(Worker.all, worker => (worker, @week.mood_of(worker)))
 pub live riding = @day.shift.tickets_at(:belt).filter(ticket => @day.shift.is_riding(ticket))
 pub live still_to_come = @day.shift.tickets_at(:belt).size - @riding.size
@@ -45,8 +46,6 @@ fn morning_of(current: Week) -> Day {
 
 // How a worker feels after the days that have been in the newsletter.
 pub fn mood_of(worker: Worker) -> Int { @moods.get(worker) else panic("everyone has a mood") }
-
-pub fn set_pace(choice: Pace) { @pace = choice }
 
 pub fn start_belt() { @phase = :working }
 
@@ -85,7 +84,9 @@ pub fn unpack(ticket: Int) {
 pub fn seal(box: BoxId, given: Stamp) { _ = @day.shift.seal(box, given) }
 
 pub fn open_newsletter() {
-  if @phase == :working and @week.finish_day(@day.shift) { @phase = :newsletter }
+  if @phase != :working or not @week.finish_day(@day.shift) { return }
+  saving.save(@week)
+  @phase = :newsletter
 }
 
 // Goes on to the next morning, or after Friday to the board's verdict.
@@ -103,6 +104,8 @@ pub fn turn_page() {
 
 pub fn start_week(number: Int) {
   @week = Week(number)
+  saving.save(@week)
+  resume()
   turn_page()
 }
 

@@ -1,5 +1,6 @@
 // One day at the belt: where each request is, and which boxes have been stamped. A request is known
 // here only by its ticket, which is its turn on the belt, counted from 0.
+import json { Json }
 import ./stamp { Stamp }
 
 pub const box_count = 3
@@ -20,12 +21,20 @@ pub type Shift {
   pub readonly travel: Int,
 }
   claim @stamps.size == box_count and @travel >= 0
-  claim every box: BoxId { @places.count(place => place == :boxed(box)) <= box_size }
+  // No box is overfull. A claim over all of BoxId wouldn't be tested when a saved Shift is read.
+  // allow(slow-guard): a day has at most 14 requests.
+  claim every place in @places {
+    place is not :boxed(_) or count_at(@places, place) <= box_size
+  }
   // Nothing hangs in the air beyond the end of the belt, and nothing falls before it gets there.
   claim every ticket, place in @places {
     (if place == :belt { @travel - ticket * spacing < belt_length })
       and (if place == :floor { @travel - ticket * spacing >= belt_length })
   }
+
+pub Shift is Json
+
+fn count_at(places: [Place], place: Place) -> Int { places.count(other => other == place) }
 
 pub fn Shift.new(request_count: Size) -> Shift {
   claim result.places.size == request_count and result.places.all(place => place == :belt)
@@ -63,7 +72,7 @@ pub fn Shift.tickets_at(self, place: Place) -> List<Int> {
 pub fn Shift.is_open(self, box: BoxId) -> Bool { @stamps[box] is none }
 
 pub fn Shift.has_room(self, box: BoxId) -> Bool {
-  @is_open(box) and @places.count(place => place == :boxed(box)) < box_size
+  @is_open(box) and count_at(@places, :boxed(box)) < box_size
 }
 
 pub fn Shift.needs_stamp(self, box: BoxId) -> Bool { @is_open(box) and @places.has(:boxed(box)) }

@@ -2,6 +2,7 @@
 import ../game
 import ../rules/shift { box_count, box_size }
 import ../rules/week { Pace, Weekday }
+import ../saving
 import ../words/phrases { listed }
 import ./staff { Staff }
 
@@ -24,7 +25,7 @@ pub view Briefing() {
 pub view Paces() {
   <div class="paces" role="group" aria-label="Belt speed">
     for pace in Pace.all {
-      <button class="plain" aria-pressed={game.pace == pace} on.click={game.set_pace(pace)}>
+      <button class="plain" aria-pressed={saving.pace == pace} on.click={saving.set_pace(pace)}>
         {pace.label}
       </button>
     }

@@ -39,6 +39,11 @@ pub view Handbook() {
         <p>
           "A tag says what its sender does if it falls. Anyone who starts a day at {figure(fed_up_mood)} or lower goes ahead."
         </p>
+        <h3>"Week {game.week.number}"</h3>
+        <p>
+          "Your week is saved with each newsletter. "
+          <button class="link" on.click={await start_over()}>"Start the week over"</button>
+        </p>
       </section>
       <section>
         <h3>"Keys"</h3>
@@ -48,6 +53,16 @@ pub view Handbook() {
       </section>
     </div>
   </dialog.Dialog>
+}
+
+fn start_over() {
+  is_sure = await dialog.confirm(
+    "Go back to Monday?",
+    detail: "This week’s results will be lost.",
+    accept: "Start over",
+    is_destructive: true,
+  )
+  if is_sure { game.start_week(game.week.number) }
 }
 
 view Moods() {

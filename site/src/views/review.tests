@@ -1,10 +1,30 @@
-import test_tabs { BrowserTab, css }
+import test_tabs { BrowserTab, css, open_tab }
 import ../playing { at_work, on_belt, play_monday, read_newsletter, skip_to }
 
 with test_tabs
 
-// Plays Monday, and ignores the rest of the week.
+// Opens a saved week in which Monday went as in `play_monday`, and the other days were ignored.
 fn before_the_board() -> BrowserTab {
+  monday = `{"places":[{"boxed":0},{"boxed":0},{"boxed":1},"floor",{"boxed":1},"floor","floor"],`
+    + `"stamps":[{"answer":"yes","reason":"safety"},{"answer":"no","reason":"taste"},null],"travel":11000}`
+  tab = open_tab("/")
+  tab.store(
+    :local,
+    "week",
+    `{"shifts":[` + monday + [9, 11, 12, 14].map(ignored_day).join("") + "]}",
+  )
+  tab.reload()
+  tab.click("Face the board")
+  tab
+}
+
+fn ignored_day(request_count: Int) -> Text {
+  places = List.filled(request_count, `"floor"`).join(",")
+  `,{"places":[` + places + `],"stamps":[null,null,null],"travel":18000}`
+}
+
+test "after a whole week, the board gives its verdict and the week's figures" {
+  set_time_limit(120s)
   tab = at_work()
   play_monday(tab)
   tab.click("On to Tuesday")
@@ -12,11 +32,6 @@ fn before_the_board() -> BrowserTab {
   skip_to(tab, "Friday")
   read_newsletter(tab)
   tab.click("Face the board")
-  tab
-}
-
-test "the board gives its verdict, with the week's figures" {
-  tab = before_the_board()
   expect tab.texts(css(".verdict")) == ["Dismissed"]
 
   // The days make 16, 4, -12, 8 and -28 crates. After Monday, 46 are ignored and 9 of them clash.

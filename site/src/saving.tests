@@ -1,0 +1,54 @@
+import test_tabs { css, open_tab }
+import ./playing { at_work, on_belt, pack, play_monday, stamp }
+
+with test_tabs
+
+test "a reload goes back to the latest newsletter" {
+  tab = at_work()
+  play_monday(tab)
+  paper = tab.texts(css(".newsletter"))
+  tab.click("On to Tuesday")
+  tab.click("Gentle")
+  tab.click("Start the belt")
+  pack(tab, "Priya", 1)
+  stamp(tab, 1, "yes", "Money")
+
+  tab.reload()
+  expect tab.texts(css(".newsletter")) == paper and tab.texts(css(".standing b")) == ["16", "0"]
+  tab.click("On to Tuesday")
+  expect on_belt(tab) == ["Priya", "Cedric", "Nigel"]
+  expect tab.texts(css(".paces [aria-pressed=true]")) == ["Gentle"]
+}
+
+test "a save that's damaged, or that breaks the rules, isn't played" {
+  five_in_a_box = `{"boxed":0},`.repeat(5)
+  tab = open_tab("/")
+  tab.store(
+    :local,
+    "week",
+    each(
+      "not JSON",
+      `{"shifts":[{"places":["floor"],"stamps":[null,null,null],"travel":99000}]}`,
+      `{"shifts":[{"places":[`
+        + five_in_a_box
+        + `"floor","floor"],"stamps":[{"answer":"yes","reason":"money"},null,null],"travel":99000}]}`,
+    ),
+  )
+  tab.reload()
+  expect tab.is_visible("Start the belt") and on_belt(tab) == ["Priya", "Otto", "Dot"]
+}
+
+test "the week can be started over, but only after a question" {
+  tab = at_work()
+  play_monday(tab)
+  tab.click("Rules")
+  tab.click("Start the week over")
+  tab.click("Cancel")
+  expect tab.texts(css(".standing b")) == ["16", "0"]
+
+  tab.click("Start the week over")
+  tab.click("Start over")
+  expect tab.count(css("dialog")) == 0 and tab.is_visible("Start the belt")
+  tab.reload()
+  expect tab.texts(css(".standing b")) == ["0", "0"] and tab.is_visible("Start the belt")
+}
