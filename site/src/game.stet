@@ -5,6 +5,7 @@ import ./rules/stamp { Stamp }
 import ./rules/week { Week, Weekday }
 import ./rules/worker { Worker }
 import ./saving
+import ./sound
 
 pub type Phase = briefing | working | newsletter | review
 
@@ -47,7 +48,10 @@ fn morning_of(current: Week) -> Day {
 // How a worker feels after the days that have been in the newsletter.
 pub fn mood_of(worker: Worker) -> Int { @moods.get(worker) else panic("everyone has a mood") }
 
-pub fn start_belt() { @phase = :working }
+pub fn start_belt() {
+  @phase = :working
+  sound.play(:whistle)
+}
 
 pub fn pause() { @is_paused = true }
 
@@ -69,6 +73,7 @@ pub fn choose_ahead() {
 
 pub fn pack(ticket: Int, box: BoxId) {
   if not @day.shift.pack(ticket, box) { return }
+  sound.play(:packed)
 
   // Settle on a request that's already in sight, or the choice would jump when the next one
   // appears.
@@ -78,10 +83,14 @@ pub fn pack(ticket: Int, box: BoxId) {
 pub fn pack_chosen(box: BoxId) { pack(@chosen else return, box) }
 
 pub fn unpack(ticket: Int) {
-  if @day.shift.unpack(ticket) { choose(ticket) }
+  if not @day.shift.unpack(ticket) { return }
+  sound.play(:put_back)
+  choose(ticket)
 }
 
-pub fn seal(box: BoxId, given: Stamp) { _ = @day.shift.seal(box, given) }
+pub fn seal(box: BoxId, given: Stamp) {
+  if @day.shift.seal(box, given) { sound.play(:stamped) }
+}
 
 pub fn open_newsletter() {
   if @phase != :working or not @week.finish_day(@day.shift) { return }
@@ -131,6 +140,12 @@ task run_belt {
     last_frame = now
     steps = steps_owed.floor()
     steps_owed -= steps
-    @day.shift.advance(u32(steps.to_int_clamped(0, shift.belt_length)))
+    advance(u32(steps.to_int_clamped(0, shift.belt_length)))
   }
+}
+
+fn advance(steps: u32) {
+  had_fallen = @day.shift.tickets_at(:floor).size
+  @day.shift.advance(steps)
+  if @day.shift.tickets_at(:floor).size > had_fallen { sound.play(:fell) }
 }

@@ -52,3 +52,11 @@ test "the week can be started over, but only after a question" {
   tab.reload()
   expect tab.texts(css(".standing b")) == ["0", "0"] and tab.is_visible("Start the belt")
 }
+
+test "the sound stays off once it's been turned off" {
+  tab = open_tab("/")
+  expect tab.attribute("Sound", "aria-pressed") == "true"
+  tab.click("Sound")
+  tab.reload()
+  expect tab.attribute("Sound", "aria-pressed") == "false"
+}

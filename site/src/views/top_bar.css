@@ -13,5 +13,5 @@ h1 i { font-weight: 400 }
 .meter span { display: block; height: 100%; background: var(--gold); transition: width .8s }
 
 .tools { display: flex; gap: .5em }
-.tools button { display: flex; align-items: center; gap: .35em; height: 2.1em; padding: 0 .7em; border: 1.5px solid #8a6a4c; border-radius: .45em; color: inherit; font: inherit }
+.tools button { display: flex; align-items: center; gap: .35em; height: 2.1em; padding: 0 .7em; border: 1.5px solid #8a6a4c; border-radius: .45em; background: none; color: inherit; font: inherit }
 .tools button:hover { background: #fff2 }

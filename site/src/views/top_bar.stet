@@ -2,6 +2,7 @@
 import icons { Icon }
 import ../game
 import ../rules/week { Weekday }
+import ../saving
 import ../words/phrases { figure, signed }
 
 pub view TopBar() {
@@ -28,6 +29,14 @@ pub view TopBar() {
     </p>
     <p class="standing" class.short={@morale < 0}>"Morale " <b>{signed(@morale)}</b></p>
     <div class="tools">
+      <button
+        class="plain"
+        aria-label="Sound"
+        aria-pressed={not saving.is_muted}
+        on.click={saving.toggle_sound()}
+      >
+        <Icon name={if saving.is_muted { icons.volume_x } else { icons.volume_2 }}/>
+      </button>
       <button class="plain" on.click={game.pause()}>
         if game.is_belt_running {
           <Icon name={icons.pause}/> "Pause"
