@@ -37,6 +37,10 @@ main {
 
 .letterhead { color: var(--wine); font-size: .8em; font-weight: 700; letter-spacing: .14em; text-transform: uppercase }
 
+@media (width < 1000px) {
+  main { font-size: clamp(12px, min(2.4vw, 1.55vh), 18px) }
+}
+
 /* The button that moves the game on. */
 .brass {
   height: auto;

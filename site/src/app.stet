@@ -9,8 +9,16 @@ import ./views/newsletter { Newsletter }
 import ./views/review { Review }
 import ./views/top_bar { TopBar }
 
+// Each screen is read from the top, wherever the last one was left or the focus has landed.
+task scroll_to_top {
+  restart on game.phase
+
+  await next_draw()
+  Window.scroll_to("top")
+}
+
 view Page() {
-  <main class="light" on.keydown={keys.press(event)}>
+  <main id="top" class="light" on.keydown={keys.press(event)}>
     <TopBar/>
     match game.phase {
       :briefing | :working => {

@@ -50,6 +50,7 @@
 .sweet::before { content: ""; position: absolute; z-index: -1; inset: -.9em auto 1em 50%; border-left: 2px solid var(--ink) }
 .teetering .sweet { animation: teeter .22s infinite alternate }
 
+.close-up { display: none }
 .boss { position: absolute; z-index: 1; right: .8em; bottom: .7em; height: 15.5em; pointer-events: none }
 
 .floor {
@@ -82,6 +83,23 @@
 
 .closing { position: absolute; top: 2.8em; left: 50%; translate: -50%; display: grid; justify-items: center; gap: .5em; width: max-content; max-width: 92%; padding: 1em 2em 1.2em; border: 2px solid; border-radius: .7em; background: var(--paper); box-shadow: 0 .4em 0 #0003; text-align: center; animation: hang .4s }
 .closing p { font: 700 1.7em var(--font-heading) }
+
+@media (width < 1000px) {
+  .factory { --end: 6em; height: 23em }
+  .lane { bottom: 3.9em }
+  .close-up { display: block; position: absolute; top: .5em; left: 50%; translate: -50%; width: min(94%, 25em); border-radius: .6em; box-shadow: 0 0 0 .25em var(--gold); font-size: 1.15em }
+  .close-up :global(.ask) { min-height: 0 }
+  .rider :global(:is(.kind, .ask, .arguments, .small-print)) { display: none }
+  .rider > :global(.tag) { justify-self: center; padding: .2em .3em; font-size: .85em }
+  .sweet { --chocolate: 4.2em }
+  .boss { right: -.3em; bottom: 2.4em; height: 9em }
+  .floor { height: 2.8em; gap: .6em; padding: 0 .5em; font-size: 1em; white-space: normal }
+  .hurry { height: 2.2em }
+  .queue { flex: 0 0 4.2em; font-size: .85em; line-height: 1.1 }
+  .mutter { flex: 1; padding-right: 7.5em; font-size: .8em; line-height: 1.05 }
+  .fallen { --chocolate: 2.2em; right: calc(.5em + var(--column) * 1.1em) }
+  .closing { top: 2em; padding-inline: 1em }
+}
 
 @keyframes hang { from { top: -8em } }
 @keyframes teeter { from { rotate: -5deg } to { rotate: 6deg } }

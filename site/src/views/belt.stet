@@ -17,6 +17,8 @@ pub view Belt() {
       }
       <div class="track"><scenery.Conveyor travel={game.day.shift.travel}/></div>
     </div>
+    // A narrow screen has no room for tags on the belt, so it shows the chosen one's above it.
+    if game.chosen is some(ticket) { <div class="close-up"><RequestTag ticket={ticket}/></div> }
     <div class="boss"><scenery.Manager strain={game.riding.size}/></div>
     <Floor/>
     if game.phase == :working and not game.is_belt_running { <ClosingTime/> }

@@ -49,4 +49,14 @@ small { display: block; color: var(--faded); font: .78rem/1.4 var(--font-sans) }
 footer { position: sticky; bottom: 0; padding: 1.2em 0 1em; background: linear-gradient(#f8f0dc00, #f8f0dc 45%); text-align: center; pointer-events: none }
 footer button { pointer-events: auto }
 
+@media (width < 1000px) {
+  .newsletter { margin-top: .8em; padding: .8em 1em 0 }
+  .dateline { justify-content: center }
+  .dateline span + span { display: none }
+  .front { flex-direction: column; align-items: stretch; gap: .8em; text-align: center }
+  .photo { max-width: none; height: 7.5em }
+  .headline { font-size: 1.8em }
+  .pages { grid-template-columns: 1fr; gap: 1.2em }
+}
+
 @keyframes deliver { from { scale: .2; rotate: -200deg; opacity: 0 } }

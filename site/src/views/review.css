@@ -23,4 +23,9 @@ header { display: grid; justify-items: center; gap: 1.1em; text-align: center }
 .review :global(:is(table, thead, tbody, tr, th, td)) { background-color: var(--paper) }
 h3 { margin-top: .6em; font: 700 1.5em var(--font-heading) }
 
+@media (width < 1000px) {
+  .review { padding: 1.5em; font-size: max(1em, 14px) }
+  .figures { display: grid; grid-template-columns: 1fr 1fr; gap: .6em }
+}
+
 @keyframes pronounce { from { scale: 3; rotate: -15deg; opacity: 0 } }

@@ -54,6 +54,19 @@
 .feelings b { color: var(--ink) }
 .words q { font: italic 1em/1.1 var(--font-heading) }
 
+@media (width < 1000px) {
+  .reasons, .stamps { display: grid; grid-template-columns: repeat(2, minmax(0, 1fr)); gap: .25em }
+  .reasons button { flex-direction: column; gap: 0; height: 3.3em; padding: 0; font-size: .82em }
+  .rubber { flex-direction: column; gap: 0; height: auto; min-height: 4em; padding: .3em .2em; text-align: center }
+  .rubber span { font-size: .78em }
+  .rubber b { font-size: 1.15em }
+  .lid { padding: .6em .3em }
+  .lid .imprint { flex-direction: column; gap: 0; padding: .2em; font-size: 1em; text-align: center }
+  .reply { flex-wrap: wrap; justify-content: center; gap: .1em .4em; text-align: center; --portrait: 2.8em }
+  .words { flex-basis: 100%; order: 1 }
+  .words q { font-size: .9em }
+}
+
 @keyframes close { from { translate: 0 -30%; opacity: 0 } }
 @keyframes thump { from { scale: 2.6; rotate: -14deg; opacity: 0 } }
 @keyframes speak { from { opacity: 0 } }

@@ -15,3 +15,10 @@ h1 i { font-weight: 400 }
 .tools { display: flex; gap: .5em }
 .tools button { display: flex; align-items: center; gap: .35em; height: 2.1em; padding: 0 .7em; border: 1.5px solid #8a6a4c; border-radius: .45em; background: none; color: inherit; font: inherit }
 .tools button:hover { background: #fff2 }
+
+@media (width < 1000px) {
+  .top-bar { flex-wrap: wrap; gap: .1em 1em; padding: .35em .6em }
+  h1 { flex: 1 0 55% }
+  .days, .standing { order: 1 }
+  .days li:not([aria-current=date]) { display: none }
+}
