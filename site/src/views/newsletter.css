@@ -20,14 +20,14 @@ h2 { font: 900 clamp(2.2em, 8vw, 3.8em)/1.15 var(--font-heading); text-align: ce
   min-width: 13em;
   max-width: 20em;
   height: 8.5em;
-  padding: 0 .6em;
+  padding: 0 .9em;
   overflow: hidden;
   border: 2px solid;
   background: radial-gradient(#341a1040 1px, #0000 1.5px) 0 0 / 5px 5px, #ecdfc0;
   filter: sepia(.35);
 }
 .photo span { position: relative; flex: 0 1 7.5em; min-width: 0; --portrait: 100%; --chocolate: 48% }
-.photo :global(.chocolate) { position: absolute; bottom: 0; left: 26% }
+.photo :global(.chocolate) { position: absolute; bottom: 0; left: 58% }
 .totals { display: flex; gap: 0; margin: 0; border: 2px solid; text-align: center }
 .totals div { flex: 1; padding: .5em .8em }
 .totals div + div { border-left: 1px solid }
@@ -41,6 +41,7 @@ h4 { margin: .7em 0 .2em; font: 900 1.05em var(--font-heading) }
 small { display: block; color: var(--faded); font: .78rem/1.4 var(--font-sans) }
 .item { display: flex; align-items: center; gap: .7em; padding: .4em 0; border-bottom: 1px dotted #a8957a; --change: 1.2em; --chocolate: 3em; --portrait: 2.7em }
 .item p { flex: 1 }
+.kicker { display: block; color: var(--wine); font: 700 .72em/1.5 var(--font-sans); letter-spacing: .08em; text-transform: uppercase }
 .clash { margin: .5em 0; padding: .6em .7em; border: 2px solid var(--no); background: #f9e0cf }
 .quote q { font-style: italic }
 .box-heading { display: flex; align-items: baseline; gap: 1em }

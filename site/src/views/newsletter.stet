@@ -70,7 +70,7 @@ view Results(paper: Edition) {
       <div class="item story">
         <Chocolate request={outcome.request}/>
         <p>
-          <b>"{capitalized(outcome.request.topic)}. "</b>
+          <b class="kicker">{capitalized(outcome.request.topic)}</b>
           {outcome.request.story} <small>{byline(outcome)}</small>
         </p>
         <Change amount={outcome.crates()}/>
