@@ -1,6 +1,6 @@
 // A day's requests together with its shift, and all that follows from them.
 import ./reaction { Company, Reaction }
-import ./request { Request, Resource }
+import ./request { Kind, Request, Resource }
 import ./shift { BoxId, Fate, Shift }
 import ./worker { Worker }
 
@@ -73,8 +73,16 @@ pub fn Day.mates(self, ticket: Int, box: BoxId) -> List<Request> {
 
 pub fn Day.company(self, ticket: Int, box: BoxId) -> Company {
   require 0 <= ticket < @requests.size
+  claim (result == :offended) == (@requests[ticket].kind != :whim and @has_mate(ticket, box, :whim))
+  claim (result == :inspired) == (result != :offended and @has_mate(ticket, box, :grand))
 
   reaction.compare_notes(@requests[ticket].kind, @mates(ticket, box).map(mate => mate.kind))
+}
+
+spec fn Day.has_mate(self, ticket: Int, box: BoxId, kind: Kind) -> Bool {
+  any other in 0..@requests.size {
+    other != ticket and @shift.places[other] == :boxed(box) and @requests[other].kind == kind
+  }
 }
 
 // Who would newly come to feel this way if the request were packed in this box.

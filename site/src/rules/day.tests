@@ -1,4 +1,4 @@
-import ./request { Crates, Kind }
+import ./request { Crates }
 import ./stamp { Stamp }
 
 const safe_yes = Stamp { answer: :yes, reason: :safety }
