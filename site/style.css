@@ -24,7 +24,7 @@ body { background: #2b150d }
 
 /* The game is laid out in ems, and this sizes it to fit the window. */
 main {
-  max-width: 96em;
+  max-width: 112em;
   min-height: 100dvh;
   display: flex;
   flex-direction: column;
@@ -32,7 +32,7 @@ main {
   padding: 0;
   background: repeating-linear-gradient(#0000 0 5.4em, #0003 0 5.5em), linear-gradient(#5d3521, #3f2114);
   color: var(--ink);
-  font-size: clamp(12px, min(1.17vw, 2.1vh), 22px);
+  font-size: clamp(12px, min(1.17vw, 2.05vh), 22px);
 }
 
 .letterhead { color: var(--wine); font-size: .8em; font-weight: 700; letter-spacing: .14em; text-transform: uppercase }

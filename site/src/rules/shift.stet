@@ -12,7 +12,7 @@ pub const belt_length = 5000
 
 pub type BoxId = Int where 0 <= it < box_count
 
-// A request that hasn't come out of the wrapping machine yet counts as on the belt.
+// A request that hasn't come into sight yet counts as on the belt.
 pub type Place = belt | boxed(BoxId) | floor
 
 pub type Shift {

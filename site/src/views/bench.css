@@ -54,11 +54,11 @@
 .lit { justify-self: start; margin-left: -.2em; padding: 0 .2em; border-radius: .25em; background: #ffe08a; color: var(--ink) }
 .offended { color: var(--no); font-weight: 700 }
 .inspired { color: var(--yes); font-weight: 700 }
-.put-back { position: absolute; left: -.45em; top: -.45em; display: grid; place-items: center; width: 1.6em; height: 1.6em; padding: 0; border-radius: 50%; background: #e9dcc6; box-shadow: 0 0 0 1.5px var(--ink); font: inherit }
+.put-back { position: absolute; left: -.1em; top: -.1em; display: grid; place-items: center; width: 1.55em; height: 1.55em; padding: 0; border-radius: .4em 0; background: #e9dcc6; box-shadow: 0 0 0 1.5px var(--ink); font: inherit }
 .put-back:hover { background: var(--gold) }
 
 @media (width < 1000px) {
-  .bench { gap: .4em; padding: .6em .4em 1em }
+  .bench { align-items: start; gap: .4em; padding: .6em .4em 1em }
   .box { gap: .35em; padding: .35em }
   .pack { gap: .35em; height: 4.4em; padding: 0 .3em }
   .numeral { width: 1.2em }
@@ -67,7 +67,7 @@
   .topic { display: none }
   .tray { grid-template: repeat(4, auto) / minmax(0, 1fr); gap: .2em; padding: .2em }
   .tray li { min-height: 4.5em }
-  .gap { background-size: 3em 3em }
+  .tray .gap { min-height: 3.6em; background-size: 2.6em 2.6em }
   .cell { gap: .15em; padding: .15em }
   .nest { width: 2.5em; gap: .1em; --chocolate: 2.4em }
   .nest :global(.resource) { flex-direction: column; gap: 0; padding: .1em; font-size: .62em; text-align: center }

@@ -59,7 +59,7 @@ pub view Portrait(worker: Worker, mood: Int = 0) {
     if @frown > 0 {
       <path class="line" d="M21 27l7 {@frown}M43 27l-7 {@frown}"/>
     }
-    <path class="line mouth" d="M26 {45 + @frown / 2}q6 {@smile * 2} 12 0"/>
+    <path class="line" d="M26 {45 + @frown / 2}q6 {@smile * 2} 12 0"/>
     <path class={@style.trim.name} d={@style.trim.outline}/>
   </svg>
 }

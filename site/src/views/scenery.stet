@@ -1,7 +1,7 @@
 // The parts of the factory that are only there to be looked at.
 
 pub view Wall() {
-  <svg class="wall" viewBox="0 0 1280 300" preserveAspectRatio="xMidYMax slice" aria-hidden="true">
+  <svg class="wall" viewBox="0 0 1280 300" preserveAspectRatio="xMidYMin slice" aria-hidden="true">
     <defs>
       <pattern id="tiles" width="44" height="44" patternUnits="userSpaceOnUse">
         <path class="grout" d="M0 0H44M0 22H44M11 0V22M33 22V44"/>
