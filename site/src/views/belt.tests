@@ -27,3 +27,22 @@ test "a request falls off the end, and its sender does as the tag said" {
   expect tab.is_visible("Unanswered, Yuki gives up on the rabbit mold.")
   expect tab.count(css(".fallen")) == 4
 }
+
+test "a chocolate is drawn at the end of the belt when it's about to fall" {
+  tab = open_tab("/")
+  tab.resize(1280, 720)
+  tab.set_frame_rate(10)
+  tab.click("Start the belt")
+  wait(14s)
+  lane = tab.bounding_box(css(".lane"))
+  sweet = tab.bounding_box(css(".teetering .chocolate"))
+  expect (sweet.x + sweet.width / 2.0 - (lane.x + lane.width)).abs() < 25.0
+}
+
+test "a chocolate's foil shows its pro, and only a grand plan wears gold" {
+  tab = open_tab("/")
+  expect tab.count(css(".rider .chocolate.reason-taste .gold")) == 2
+  expect tab.count(css(".rider .chocolate.reason-safety .cocoa")) == 1
+  expect tab.count(css(".rider .chocolate.reason-tradition .stripe")) == 1
+  expect tab.count(css(".rider .chocolate .gold")) == 2
+}

@@ -14,6 +14,7 @@ test "the memo and the top bar give the goal and the standing" {
   play_monday(tab)
   tab.click("On to Tuesday")
   expect tab.texts(css(".standing")) == ["Crates 16 of 44", "Morale 0"]
+  expect (tab.attribute(css(".meter span"), "style") else "").contains("36%")
   expect tab.texts(css("[aria-current=date]")) == ["Tue"]
   expect tab.texts(css(".staff li")).filter(text => not text.ends_with(" 0"))
     == ["Otto +4", "Dot −2", "Greta +1", "Inés −1", "Jun −1", "Yuki −1"]
