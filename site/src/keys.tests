@@ -1,5 +1,5 @@
 import test_tabs { css, open_tab, wait }
-import ./playing { at_work, chosen, on_belt, pack, senders_in, stamp }
+import ./playing { at_work, chosen, on_belt, pack, read_newsletter, senders_in, stamp }
 
 with test_tabs
 
@@ -65,4 +65,23 @@ test "once every box is stamped, the rest of the day goes by quickly" {
 
   wait(6s)
   expect tab.is_visible("Read the newsletter") and tab.count(css(".fallen")) == 4
+}
+
+test "a key that's held down packs just one request" {
+  tab = at_work()
+  tab.key_down("1")
+  tab.key_repeat("1")
+  tab.key_up("1")
+  expect senders_in(tab, 1) == ["Priya"]
+}
+
+test "yesterday's choice and hurry don't carry over" {
+  tab = at_work()
+  tab.press("left")
+  tab.press("h")
+  read_newsletter(tab)
+  tab.click("On to Tuesday")
+  tab.click("Start the belt")
+  wait(2s)
+  expect chosen(tab) == ["Priya"] and on_belt(tab).size == 4
 }

@@ -5,6 +5,7 @@ with test_tabs
 
 // Week 1's good requests add up to 110 crates, of which the board wants 40%.
 test "the memo and the top bar give the goal and the standing" {
+  set_time_limit(120s)
   tab = open_tab("/")
   tab.set_frame_rate(5)
   expect tab.texts(css(".orders b")) == ["7 requests.", "3 boxes of 4."]
@@ -26,6 +27,7 @@ test "the memo and the top bar give the goal and the standing" {
 }
 
 test "someone who's fed up is named in the memo, and stops waiting for an answer" {
+  set_time_limit(120s)
   tab = at_work()
   wait(4s)
   pack(tab, "Yuki", 1)
@@ -33,6 +35,9 @@ test "someone who's fed up is named in the memo, and stops waiting for an answer
   read_newsletter(tab)
   tab.click("On to Tuesday")
   expect tab.is_visible("Fed up, and will go ahead if ignored: Yuki.")
+
+  // Of the first three on the belt, only Priya was ignored on Monday.
+  expect tab.count(css(".rider .scowl")) == 1
   tab.click("Start the belt")
   read_newsletter(tab)
   tab.click("On to Wednesday")

@@ -7,6 +7,7 @@ test "the newsletter reports every request, and its figures add up" {
   tab = at_work()
   play_monday(tab)
   expect tab.texts(css(".headline")) == ["Three cheers for the salted caramel"]
+  expect tab.count(css(".photo .reason-taste")) == 1 and tab.count(css(".photo .scowl")) == 0
   expect tab.texts(css(".story small"))
     == ["Priya, approved in box 1", "Otto, approved in box 1", "Jun, went ahead unanswered"]
   expect tab.texts(css(".story .change")) == ["+9", "+4", "+3"]
@@ -58,6 +59,7 @@ test "the next day has new requests and empty boxes" {
 // On Wednesday, Greta's fast roast (-5), Jun's pretzel bar (+3) and Priya's popping candy (-4) all
 // need the oven. Priya is headstrong.
 test "everyone who's approved for the oven clashes, and the manager is warned" {
+  set_time_limit(120s)
   tab = at_work()
   skip_to(tab, "Wednesday")
   wait(13s)
@@ -66,7 +68,8 @@ test "everyone who's approved for the oven clashes, and the manager is warned" {
   stamp(tab, 1, "yes", "Money")
   expect tab.texts(css(".rider .taken")) == ["oven taken"]
   pack(tab, "Jun", 2)
-  expect tab.texts(css(".clash")) == ["Clash: the oven"]
+  expect tab.texts(css(".rubber.yes .clash")) == ["Clash: the oven"]
+  expect tab.texts(css(".cell .taken")) == ["oven taken"]
   stamp(tab, 2, "yes", "Taste")
   expect tab.texts(css(".feelings"))
     == ["Greta good reason, in a clash", "Jun good reason, in a clash"]

@@ -57,7 +57,7 @@ pub view Portrait(worker: Worker, mood: Int = 0) {
     <path class="cheeks" d="M21 40h.1M43 40h.1"/>
     <path class="eyes" d="M24.5 33h.1M39.5 33h.1"/>
     if @frown > 0 {
-      <path class="line" d="M21 27l7 {@frown}M43 27l-7 {@frown}"/>
+      <path class="line scowl" d="M21 27l7 {@frown}M43 27l-7 {@frown}"/>
     }
     <path class="line" d="M26 {45 + @frown / 2}q6 {@smile * 2} 12 0"/>
     <path class={@style.trim.name} d={@style.trim.outline}/>
