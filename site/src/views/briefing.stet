@@ -9,7 +9,7 @@ import ./staff { Staff }
 pub view Briefing() {
   <section class="memo" aria-label="Memo">
     <div class="message">
-      <p class="letterhead">"Pemberton’s Chocolates · Memo from the board"</p>
+      <p class="letterhead">"Pemberton’s Chocolates · Memo · Week {game.week.number}"</p>
       <h2>{greeting(game.weekday)}</h2>
       if game.weekday == :monday { <Induction/> } else { <Update/> }
     </div>

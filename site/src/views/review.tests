@@ -55,10 +55,11 @@ test "the ledger has each request's answer and result, and can be sorted" {
 }
 
 test "a week starts afresh, with the same requests or with the next week's" {
-  (button, senders) =
-    each(("Try this week again", "Priya Otto Dot"), ("Start week 2", "Dot Jun Priya"))
+  (button, number, senders) =
+    each(("Try this week again", 1, "Priya Otto Dot"), ("Start week 2", 2, "Dot Jun Priya"))
   tab = before_the_board()
   tab.click(button)
+  expect tab.has_text(css(".letterhead"), "Week {number}")
   expect on_belt(tab).join(" ") == senders and tab.texts(css(".standing b")) == ["0", "0"]
   expect tab.texts(css("[aria-current=date]")) == ["Mon"]
 }
