@@ -1,5 +1,5 @@
-import test_tabs { css, open_tab }
-import ./playing { at_work, on_belt, pack, play_monday, stamp }
+import test_tabs { css, open_tab, wait }
+import ./playing { at_work, on_belt, pack, play_monday, skip_to, stamp }
 
 with test_tabs
 
@@ -59,4 +59,19 @@ test "the sound stays off once it's been turned off" {
   tab.click("Sound")
   tab.reload()
   expect tab.attribute("Sound", "aria-pressed") == "false"
+}
+
+test "starting over in the middle of a longer day leaves nothing of it behind" {
+  set_time_limit(120s)
+  tab = at_work()
+  skip_to(tab, "Tuesday")
+  wait(35s)
+  pack(tab, "Lola", 1)
+  tab.click("Pause")
+  tab.click("Start the week over")
+  tab.click("Start over")
+  wait(30s)
+  expect on_belt(tab) == ["Priya", "Otto", "Dot"] and tab.count(css(".fallen")) == 0
+  tab.click("Start the belt")
+  expect tab.count(css(".gap")) == 12
 }
