@@ -51,6 +51,16 @@ pub fn play_monday(tab: BrowserTab) {
   read_newsletter(tab)
 }
 
+// Box 1 has Otto, and box 2 has Priya and Dot. Both are approved for safety. Box 3 has Yuki, who's
+// refused for the same reason.
+pub fn stamp_two_boxes_alike(tab: BrowserTab) {
+  wait(4s)
+  for (name, box) in [("Priya", 2), ("Otto", 1), ("Dot", 2), ("Yuki", 3)] { pack(tab, name, box) }
+  stamp(tab, 1, "yes", "Safety")
+  stamp(tab, 2, "yes", "Safety")
+  stamp(tab, 3, "no", "Safety")
+}
+
 // Lets the rest of the day's requests fall.
 pub fn read_newsletter(tab: BrowserTab) {
   wait(80s)

@@ -1,7 +1,7 @@
 // A day's requests together with its shift, and all that follows from them.
 import ./reaction { Company, Reaction }
 import ./request { Kind, Request, Resource }
-import ./shift { BoxId, Fate, Shift }
+import ./shift { BoxId, Fate, Place, Shift }
 import ./worker { Worker }
 
 pub const ignored_mood = -1
@@ -198,6 +198,31 @@ pub fn Day.outcomes(self) -> List<Outcome> {
   var outcomes = List<Outcome>()
   for ticket in 0..@requests.size {
     if @outcome(ticket) is some(outcome) { outcomes.push(outcome) }
+  }
+
+  outcomes
+}
+
+// What has come of the requests in one box, or of those on the floor, in the order that they came.
+// Another box's are never among them, even if it got the same stamp.
+pub fn Day.outcomes_at(self, place: Place) -> List<Outcome> {
+  claim every outcome in result {
+    0 <= outcome.ticket < @requests.size
+      and @shift.places[outcome.ticket] == place
+      and @outcome(outcome.ticket) == outcome
+  }
+
+  claim every ticket, other in @shift.places {
+    if other == place and @outcome(ticket) is some(outcome) { result.has(outcome) }
+  }
+
+  claim every later in 0..result.size {
+    every earlier in 0..later { result[earlier].ticket < result[later].ticket }
+  }
+
+  var outcomes = List<Outcome>()
+  for ticket, other in @shift.places {
+    if other == place and @outcome(ticket) is some(outcome) { outcomes.push(outcome) }
   }
 
   outcomes

@@ -94,7 +94,7 @@ view Results(paper: Edition) {
 }
 
 view Gossip() {
-  live ignored = game.day.outcomes().filter(outcome => outcome.fate == :fell)
+  live ignored = game.day.outcomes_at(:floor)
 
   <section class="gossip">
     <h3>"Overheard in the canteen" <small>"Morale"</small></h3>
@@ -108,9 +108,7 @@ view BoxMates(box: BoxId) {
   given = game.day.shift.stamps[box] else return
 
   <div class="box-heading"><h4>"Box {box + 1}"</h4><Imprint given={given}/></div>
-  for outcome in game.day.outcomes() key outcome.ticket {
-    if outcome.fate == :answered(box, given) { <Quote outcome={outcome}/> }
-  }
+  for outcome in game.day.outcomes_at(:boxed(box)) key outcome.ticket { <Quote outcome={outcome}/> }
 }
 
 view Quote(outcome: Outcome) {

@@ -1,5 +1,7 @@
 import test_tabs { css, wait }
-import ../playing { at_work, on_belt, pack, play_monday, read_newsletter, skip_to, stamp }
+import ../playing {
+  at_work, on_belt, pack, play_monday, read_newsletter, skip_to, stamp, stamp_two_boxes_alike,
+}
 
 with test_tabs
 
@@ -36,6 +38,30 @@ test "the newsletter reports every request, and its figures add up" {
     "It was probably a silly thing to ask.",
   ]
   expect tab.texts(css(".totals dd")) == ["+16", "0"]
+}
+
+test "each person is quoted once, under their own box, even if two boxes got the same stamp" {
+  tab = at_work()
+  stamp_two_boxes_alike(tab)
+  read_newsletter(tab)
+  expect tab.texts(css(".gossip h4, .gossip .imprint, .gossip .quote small")) == [
+    "Box 1",
+    "YES It’s safer",
+    "Otto, boilerman: good reason",
+    "Box 2",
+    "YES It’s safer",
+    "Priya, food chemist: irrelevant reason, offended",
+    "Dot, van driver: backwards reason, inspired",
+    "Box 3",
+    "NO It isn’t safe",
+    "Yuki, mold maker: irrelevant reason",
+    "Off the end of the belt",
+    "Greta, roaster: ignored",
+    "Inés, wrapper: ignored",
+    "Jun, apprentice: ignored",
+  ]
+  expect tab.texts(css(".story small"))[..2]
+    == ["Priya, approved in box 2", "Otto, approved in box 1"]
 }
 
 test "there's no newsletter until the last packed box is stamped" {

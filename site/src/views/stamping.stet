@@ -57,7 +57,7 @@ pub view Imprint(given: Stamp) {
 }
 
 pub view Lid(box: BoxId, given: Stamp) {
-  live outcomes = game.day.outcomes().filter(outcome => outcome.fate == :answered(box, given))
+  live outcomes = game.day.outcomes_at(:boxed(box))
 
   <div class="lid">
     <Imprint given={given}/>

@@ -1,5 +1,5 @@
 import test_tabs { css, wait }
-import ../playing { at_work, pack, senders_in, stamp }
+import ../playing { at_work, pack, senders_in, stamp, stamp_two_boxes_alike }
 
 with test_tabs
 
@@ -45,4 +45,12 @@ test "a stamped box is closed for good, and the others stay open" {
   wait(1s)
   pack(tab, "Dot", 1)
   expect senders_in(tab, 1) == ["Priya is offended", "Dot is inspired"]
+}
+
+test "a lid lists just its own box's people, even if another box got the same stamp" {
+  tab = at_work()
+  stamp_two_boxes_alike(tab)
+  expect tab.texts(css(".lid .imprint")) == ["YES It’s safer", "YES It’s safer", "NO It isn’t safe"]
+  expect [1, 2, 3].map(box => tab.texts(css("#box-{box} .feelings b")).join(" "))
+    == ["Otto", "Priya Dot", "Yuki"]
 }
