@@ -92,7 +92,14 @@ pub type Verdict = legend | kept_on | feared | loved | dismissed
 // A legend ends the week with this many crates to spare, and with morale this high.
 pub const legend_margin = 25
 
-pub fn Week.verdict(self) -> Verdict { judge(@crates() - @quota(), @morale()) }
+pub fn Week.verdict(self) -> Verdict {
+  spec has_made_quota = @crates() >= @quota()
+  claim (result is :legend | :kept_on | :feared) == has_made_quota
+  claim (result is :legend | :kept_on | :loved) == (@morale() >= 0)
+  claim (result == :legend) == (@crates() >= @quota() + 25 and @morale() >= 25)
+
+  judge(@crates() - @quota(), @morale())
+}
 
 fn judge(spare_crates: Int, morale: Int) -> Verdict {
   if min(spare_crates, morale) >= legend_margin { return :legend }

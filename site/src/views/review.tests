@@ -1,5 +1,7 @@
+import json
 import test_tabs { BrowserTab, css, open_tab }
 import ../playing { at_work, on_belt, play_monday, read_newsletter, skip_to }
+import ../rules/managers { aiming, play }
 
 with test_tabs
 
@@ -36,6 +38,61 @@ test "after a whole week, the board gives its verdict and the week's figures" {
 
   // The days make 16, 4, -12, 8 and -28 crates. After Monday, 46 are ignored and 9 of them clash.
   expect tab.texts(css(".figures dd")) == ["−12 of 44", "−64", "4 of 53", "9"]
+}
+
+// What the board says of a week, whose manager aims for these crates and this morale each day.
+fn hearing(crates: Int, mood: Int) -> List<Text> {
+  finished = play(1, day => aiming(day, crates, mood))
+  tab = open_tab("/")
+  tab.store(:local, "week", `{"shifts":` + json.encode(finished.days.map(day => day.shift)) + "}")
+  tab.reload()
+  tab.click("Face the board")
+  tab.texts(css(".figures dd"))[..2] + tab.texts(css(".verdict, .finding"))
+}
+
+test "with the quota made and morale below 0, the staff walk out" {
+  expect hearing(10, -5) == [
+    "48 of 44",
+    "−25",
+    "Staff walk out",
+    "You made the quota. The staff have marked the occasion by leaving, and taking the ladder.",
+  ]
+}
+
+test "with the quota missed and morale up, the manager is loved but broke" {
+  expect hearing(0, 5) == [
+    "−4 of 44",
+    "+21",
+    "Loved, but broke",
+    "You missed the quota, but everyone has signed your leaving card, some of them twice.",
+  ]
+}
+
+test "with both goals met, the manager is kept on" {
+  expect hearing(10, 1) == [
+    "47 of 44",
+    "+5",
+    "Kept on",
+    "The chocolate got made, and people still say good morning. With 25 crates to spare and morale at 25, you’d be a legend.",
+  ]
+}
+
+test "with both met by 25 or more, the manager is a legend" {
+  expect hearing(99, 99) == [
+    "88 of 44",
+    "+52",
+    "A legend",
+    "The vans are full and the staff are whistling. A praline is to be named after you.",
+  ]
+}
+
+test "with both missed, the manager is dismissed" {
+  expect hearing(0, -5) == [
+    "−1 of 44",
+    "−25",
+    "Dismissed",
+    "Too little chocolate and too many grudges. The board put your case in a box with some others, and the answer was no.",
+  ]
 }
 
 test "the ledger has each request's answer and result, and can be sorted" {
