@@ -31,15 +31,33 @@ const quota_percent = 40
 pub type Week { pub readonly number: Int, pub readonly days: List<Day> }
   // Only finished days are on the record.
   claim @days.size <= 5 and @days.all(day => day.shift.is_over())
+  // Each has the requests that were dealt for it.
+  claim every i, day in @days { day.requests == deal(@number, Weekday.all[i]) }
+  // What's on the record stays there, as it was.
+  claim every method { @number == old @number and @days.size >= old @days.size }
+  claim every method {
+    every i, earlier in old @days { @days[i] == earlier }
+  }
 
-pub fn Week.new(number: Int) -> Week { Week { number, days: [] } }
+pub fn Week.new(number: Int) -> Week {
+  claim result.number == number and result.days.is_empty()
+
+  Week { number, days: [] }
+}
 
 // No request comes twice in a week, and no worker sends two in a day.
 pub fn deal(number: Int, weekday: Weekday) -> List<Request> {
+  claim result.size == weekday.request_count
+  claim every sender: Worker { result.count(request => request.sender == sender) <= 1 }
+
   // Every day shuffles each worker's requests in the same way, and takes a different one of them.
   var weekly = random.stream(number, 0)
   var requests = List<Request>()
-  for worker in Worker.all {
+  for at, worker in Worker.all {
+    invariant every sender: Worker {
+      requests.count(request => request.sender == sender) == if Int(sender) < at { 1 } else { 0 }
+    }
+
     var own = catalog.requests.filter(request => request.sender == worker)
     weekly.shuffle(edit own)
     requests.push(own[Int(weekday)])
@@ -55,16 +73,42 @@ pub fn deal(number: Int, weekday: Weekday) -> List<Request> {
 pub fn Week.weekday(self) -> Weekday? { Weekday.all.get(@days.size) }
 
 pub fn Week.next_day(self) -> Day? {
+  claim (result is none) == (@days.size == 5)
+  claim if result is some(day) {
+    @is_next(day)
+      and day.shift.places.all(place => place == :belt)
+      and day.shift.stamps.all(given => given is none)
+      and day.shift.travel == 0
+  }
+
   requests = deal(@number, try @weekday())
   fed_up = Worker.all.filter(worker => @mood_of(worker) <= fed_up_mood)
   Day { requests, fed_up, shift: Shift(requests.size) }
 }
 
+// Whether a day has the requests that come next, and just the workers who are fed up by now.
+pub spec fn Week.is_next(self, day: Day) -> Bool {
+  @days.size < 5
+    and day.requests == deal(@number, Weekday.all[@days.size])
+    and every worker: Worker { day.fed_up.has(worker) == (@mood_of(worker) <= -3) }
+}
+
 // Records how the next day went. Returns false if the shift isn't a finished one for that day.
 pub fn Week.finish_day(edit self, shift: Shift) -> Bool {
-  claim @number == old @number
+  claim result
+    == (old @days.size < 5
+      and shift.is_over()
+      and shift.places.size == Weekday.all[old @days.size].request_count)
   claim if result { @days.size == old @days.size + 1 } else { identical(self, old self) }
-  claim every i, earlier in old @days { @days[i] == earlier }
+
+  // The day on the record is the one that was played.
+  claim if result {
+    old @next_day() is some(played)
+      and @days.last() is some(recorded)
+      and recorded.requests == played.requests
+      and recorded.fed_up == played.fed_up
+      and recorded.shift == shift
+  }
 
   next = @next_day() else return false
   if shift.places.size != next.requests.size or not shift.is_over() { return false }

@@ -44,3 +44,14 @@ test "a day goes on the record only if it's finished, and is the right one" {
   expect not week.finish_day(carry_out(Plan { stamps: [], boxes: List.filled(9, none) }))
   expect week.weekday() == :monday
 }
+
+test "the record has each day as it was played, and takes no sixth" {
+  var week = Week(1), played = List<Day>()
+  while week.next_day() is some(day) {
+    played.push(Day { ..day, shift: carry_out(always(:no, day)) })
+    expect week.finish_day(carry_out(always(:no, day)))
+  }
+
+  expect played.size == 5 and not played[4].fed_up.is_empty()
+  expect not week.finish_day(played[4].shift) and week.days == played
+}
