@@ -31,6 +31,7 @@ pub type Shift {
     (if place == :belt { @travel - ticket * spacing < belt_length })
       and (if place == :floor { @travel - ticket * spacing >= belt_length })
   }
+  claim every method { @honors(old self) }
 
 pub Shift is Json
 
@@ -38,7 +39,7 @@ fn count_at(places: [Place], place: Place) -> Int { places.count(other => other 
 
 pub fn Shift.new(request_count: Size) -> Shift {
   claim result.places.size == request_count and result.places.all(place => place == :belt)
-  claim result.stamps.all(stamp => stamp is none)
+  claim result.stamps.all(stamp => stamp is none) and result.travel == 0
 
   Shift { places: List.filled(request_count, Place.belt), stamps: [none, none, none], travel: 0 }
 }
@@ -81,10 +82,23 @@ pub fn Shift.can_unpack(self, ticket: Int) -> Bool {
   @is_in_reach(ticket) and @places[ticket] is :boxed(box) and @is_open(box)
 }
 
+// The moves' claims rest on the questions above, so this says what a player may count on without
+// them: just when a request can be packed or put back, and a box stamped.
+pub proof fn moves_are_allowed(shift: Shift, ticket: Int, box: BoxId) {
+  require 0 <= ticket < shift.places.size
+
+  spec is_in_sight = 1000 * ticket <= shift.travel < 1000 * ticket + 5000
+  spec packed = shift.places.count(place => place == :boxed(box))
+  claim shift.is_riding(ticket) == (is_in_sight and shift.places[ticket] == :belt)
+  claim shift.has_room(box) == (shift.stamps[box] is none and packed < 4)
+  claim shift.needs_stamp(box) == (shift.stamps[box] is none and packed > 0)
+  claim shift.can_unpack(ticket)
+    == (is_in_sight and shift.places[ticket] is :boxed(own) and shift.stamps[own] is none)
+}
+
 // Moves the belt on. Whatever it carries past the end falls off, and nothing else changes place.
 pub fn Shift.advance(edit self, steps: u32) {
   claim @travel == old @travel + steps and @stamps == old @stamps
-  claim @honors(old self)
   claim every ticket, was in old @places {
     @places[ticket] == if was == :belt and @progress(ticket) >= belt_length { :floor } else { was }
   }
@@ -101,7 +115,6 @@ pub fn Shift.advance(edit self, steps: u32) {
 pub fn Shift.pack(edit self, ticket: Int, box: BoxId) -> Bool {
   claim result == (old @is_riding(ticket) and old @has_room(box))
   claim if result { @moved_only(old self, ticket, :boxed(box)) } else { identical(self, old self) }
-  claim @honors(old self)
 
   if not (@is_riding(ticket) and @has_room(box)) { return false }
   @places[ticket] = :boxed(box)
@@ -112,7 +125,6 @@ pub fn Shift.pack(edit self, ticket: Int, box: BoxId) -> Bool {
 pub fn Shift.unpack(edit self, ticket: Int) -> Bool {
   claim result == old @can_unpack(ticket)
   claim if result { @moved_only(old self, ticket, :belt) } else { identical(self, old self) }
-  claim @honors(old self)
 
   if not @can_unpack(ticket) { return false }
   @places[ticket] = :belt
@@ -123,7 +135,6 @@ pub fn Shift.unpack(edit self, ticket: Int) -> Bool {
 pub fn Shift.seal(edit self, box: BoxId, stamp: Stamp) -> Bool {
   claim result == old @needs_stamp(box)
   claim @places == old @places and @travel == old @travel
-  claim @honors(old self)
   claim every other: BoxId {
     @stamps[other] == if result and other == box { some(stamp) } else { old @stamps[other] }
   }
@@ -181,10 +192,12 @@ pub proof fn one_answer_per_box(shift: Shift, box: BoxId, stamp: Stamp, ticket: 
 }
 
 // Nobody who has been answered, or ignored, is later told something else, and nothing is slipped
-// into a box that's already stamped. Every method that changes a Shift claims this.
-spec fn Shift.honors(self, before: Shift) -> Bool {
-  @places.size == before.places.size and every ticket, place in @places {
-    (if before.fate(ticket) is some(fate) { @fate(ticket) == fate })
-      and (if place is :boxed(box) and not before.is_open(box) { before.places[ticket] == place })
-  }
+// into a box that's already stamped. The belt never runs backwards.
+pub spec fn Shift.honors(self, before: Shift) -> Bool {
+  @places.size == before.places.size
+    and @travel >= before.travel
+    and every ticket, place in @places {
+      (if before.fate(ticket) is some(fate) { @fate(ticket) == fate })
+        and (if place is :boxed(box) and not before.is_open(box) { before.places[ticket] == place })
+    }
 }
