@@ -1,30 +1,25 @@
 // The state of the game, and everything that the player can do to it.
-import ./rules/day { Day }
+import ./rules/play { Play }
 import ./rules/shift { BoxId, spacing }
 import ./rules/stamp { Stamp }
-import ./rules/week { Week, Weekday }
 import ./rules/worker { Worker }
 import ./saving
 import ./sound
 
-pub type Phase = briefing | working | newsletter | review
-
-// The first three requests are out before the belt starts, so there's something to read.
-const head_start = 2950
-
 const hurried_steps_per_ms = 2.0
 
-// A week that was left half done opens at its latest newsletter.
-pub var week = saving.restore()
-pub var weekday = Weekday.all[max(@week.days.size - 1, 0)]
-pub var day: Day = @week.days.last() else morning_of(@week)
-pub var phase = if @week.days.is_empty() { Phase.briefing } else { Phase.newsletter }
+// Change this only by its methods. No claim would notice an earlier copy being put back.
+var session = Play(saving.restore())
 pub var is_paused = false
 var cursor = 0
 
 // The belt hurries until it has traveled this far.
 var hurry_until = 0
 
+pub live week = @session.week
+pub live weekday = @session.weekday()
+pub live day = @session.day
+pub live phase = @session.phase
 pub live quota = @week.quota()
 live usual_steps_per_ms = F64(spacing) / (F64(@weekday.gap.ms()) * saving.pace.stretch)
 live moods = Map.of(Worker.all, worker => (worker, @week.mood_of(worker)))
@@ -39,17 +34,11 @@ pub live chosen: Int? = if @riding.first_where(ticket => ticket >= @cursor) is s
   @riding.first()
 }
 
-fn morning_of(current: Week) -> Day {
-  var next = current.next_day() else panic("the week is over")
-  next.shift.advance(head_start)
-  next
-}
-
 // How a worker feels after the days that have been in the newsletter.
 pub fn mood_of(worker: Worker) -> Int { @moods.get(worker) else panic("everyone has a mood") }
 
 pub fn start_belt() {
-  @phase = :working
+  @session.start_belt()
   sound.play(:whistle)
 }
 
@@ -72,7 +61,7 @@ pub fn choose_ahead() {
 }
 
 pub fn pack(ticket: Int, box: BoxId) {
-  if not @day.shift.pack(ticket, box) { return }
+  if not @session.pack(ticket, box) { return }
   sound.play(:packed)
 
   // Settle on a request that's already in sight, or the choice would jump when the next one
@@ -83,39 +72,41 @@ pub fn pack(ticket: Int, box: BoxId) {
 pub fn pack_chosen(box: BoxId) { pack(@chosen else return, box) }
 
 pub fn unpack(ticket: Int) {
-  if not @day.shift.unpack(ticket) { return }
+  if not @session.unpack(ticket) { return }
   sound.play(:put_back)
   choose(ticket)
 }
 
 pub fn seal(box: BoxId, given: Stamp) {
-  if @day.shift.seal(box, given) { sound.play(:stamped) }
+  if @session.seal(box, given) { sound.play(:stamped) }
 }
 
 pub fn open_newsletter() {
-  if @phase != :working or not @week.finish_day(@day.shift) { return }
-  saving.save(@week)
-  @phase = :newsletter
+  if @session.open_newsletter() { saving.save(@week) }
 }
 
 // Goes on to the next morning, or after Friday to the board's verdict.
 pub fn turn_page() {
-  @weekday = @week.weekday() else {
-    @phase = :review
-    return
-  }
-
-  @day = morning_of(@week)
-  @cursor = 0
-  @hurry_until = 0
-  @phase = :briefing
+  @session.turn_page()
+  clear_desk()
 }
 
 pub fn start_week(number: Int) {
-  @week = Week(number)
+  if not @session.start_week(number) { return }
   saving.save(@week)
+  clear_desk()
+}
+
+pub fn start_over() {
+  @session.start_over()
+  saving.save(@week)
+  clear_desk()
+}
+
+fn clear_desk() {
+  @cursor = 0
+  @hurry_until = 0
   resume()
-  turn_page()
 }
 
 fn steps_per_ms() -> F64 {
@@ -146,6 +137,6 @@ task run_belt {
 
 fn advance(steps: u32) {
   had_fallen = @day.shift.tickets_at(:floor).size
-  @day.shift.advance(steps)
+  @session.advance(steps)
   if @day.shift.tickets_at(:floor).size > had_fallen { sound.play(:fell) }
 }

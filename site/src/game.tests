@@ -1,6 +1,6 @@
-// How the belt keeps time.
+// How the belt keeps time, and what can't disturb a day.
 import test_tabs { BrowserTab, css, open_tab, wait }
-import ./playing { at_work, on_belt, skip_to }
+import ./playing { at_work, on_belt, skip_to, stamp }
 
 with test_tabs
 
@@ -61,4 +61,33 @@ test "the belt is faster each day" {
     skip_to(tab, weekday)
     expect first_falls_in(tab, time)
   }
+}
+
+test "no other control or key takes back a stamp, or brings back a fallen request" {
+  tab = at_work()
+  playing.pack(tab, "Otto", 1)
+  stamp(tab, 1, "no", "Money")
+  wait(15s)
+  always(
+    () => has_refused_otto_and_dropped_one(tab),
+    () => {
+      for key in ["1", "left", "right", "right", "escape", "p", "escape", "2"] { tab.press(key) }
+      for control in [
+        "Put back the milk race",
+        "Sound",
+        "Pause",
+        "Gentle",
+        "Start the week over",
+        "Cancel",
+        "Back to work",
+      ] {
+        tab.click(control)
+      }
+    },
+  )
+}
+
+fn has_refused_otto_and_dropped_one(tab: BrowserTab) -> Bool {
+  tab.texts(css("#box-1 .imprint, #box-1 .feelings b")) == ["NO We can’t afford it", "Otto"]
+    and tab.count(css(".fallen")) == 1
 }

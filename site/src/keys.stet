@@ -6,7 +6,8 @@ import ./rules/shift { BoxId }
 
 pub type Action = pack(BoxId) | behind | ahead | hurry | cancel_drag | pause
 
-pub const commands: List<Command<Action>> = [
+// As a constant, this list would have to be proved well spelled before app.stet's claims could be.
+pub live commands: List<Command<Action>> = [
   Command { id: :pack(0), label: "Pack into box 1", keys: "1" },
   Command { id: :pack(1), label: "Pack into box 2", keys: "2" },
   Command { id: :pack(2), label: "Pack into box 3", keys: "3" },
@@ -23,7 +24,7 @@ pub fn press(event: KeyEvent) {
   // A key that's held down would otherwise sweep the whole belt into a box, or onto the floor.
   if game.phase != :working or game.is_paused or event.repeat { return }
 
-  match @listener.press(event, commands) else return {
+  match @listener.press(event, @commands) else return {
     :pack(box) => game.pack_chosen(box)
     :behind => game.choose_behind()
     :ahead => game.choose_ahead()

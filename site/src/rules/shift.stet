@@ -98,10 +98,7 @@ pub proof fn moves_are_allowed(shift: Shift, ticket: Int, box: BoxId) {
 
 // Moves the belt on. Whatever it carries past the end falls off, and nothing else changes place.
 pub fn Shift.advance(edit self, steps: u32) {
-  claim @travel == old @travel + steps and @stamps == old @stamps
-  claim every ticket, was in old @places {
-    @places[ticket] == if was == :belt and @progress(ticket) >= belt_length { :floor } else { was }
-  }
+  claim @advanced_by(old self, steps)
 
   travel = @travel + steps
   for ticket, edit place in @places {
@@ -134,17 +131,30 @@ pub fn Shift.unpack(edit self, ticket: Int) -> Bool {
 // Seals a box. Returns false if it's empty, or has been stamped before.
 pub fn Shift.seal(edit self, box: BoxId, stamp: Stamp) -> Bool {
   claim result == old @needs_stamp(box)
-  claim @places == old @places and @travel == old @travel
-  claim every other: BoxId {
-    @stamps[other] == if result and other == box { some(stamp) } else { old @stamps[other] }
-  }
+  claim if result { @stamped_only(old self, box, stamp) } else { identical(self, old self) }
 
   if not @needs_stamp(box) { return false }
   @stamps[box] = stamp
   true
 }
 
-spec fn Shift.moved_only(self, before: Shift, ticket: Int, to: Place) -> Bool {
+pub spec fn Shift.advanced_by(self, before: Shift, steps: u32) -> Bool {
+  @travel == before.travel + steps
+    and @stamps == before.stamps
+    and @places.size == before.places.size
+    and every ticket, was in before.places {
+      @places[ticket]
+        == if was == :belt and @progress(ticket) >= belt_length { :floor } else { was }
+    }
+}
+
+pub spec fn Shift.stamped_only(self, before: Shift, box: BoxId, stamp: Stamp) -> Bool {
+  @places == before.places and @travel == before.travel and every other: BoxId {
+    @stamps[other] == if other == box { some(stamp) } else { before.stamps[other] }
+  }
+}
+
+pub spec fn Shift.moved_only(self, before: Shift, ticket: Int, to: Place) -> Bool {
   @stamps == before.stamps
     and @travel == before.travel
     and @places.size == before.places.size

@@ -90,7 +90,7 @@ pub fn Week.next_day(self) -> Day? {
 pub spec fn Week.is_next(self, day: Day) -> Bool {
   @days.size < 5
     and day.requests == deal(@number, Weekday.all[@days.size])
-    and every worker: Worker { day.fed_up.has(worker) == (@mood_of(worker) <= -3) }
+    and day.fed_up == Worker.all.filter(worker => @mood_of(worker) <= -3)
 }
 
 // Records how the next day went. Returns false if the shift isn't a finished one for that day.

@@ -42,7 +42,7 @@ pub view Handbook() {
         <h3>"Week {game.week.number}"</h3>
         <p>
           "Your week is saved with each newsletter. "
-          <button class="link" on.click={await start_over()}>"Start the week over"</button>
+          <button class="link" on.click={await ask_to_start_over()}>"Start the week over"</button>
         </p>
       </section>
       <section>
@@ -55,14 +55,14 @@ pub view Handbook() {
   </dialog.Dialog>
 }
 
-fn start_over() {
+fn ask_to_start_over() {
   is_sure = await dialog.confirm(
     "Go back to Monday?",
     detail: "This week’s results will be lost.",
     accept: "Start over",
     is_destructive: true,
   )
-  if is_sure { game.start_week(game.week.number) }
+  if is_sure { game.start_over() }
 }
 
 view Moods() {

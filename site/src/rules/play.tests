@@ -1,0 +1,33 @@
+import ./managers { absent, play }
+
+const safe_yes = Stamp { answer: :yes, reason: :safety }
+
+test "a day takes moves only between its memo and its newsletter" {
+  var game = Play(Week(1))
+  game.advance(60_000)
+  expect not game.pack(0, 0) and not game.open_newsletter() and game.day.shift.is_riding(0)
+
+  game.start_belt()
+  expect game.pack(0, 0) and game.seal(0, safe_yes) and not game.open_newsletter()
+  game.advance(60_000)
+  expect game.open_newsletter() and not game.open_newsletter()
+  game.start_belt()
+  expect game.phase == :newsletter and game.weekday() == :monday and game.week.days == [game.day]
+}
+
+test "a day that's being worked can't be left by turning the page or starting a week" {
+  var game = Play(Week(1))
+  game.start_belt()
+  expect game.pack(0, 0) and game.seal(0, safe_yes)
+  game.turn_page()
+  expect not game.start_week(2)
+  expect game.phase == :working and game.day.shift.fate(0) == :answered(0, safe_yes)
+}
+
+test "after Friday's newsletter comes the board, and then a new week" {
+  var game = Play(play(7, absent))
+  expect game.weekday() == :friday and not game.start_week(8)
+  game.turn_page()
+  expect game.phase == :review and game.start_week(8)
+  expect game == Play(Week(8))
+}
