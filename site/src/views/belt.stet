@@ -50,12 +50,14 @@ view Rider(ticket: Int) {
 
 view RequestTag(ticket: Int) {
   live request = game.day.requests[ticket]
+  live acts_alone = game.day.acts_alone(@request.sender)
+  live is_contested = game.day.is_contested(ticket)
 
   <Tag
     request={@request}
     mood={game.mood_of(@request.sender)}
-    acts_alone={game.day.acts_alone(@request.sender)}
-    is_contested={game.day.is_contested(ticket)}
+    acts_alone={@acts_alone}
+    is_contested={@is_contested}
   />
 }
 

@@ -44,20 +44,22 @@ view OpenBox(box: BoxId) {
 view PackButton(box: BoxId) {
   live offended = stirred(box, :offended)
   live inspired = stirred(box, :inspired)
+  live has_room = game.day.shift.has_room(box)
+  live topic = game.chosen.map(ticket => game.day.requests[ticket].topic)
 
   <button
     class="plain pack"
     aria-label="Pack into box {box + 1}"
     aria-describedby="forecast-{box + 1}"
-    disabled={game.chosen is none or not game.day.shift.has_room(box)}
+    disabled={game.chosen is none or not @has_room}
     on.click={game.pack_chosen(box)}
   >
     <span class="numeral">"{box + 1}"</span>
     <span class="forecast" id="forecast-{box + 1}">
-      if not game.day.shift.has_room(box) {
+      if not @has_room {
         <b>"Full"</b>
-      } else if game.chosen is some(ticket) {
-        <b>"Pack " <span class="topic">{game.day.requests[ticket].topic}</span></b>
+      } else if @topic is some(topic) {
+        <b>"Pack " <span class="topic">{topic}</span></b>
         if not @offended.is_empty() { <small class="bad">"Offends {@offended}. "</small> }
         if not @inspired.is_empty() { <small class="good">"Inspires {@inspired}."</small> }
       } else {
@@ -76,12 +78,14 @@ fn stirred(box: BoxId, feeling: Company) -> Text {
 view Cell(ticket: Int, box: BoxId, reason: Reason?) {
   live request = game.day.requests[ticket]
   live company = game.day.company(ticket, box)
+  live is_contested = game.day.is_contested(ticket)
+  live can_unpack = game.day.shift.can_unpack(ticket)
 
   <li class="cell" title={@request.ask}>
     <span class="nest">
       <Chocolate request={@request}/>
       if @request.needs is some(resource) {
-        <ResourceChip resource={resource} is_taken={game.day.is_contested(ticket)}/>
+        <ResourceChip resource={resource} is_taken={@is_contested}/>
       }
     </span>
     <span class="label">
@@ -97,7 +101,7 @@ view Cell(ticket: Int, box: BoxId, reason: Reason?) {
         "Con " <ReasonChip reason={@request.snag}/>
       </span>
     </span>
-    if game.day.shift.can_unpack(ticket) {
+    if @can_unpack {
       <button
         class="plain put-back"
         aria-label="Put back {@request.topic}"

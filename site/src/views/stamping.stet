@@ -68,13 +68,15 @@ pub view Lid(box: BoxId, given: Stamp) {
 }
 
 view Reply(outcome: Outcome) {
+  live remark = remarks.foremost(game.day, outcome)
+
   <li class="reply">
     <Portrait worker={outcome.request.sender} mood={outcome.mood()}/>
     <span class="words">
       <span class="feelings">
         <b>{outcome.request.sender.first_name}</b>" {remarks.feelings(outcome)}"
       </span>
-      <q>{remarks.foremost(game.day, outcome)}</q>
+      <q>{@remark}</q>
     </span>
     <Change amount={outcome.mood()}/>
   </li>
