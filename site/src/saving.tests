@@ -1,5 +1,5 @@
 import test_tabs { css, open_tab, wait }
-import ./playing { at_work, on_belt, pack, play_monday, skip_to, stamp }
+import ./playing { at_work, on_belt, pack, play_monday, read_newsletter, skip_to, stamp }
 
 with test_tabs
 
@@ -36,6 +36,30 @@ test "a save that's damaged, or that breaks the rules, isn't played" {
   )
   tab.reload()
   expect tab.is_visible("Start the belt") and on_belt(tab) == ["Priya", "Otto", "Dot"]
+}
+
+test "stamps that were given to other requests aren't put on today's" {
+  tab = at_work()
+  play_monday(tab)
+  saved = tab.stored(:local, "week") else panic("nothing was saved")
+  tab.store(:local, "week", saved.replace("the pipe repair", "the moat"))
+  tab.reload()
+  expect tab.is_visible("Start the belt") and tab.texts(css(".standing b")) == ["0", "0"]
+}
+
+test "two tabs each play their own game, and the latest save wins" {
+  set_time_limit(120s)
+  (first, second) = (at_work(), at_work())
+  pack(first, "Priya", 1)
+  pack(second, "Priya", 1)
+  stamp(first, 1, "yes", "Taste")
+  stamp(second, 1, "no", "Money")
+  read_newsletter(first)
+  expect second.texts(css(".imprint")) == ["NO We can’t afford it"]
+  second.click("Read the newsletter")
+  expect first.texts(css(".imprint")) == ["YES It’ll taste better"]
+  first.reload()
+  expect first.texts(css(".imprint")) == ["NO We can’t afford it"]
 }
 
 test "the week can be started over, but only after a question" {

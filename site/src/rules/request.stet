@@ -1,4 +1,5 @@
 // What a worker asks the manager for.
+import json { Json }
 import ./stamp { Reason }
 import ./worker { Worker }
 
@@ -34,3 +35,5 @@ pub data Request {
   topic: Text = "",
   story: Text = "",
 } where merit != snag
+
+Request is Json

@@ -2,10 +2,12 @@ import json
 import test_tabs { BrowserTab, css, open_tab }
 import ../playing { at_work, on_belt, play_monday, read_newsletter, skip_to }
 import ../rules/managers { aiming, play }
+import ../rules/save { SavedWeek }
 
 with test_tabs
 
 // Opens a saved week in which Monday went as in `play_monday`, and the other days were ignored.
+// It's in the form that saves had before they held their requests.
 fn before_the_board() -> BrowserTab {
   monday = `{"places":[{"boxed":0},{"boxed":0},{"boxed":1},"floor",{"boxed":1},"floor","floor"],`
     + `"stamps":[{"answer":"yes","reason":"safety"},{"answer":"no","reason":"taste"},null],"travel":11000}`
@@ -44,7 +46,7 @@ test "after a whole week, the board gives its verdict and the week's figures" {
 fn hearing(crates: Int, mood: Int) -> List<Text> {
   finished = play(1, day => aiming(day, crates, mood))
   tab = open_tab("/")
-  tab.store(:local, "week", `{"shifts":` + json.encode(finished.days.map(day => day.shift)) + "}")
+  tab.store(:local, "week", json.encode(SavedWeek.of(finished)))
   tab.reload()
   tab.click("Face the board")
   tab.texts(css(".figures dd"))[..2] + tab.texts(css(".verdict, .finding"))

@@ -1,0 +1,93 @@
+// A week as it's saved, and how much of it can be restored.
+import crc
+import json { Json }
+import ./request { Request }
+import ./shift { Shift }
+import ./week { Week, Weekday, deal }
+
+// A shift knows its requests only by their turns on the belt, so `requests` says which they were
+// on each day. It's none in a save from before they were kept.
+pub data SavedWeek {
+  number: Int = 1,
+  shifts: List<Shift> = [],
+  requests: List<List<Request>>? = none,
+}
+
+pub SavedWeek is Json
+
+// Whether weeks are still dealt as they were when saves held no requests.
+pub const is_deal_original = deal_checksum() == 1_988_750_087
+
+// The first twenty weeks, which between them have every request, stand for all the rest.
+fn deal_checksum() -> u32 {
+  var sum: u32 = 0
+  for number in 1..=20 {
+    for weekday in Weekday.all {
+      sum = crc.crc32(sum, json.encode(gist(deal(number, weekday))))
+    }
+  }
+
+  sum
+}
+
+// Rewording a tag or a story doesn't make it another request, so that needn't cost anyone a week.
+fn gist(requests: [Request]) -> List<Request> {
+  requests.map(request => Request { ..request, ask: "", story: "" })
+}
+
+pub fn SavedWeek.of(week: Week) -> SavedWeek {
+  SavedWeek {
+    number: week.number,
+    shifts: week.days.map(day => day.shift),
+    requests: week.days.map(day => gist(day.requests)),
+  }
+}
+
+// The week goes on from the first morning whose saved shift couldn't have been that day's, or was
+// played on other requests. A save that has no requests is used only if `trusts_old_saves`.
+pub fn SavedWeek.restore(self, trusts_old_saves: Bool) -> Week {
+  claim result.number == @number and result.days.size <= @shifts.size
+  claim every i, day in result.days { day.shift == @shifts[i] }
+
+  // No stamp is put on another request than the one that it was given to.
+  claim match @requests {
+    some(played) => every i, day in result.days { played.get(i) == gist(day.requests) }
+    none => trusts_old_saves or result.days.is_empty()
+  }
+
+  // No day is dropped without cause.
+  claim not @can_restore(result.days.size, trusts_old_saves)
+
+  var restored = Week(@number)
+  for finished in @shifts {
+    next = restored.next_day() else break
+    is_same_deal = match @requests {
+      some(played) => played.get(restored.days.size) == gist(next.requests)
+      none => trusts_old_saves
+    }
+
+    if not (is_same_deal and restored.finish_day(finished)) { break }
+  }
+
+  restored
+}
+
+spec fn SavedWeek.can_restore(self, i: Int, trusts_old_saves: Bool) -> Bool {
+  0 <= i < min(@shifts.size, 5)
+    and @shifts[i].is_over()
+    and @shifts[i].places.size == Weekday.all[i].request_count
+    and if @requests is some(played) {
+      played.get(i) == gist(deal(@number, Weekday.all[i]))
+    } else {
+      trusts_old_saves
+    }
+}
+
+// A week comes back with all of its days, and each has its own requests and stamps.
+pub proof fn comes_back(week: Week, trusts_old_saves: Bool) {
+  spec restored = SavedWeek.of(week).restore(trusts_old_saves)
+  claim restored.number == week.number and restored.days.size == week.days.size
+  claim every i, day in week.days {
+    restored.days[i].requests == day.requests and restored.days[i].shift == day.shift
+  }
+}

@@ -1,0 +1,51 @@
+import ./managers { always, play }
+
+// A week's number means the same requests to everyone, and old saves count on that. If you change
+// the deal or the catalog on purpose, expect false here, and leave the checksum as it is.
+expect is_deal_original
+
+test "the weeks that the checksum covers have every request" {
+  dealt = List
+    .filled_by(20, i => i + 1)
+    .flat_map(number => Weekday.all.flat_map(weekday => deal(number, weekday)))
+  expect Set.of(dealt.map(request => request.topic)).size == 70
+}
+
+fn refused_week(number: Int) -> Week { play(number, day => always(:no, day)) }
+
+test "a week comes back from its JSON just as it was, with the same workers fed up" (number: u16) {
+  week = refused_week(number)
+  expect json.decode<SavedWeek>(json.encode(SavedWeek.of(week))).restore(false) == week
+}
+
+test "a day whose requests have changed is played again, and so are the days after it" {
+  week = refused_week(1)
+  var played = week.days.map(day => gist(day.requests))
+  edit wednesday = played[2]
+  match each("order", "topic", "merit", "crates", "resource", "count") {
+    "order" => wednesday.swap(9, 10)
+    "topic" => wednesday[0].topic = "the moat"
+    "merit" => wednesday[0] = Request {
+      ..wednesday[0],
+      merit: wednesday[0].snag,
+      snag: wednesday[0].merit,
+    }
+    "crates" => wednesday[0].crates = 0
+    "resource" => wednesday[0].needs = if wednesday[0].needs is none { :van } else { none }
+    else => wednesday.truncate(10)
+  }
+
+  expect SavedWeek { ..SavedWeek.of(week), requests: played }.restore(true).days == week.days[..2]
+}
+
+test "a save with no requests is used only while the deal is the original one" {
+  week = refused_week(3)
+  saved = SavedWeek { ..SavedWeek.of(week), requests: none }
+  expect saved.restore(true) == week and saved.restore(false) == Week(3)
+}
+
+test "a save doesn't depend on how a tag or a story is worded" {
+  text = json.encode(SavedWeek.of(refused_week(1)))
+  pipe = deal(1, :monday)[1]
+  expect text.contains(pipe.topic) and not text.contains(pipe.ask) and not text.contains(pipe.story)
+}
