@@ -185,6 +185,12 @@ pub fn Outcome.crates(self) -> Int {
 }
 
 pub fn Outcome.mood(self) -> Int {
+  // Being ignored never pleases, and a clash always sours what would have been felt without it.
+  claim if @reaction is none { result < 0 }
+  claim if @reaction is some(felt) {
+    if @is_in_clash { result < felt.mood() } else { result == felt.mood() }
+  }
+
   (@reaction?.mood() else ignored_mood) + (if @is_in_clash { clash_mood } else { 0 })
 }
 

@@ -89,3 +89,32 @@ test "the warning on a box names just the clashes that its yes would join" (
     .filter(it => it.is_in_clash and it.fate == :answered(1, safe_yes))
   expect warned == Resource.all.filter(resource => clashed.any(it => it.request.needs == resource))
 }
+
+test "a box's forecast names just those whom the next request would offend or inspire" (
+  kinds: [Kind; 5],
+  boxes: [BoxId; 4],
+) {
+  var played = Shift(5)
+  played.advance(4000)
+  for ticket, box in boxes { expect played.pack(ticket, box) }
+  requests = List.filled_by(5, ticket => asks(Worker.all[ticket], 1, kind: kinds[ticket]))
+  before = Day { requests, fed_up: [], shift: played }
+
+  _ = played.pack(4, 0)
+  after = Day { requests, fed_up: [], shift: played }
+  for feeling in [Company.offended, :inspired] {
+    newly = feeling_in_box(after, feeling).filter(it => not feeling_in_box(before, feeling).has(it))
+    expect before.stirred_by(4, 0, feeling) == newly
+  }
+}
+
+// Who would say that they felt this way, if the first box were stamped now.
+fn feeling_in_box(take day: Day, feeling: Company) -> List<Worker> {
+  _ = day.shift.seal(0, safe_yes)
+  day.outcomes().filter(it => it.reaction?.company == feeling).map(it => it.request.sender)
+}
+
+test "a box that can't take a request forecasts nothing" {
+  day = play([asks(:otto, 1), asks(:dot, 1, kind: :whim)], [([0, 1], safe_yes)])
+  expect day.stirred_by(1, 0, :offended) == []
+}

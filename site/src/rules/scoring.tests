@@ -1,0 +1,84 @@
+// A whole week is scored again here from the handbook alone, with none of the rules' own functions.
+import ./managers { Plan, carry_out }
+import ./request { Request }
+import ./shift { BoxId }
+import ./stamp { Stamp }
+import ./week { Week, Weekday, deal }
+import ./worker { Worker }
+
+data Choices { boxes: [BoxId?; 14], stamps: [Stamp; 3] }
+data Score { crates: Int, mood: Int }
+
+// The box that each request ends up in. A box that already has four takes no more.
+fn placed(choices: Choices, request_count: Int) -> List<BoxId?> {
+  var boxes = List<BoxId?>()
+  for wanted in choices.boxes[..request_count] {
+    boxes.push(if boxes.count(box => box == wanted) < 4 { wanted } else { none })
+  }
+
+  boxes
+}
+
+fn mood_in_box(request: Request, stamp: Stamp, mates: [Request]) -> Int {
+  is_yes = stamp.answer == :yes
+  var mood = if is_yes { 1 } else { -1 }
+  if stamp.reason == request.merit {
+    mood += if is_yes { 2 } else { -2 }
+  } else if stamp.reason == request.snag {
+    mood += if is_yes { -2 } else { 2 }
+  } else {
+    mood -= 1
+  }
+
+  if request.kind != :whim and mates.any(mate => mate.kind == :whim) { return mood - 2 }
+  if mates.any(mate => mate.kind == :grand) { mood + 1 } else { mood }
+}
+
+// `moods` has each worker's mood that morning.
+fn scores(requests: [Request], boxes: [BoxId?], stamps: [Stamp], moods: [Int]) -> List<Score> {
+  tickets = List.filled_by(requests.size, ticket => ticket)
+  going_ahead = tickets.filter(ticket => {
+    sender = requests[ticket].sender
+    box = boxes[ticket] else return sender.is_headstrong or moods[Int(sender)] <= -3
+    stamps[box].answer == :yes
+  })
+
+  tickets.map(ticket => {
+    request = requests[ticket]
+    mates =
+      tickets.filter(it => it != ticket and boxes[it] == boxes[ticket]).map(it => requests[it])
+    mood = boxes[ticket].map(box => mood_in_box(request, stamps[box], mates)) else -1
+    if not going_ahead.has(ticket) { return Score { crates: 0, mood } }
+
+    users = going_ahead.count(it => requests[it].needs == request.needs)
+    if request.needs is none or users == 1 { return Score { crates: request.crates, mood } }
+    Score { crates: min(Int(request.crates), 0) - 2, mood: mood - 2 }
+  })
+}
+
+test "any week is scored as the handbook says" (number: u16, days: [Choices; 5]) {
+  var week = Week(number), moods = List.filled(14, 0), crates = 0, good_crates = 0
+  for i, weekday in Weekday.all {
+    requests = deal(number, weekday)
+    boxes = placed(days[i], requests.size)
+    expect week.finish_day(carry_out(Plan { stamps: days[i].stamps, boxes }))
+
+    expected = scores(requests, boxes, days[i].stamps, moods)
+    today = week.days[i]
+    expect today.outcomes().map(it => Score { crates: it.crates(), mood: it.mood() }) == expected
+    expect today.crates() == expected.sum(it => it.crates)
+      and today.mood() == expected.sum(it => it.mood)
+
+    for ticket, request in requests {
+      moods[Int(request.sender)] += expected[ticket].mood
+      crates += expected[ticket].crates
+      if request.crates > 0 { good_crates += request.crates }
+    }
+
+    expect Worker.all.map(worker => week.mood_of(worker)) == moods
+    expect week.crates() == crates and week.morale() == moods.sum()
+  }
+
+  // The top bar divides by the quota.
+  expect week.quota() == good_crates * 2 / 5 and week.quota() > 0
+}
