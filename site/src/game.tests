@@ -13,6 +13,7 @@ fn first_falls_in(tab: BrowserTab, time: Duration) -> Bool {
 }
 
 test "the belt waits while the tab is hidden, and goes on from where it was" {
+  set_time_limit(120s)
   tab = at_work()
   tab.set_frame_rate(20)
   wait(4s)

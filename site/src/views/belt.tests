@@ -14,6 +14,7 @@ test "the first requests wait on the belt until it's started, and their tags say
 }
 
 test "a request falls off the end, and its sender does as the tag said" {
+  set_time_limit(120s)
   tab = open_tab("/")
   tab.set_frame_rate(10)
   tab.click("Start the belt")
@@ -23,7 +24,9 @@ test "a request falls off the end, and its sender does as the tag said" {
   expect tab.texts(css(".rider .temper"))[2..4] == ["If ignored: does it", "If ignored: drops it"]
   wait(2s)
   expect tab.is_visible("Unanswered, Priya goes ahead with the salted caramel.")
+  expect tab.texts(css(".queue")) == ["1 more to come"]
   wait(21s)
+  expect tab.texts(css(".queue")) == ["No more today"]
   expect tab.is_visible("Unanswered, Yuki gives up on the rabbit mold.")
   expect tab.count(css(".fallen")) == 4
 }

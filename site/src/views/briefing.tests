@@ -44,6 +44,11 @@ test "someone who's fed up is named in the memo, and stops waiting for an answer
   expect tab.texts(css(".rider .from b"))[1] == "Yuki"
   expect tab.texts(css(".rider .temper"))
     == ["If ignored: does it", "If ignored: does it", "If ignored: drops it"]
+
+  // Yuki's is the second to fall, after 3.05 gaps of five seconds.
+  tab.click("Start the belt")
+  wait(17s)
+  expect tab.has_text(css(".mutter"), "Unanswered, Yuki goes ahead")
 }
 
 test "the pace sets how soon the first request falls" {

@@ -12,6 +12,10 @@ test "the newsletter reports every request, and its figures add up" {
   expect tab.count(css(".photo .reason-taste")) == 1 and tab.count(css(".photo .scowl")) == 0
   expect tab.texts(css(".story small"))
     == ["Priya, approved in box 1", "Otto, approved in box 1", "Jun, went ahead unanswered"]
+  expect tab.has_text(
+    css(".story", showing: "The pipe repair"),
+    "The pipe has stopped screaming. Several staff have learned each other’s names.",
+  )
   expect tab.texts(css(".story .change")) == ["+9", "+4", "+3"]
   expect tab.texts(css(".shelved")) == [
     "The milk race would have cost 3 crates. Dot, refused in box 2",
@@ -103,6 +107,8 @@ test "everyone who's approved for the oven clashes, and the manager is warned" {
   read_newsletter(tab)
   expect tab.texts(css(".headline"))
     == ["The fast roast, the pretzel bar and the ton of popping candy go into same oven"]
+  expect tab.is_visible("Wednesday evening, week 1")
+  expect tab.texts(css(".clash p b")) == ["Clash over the oven."]
   expect tab.has_text(css(".clash"), "Jun was promised it for the pretzel bar. Priya just took it")
   expect tab.texts(css(".clash .change")) == ["−15"]
   expect tab.texts(css(".quote .change"))[..2] == ["+1", "+1"]

@@ -42,13 +42,19 @@ test "after a whole week, the board gives its verdict and the week's figures" {
   expect tab.texts(css(".figures dd")) == ["−12 of 44", "−64", "4 of 53", "9"]
 }
 
-// What the board says of a week, whose manager aims for these crates and this morale each day.
-fn hearing(crates: Int, mood: Int) -> List<Text> {
+// Faces the board after a week of aiming for these crates and this morale each day.
+fn after_week(crates: Int, mood: Int) -> BrowserTab {
   finished = play(1, day => aiming(day, crates, mood))
   tab = open_tab("/")
   tab.store(:local, "week", json.encode(SavedWeek.of(finished)))
   tab.reload()
   tab.click("Face the board")
+  tab
+}
+
+// The week's crates and morale, and what the board says of them.
+fn hearing(crates: Int, mood: Int) -> List<Text> {
+  tab = after_week(crates, mood)
   tab.texts(css(".figures dd"))[..2] + tab.texts(css(".verdict, .finding"))
 }
 
@@ -97,10 +103,19 @@ test "with both missed, the manager is dismissed" {
   ]
 }
 
+test "the top bar marks whichever of the two goals is being missed" {
+  (crates, mood, missed) = each((10, -5, "Morale −25"), (0, 5, "Crates −4 of 44"))
+  expect after_week(crates, mood).texts(css(".standing.short")) == [missed]
+}
+
 test "the ledger has each request's answer and result, and can be sorted" {
   tab = before_the_board()
   expect tab.texts(css("tbody td"))[7..14]
     == ["The pipe repair", "Monday", "Otto", "Yes. It’s safer", "Good reason, inspired", "+4", "+4"]
+  expect tab.texts(css("tbody td"))[14..28] == [
+    "The milk race", "Monday", "Dot", "No. It’d spoil the taste", "Irrelevant reason", "0", "−2",
+    "The rabbit mold", "Monday", "Yuki", "None. Gave up", "Ignored", "0", "−1",
+  ]
   tab.click("Crates")
   expect tab.texts(css("tbody td"))[..7] == [
     "The delivery cannon",
@@ -121,4 +136,6 @@ test "a week starts afresh, with the same requests or with the next week's" {
   expect tab.has_text(css(".letterhead"), "Week {number}")
   expect on_belt(tab).join(" ") == senders and tab.texts(css(".standing b")) == ["0", "0"]
   expect tab.texts(css("[aria-current=date]")) == ["Mon"]
+  tab.reload()
+  expect tab.has_text(css(".letterhead"), "Week {number}") and on_belt(tab).join(" ") == senders
 }

@@ -12,6 +12,8 @@ test "a stamp needs something in the box, and a reason" {
   tab.click(css("#box-1 .reasons button", text: "Taste"))
   expect tab.texts(css("#box-1 .rubber")) == ["YES It’ll taste better", "NO It’d spoil the taste"]
   expect tab.texts(css(".lit")) == ["Pro Taste"] and not tab.is_disabled(yes)
+  tab.click(css("#box-1 .reasons button", text: "Tradition"))
+  expect tab.texts(css(".lit")) == ["Con Tradition"]
 
   tab.click("Put back the salted caramel")
   expect tab.is_disabled(yes)

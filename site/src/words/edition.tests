@@ -44,3 +44,16 @@ test "the headline has the best news and the worst" {
   expect of(played(1, :monday, [0, 0, 0, 0, 1, 1, 1], [no, no])).headline()
     == "Nothing happens at chocolate factory"
 }
+
+test "the costliest clash makes the headline, which names its resource and its parties" (
+  number: u16,
+  boxes: [BoxId?; 14],
+  stamps: [Stamp; 3],
+) {
+  paper = of(played(number, :friday, boxes, stamps))
+  lead = paper.clashes.first() else return
+  expect paper.clashes.all(clash => clash.crates() >= lead.crates())
+  headline = paper.headline().lower_ascii()
+  expect headline.ends_with(lead.resource.label)
+  expect lead.parties.all(party => headline.contains(party.request.topic.lower_ascii()))
+}
