@@ -32,6 +32,12 @@ fn deal_checksum() -> u32 {
 
 // Rewording a tag or a story doesn't make it another request, so that needn't cost anyone a week.
 fn gist(requests: [Request]) -> List<Request> {
+  // The claims below rest on this, so it mustn't leave out anything else.
+  claim result.size == requests.size
+  claim every i, request in requests {
+    Request { ..result[i], ask: request.ask, story: request.story } == request
+  }
+
   requests.map(request => Request { ..request, ask: "", story: "" })
 }
 
