@@ -11,33 +11,49 @@ It's written in Stet, whose pages are experimental. It has been tried only in Ch
 2. **Stamp.** Pick one of four reasons, and then YES or NO. Each tag gives its request's pro and its con. People like a yes for their pro, or a no for their con.
 3. **Read the newsletter,** which says what went ahead, what clashed and who took offense.
 
-H hurries the belt. P pauses it and opens the handbook, which has all the scoring and three belt speeds. A week's number decides its requests, so friends can compare the same week. Your week is saved with each newsletter. A reload goes back to the latest one, and an unfinished day is played again.
+H hurries the belt. P pauses it and opens the handbook, which has all the scoring and three belt speeds. A week's number decides its requests, so friends can compare the same week. Your week is saved with each newsletter. A reload goes back to the latest one, and an unfinished day is played again. So is a saved day whose requests a later version of the game has changed, along with the days after it. The belt waits while the tab is hidden. Each tab plays its own game, and the latest save wins.
 
 ## The rules that it keeps
 These are proved, in site/src/rules, for any requests and any order of moves.
 
-- **Every request is answered in exactly one box, or falls off unanswered.** That holds whenever a day is over, and only such a day goes on the week's record. A request falls when it reaches the end of the belt and no sooner, and no box holds more than four.
-- **A stamp applies to everything in its box,** and to nothing else. No move changes an answer, brings back a fallen request, or adds to a stamped box.
+- **Every request is answered in exactly one box, or falls off unanswered.** That holds whenever a day is over. A request falls when it reaches the end of the belt and no sooner. Until then it can be packed into any open box that has room, and no box holds more than four.
+- **A stamp applies to everything in its box,** and to nothing else. No move changes an answer, brings back a fallen request, or adds to a stamped box. The list that a lid and the newsletter are given for a stamped box has each of its requests once, and none from another box.
 - **Workers judge the stated reason against their own request.** It's a good reason just when it's their pro with a yes, or their con with a no, and backwards just when it's the other way round.
 - **Box mates compare notes.** A chore or a grand plan is offended just when there's a whim in its box. Anyone who isn't offended is inspired just when someone else's grand plan is there.
 - **Approved requests that need the same resource always clash,** and no others do. A request in a clash always loses crates, and does worse than it would have alone. One that isn't approved changes no crates.
-- **A fallen request is decided by its sender,** who goes ahead just when they're headstrong or fed up. Working out who's fed up is only tested.
+- **A fallen request is decided by its sender,** who goes ahead just when they're headstrong or fed up. They're fed up just when they began the day at −3 or lower. Adding up their mood is only tested.
+- **A day in play keeps its requests and its answers until it's on the record.** It changes only by moving the belt, packing, putting back and stamping. The one way out is to start the week over, which the page does only after a yes to its question.
+- **The record has each day as it was played,** with its requests, its fed-up workers and its boxes. A finished day is always accepted, and an unfinished one never is. It stays there until the board has met, or the week is started over.
+- **A save never puts a stamp on another request.** It holds each day's requests, and a day comes back only if it would be dealt the same ones now, apart from the wording of a tag or a story. While the deal is unchanged, every saved day comes back with its requests and its stamps.
+- **The board's verdict follows from the week's figures:** whether the quota was made, whether morale is 0 or better, and for a legend, whether both were beaten by 25.
+- **Nobody sends two requests in a day.**
 
 The brief leaves two things open. Here a resource is booked for one day, and a sender who goes ahead unanswered counts as approved, so they can cause a clash.
 
+### Where the proofs stop
+- They're about calls that return, so they don't rule out a panic.
+- They don't say what's drawn, or that a control makes the move that its label names.
+- The game is one value, in a var that only game.stet can set. The compiler checks that no handler makes a new game, but no claim would notice if that file kept an earlier copy and put it back. It keeps none, and a test uses the other controls in the middle of a day.
+- The proof about saves leaves out JSON and the browser's storage. Stet's claims about a page's handlers are experimental.
+
+### What's checked as the page opens
+- A saved day is refused if a box is overfull, or a request has fallen too soon. A save that's edited by hand and keeps the rules is played as it stands.
+- A save from before they held requests is used only while weeks 1 to 20 are dealt as they were then, going by a checksum that's taken when the page is built. A change that touched only later weeks would get past that.
+
 ## What's only tested
-- The size of each change in mood, the day's and the week's totals, the quota and the verdict.
-- The deal: no request comes twice in a week, and nobody sends two in a day.
+- The size of each change in mood, the day's and the week's totals, and the quota. Generated weeks are scored again by a plain model of the handbook.
+- The deal: no request comes twice in a week, and weeks 1 to 20 haven't changed.
 - The balance, for weeks 1 to 8. A search that sees each day in advance earns the best verdict, and ignoring, approving or refusing everything gets you dismissed.
 - That the newsletter reports each request once, and that a box's warnings of clashes and offense come true.
-- All that the page shows and does: its figures, dragging, keys, pausing, saving and the phone's layout. Nothing tests how the noises sound.
+- The belt's timing: each day's speed, each pace, and that it waits while it's paused or the tab is hidden.
+- All that the page shows and does: who's listed under each box, the five verdicts, its figures, dragging, keys, saving, two tabs at once and the phone's layout. Nothing tests how the noises sound, or most of the stories' and voices' wording.
 
 To check it all, run `stet prove --thorough` and `stet test --thorough --scripts`. The tests need Chromium.
 
 ## The code
 | In site/src | What it has |
 |-|-|
-| rules/ | The belt and boxes (shift), workers' reactions, a day's outcomes and clashes, and the week |
+| rules/ | The belt and boxes (shift), workers' reactions, a day's outcomes and clashes, the week, the game in progress (play), and what's saved of it |
 | words/ | The seventy requests, what the workers say, and the newsletter's stories |
 | game.stet | The state, and what the player can do to it |
 | hand.stet, keys.stet, saving.stet, sound.stet | Dragging, shortcuts, storage and noises |
