@@ -116,5 +116,5 @@ fn feeling_in_box(take day: Day, feeling: Company) -> List<Worker> {
 
 test "a box that can't take a request forecasts nothing" {
   day = play([asks(:otto, 1), asks(:dot, 1, kind: :whim)], [([0, 1], safe_yes)])
-  expect day.stirred_by(1, 0, :offended) == []
+  expect day.stirred_by(each(0, 1), 0, :offended) == []
 }
