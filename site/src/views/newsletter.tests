@@ -113,3 +113,16 @@ test "everyone who's approved for the oven clashes, and the manager is warned" {
   expect tab.texts(css(".clash .change")) == ["−15"]
   expect tab.texts(css(".quote .change"))[..2] == ["+1", "+1"]
 }
+
+test "a request that was turned down isn't said to have been worth crates if it would have clashed" {
+  set_time_limit(120s)
+  tab = at_work()
+  skip_to(tab, "Wednesday")
+  wait(13s)
+  pack(tab, "Jun", 1)
+  stamp(tab, 1, "no", "Tradition")
+  read_newsletter(tab)
+  expect tab.texts(css(".shelved", showing: "The pretzel bar")) == [
+    "The pretzel bar would have clashed over the oven, or made 3 crates on another day. Jun, refused in box 1",
+  ]
+}
