@@ -2,7 +2,7 @@
 import ../game
 import ../rules/day { Outcome }
 import ../rules/shift { BoxId, box_count }
-import ../words/edition { Edition, byline }
+import ../words/edition { Edition, byline, might_have_been }
 import ../words/phrases { capitalized }
 import ../words/remarks
 import ./change { Change }
@@ -81,11 +81,10 @@ view Results(paper: Edition) {
     }
     if not paper.shelved.is_empty() { <h3>"What didn’t"</h3> }
     for outcome in paper.shelved key outcome.ticket {
-      crates = outcome.request.crates
       <p class="item shelved">
         <span>
           <b>{capitalized(outcome.request.topic)}</b>
-          " would have {if crates > 0 { "made" } else { "cost" }} {crates.abs()} crates."
+          " {might_have_been(game.day, outcome)}"
           <small>{byline(outcome)}</small>
         </span>
       </p>

@@ -71,6 +71,12 @@ pub fn byline(outcome: Outcome) -> Text {
   "{outcome.request.sender.first_name}, {how}"
 }
 
+// What would have come of a shelved request, if it had gone ahead and nothing else had changed.
+pub fn might_have_been(_today: Day, outcome: Outcome) -> Text {
+  crates = outcome.request.crates
+  "would have {if crates > 0 { "made" } else { "cost" }} {crates.abs()} crates."
+}
+
 table collision(resource: Resource) -> Str {
   :vat    => "end up in same vat"
   :van    => "leave in same van"

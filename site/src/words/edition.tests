@@ -57,3 +57,30 @@ test "the costliest clash makes the headline, which names its resource and its p
   expect headline.ends_with(lead.resource.label)
   expect lead.parties.all(party => headline.contains(party.request.topic.lower_ascii()))
 }
+
+// The same day, except that this request falls off and its sender goes ahead with it.
+fn replayed_with(today: Day, number: Int, shelved: Outcome) -> Day {
+  var boxes = today.shift.places.map(place => if place is :boxed(box) { some(box) } else { none })
+  boxes[shelved.ticket] = none
+  stamps = today.shift.stamps.map(given => given else Stamp { answer: :no, reason: :money })
+  Day { ..played(number, :friday, boxes, stamps), fed_up: [shelved.request.sender] }
+}
+
+test "what the newsletter says would have happened does happen, if the day is played that way" (
+  number: u16,
+  boxes: [BoxId?; 14],
+  stamps: [Stamp; 3],
+) {
+  friday = played(number, :friday, boxes, stamps)
+  for shelved in of(friday).shelved {
+    other = replayed_with(friday, number, shelved)
+    line = might_have_been(friday, shelved)
+    if other.outcomes()[shelved.ticket].is_in_clash {
+      resource = shelved.request.needs else panic("a clash is over something")
+      expect line.starts_with("would have clashed over the {resource.label},")
+    } else {
+      gain = other.crates() - friday.crates()
+      expect line == "would have {if gain > 0 { "made {gain}" } else { "cost {-gain}" }} crates."
+    }
+  }
+}
