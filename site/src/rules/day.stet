@@ -53,6 +53,11 @@ fn Day.has_booked(self, ticket: Int, resource: Resource) -> Bool {
 pub fn Day.is_contested(self, ticket: Int) -> Bool {
   require 0 <= ticket < @requests.size
 
+  spec needs = @requests[ticket].needs
+  claim result == (needs is not none and any other in 0..@requests.size {
+    other != ticket and @is_approved(other) and @requests[other].needs == needs
+  })
+
   resource = @requests[ticket].needs else return false
   @bookings(resource).any(other => other != ticket)
 }

@@ -72,9 +72,14 @@ pub fn byline(outcome: Outcome) -> Text {
 }
 
 // What would have come of a shelved request, if it had gone ahead and nothing else had changed.
-pub fn might_have_been(_today: Day, outcome: Outcome) -> Text {
+pub fn might_have_been(today: Day, outcome: Outcome) -> Text {
   crates = outcome.request.crates
-  "would have {if crates > 0 { "made" } else { "cost" }} {crates.abs()} crates."
+  worth = "{if crates > 0 { "made" } else { "cost" }} {crates.abs()} crates"
+  if outcome.request.needs is some(resource) and today.is_contested(outcome.ticket) {
+    "would have clashed over the {resource.label}, or {worth} on another day."
+  } else {
+    "would have {worth}."
+  }
 }
 
 table collision(resource: Resource) -> Str {
