@@ -1,5 +1,7 @@
 import test_tabs { css, open_tab, wait }
-import ./playing { at_work, on_belt, pack, play_monday, read_newsletter, skip_to, stamp }
+import ./playing {
+  at_work, on_belt, pack, play_monday, read_newsletter, senders_in, skip_to, stamp,
+}
 
 with test_tabs
 
@@ -18,6 +20,32 @@ test "a reload goes back to the latest newsletter" {
   tab.click("On to Tuesday")
   expect on_belt(tab) == ["Priya", "Cedric", "Nigel"]
   expect tab.texts(css(".paces [aria-pressed=true]")) == ["Gentle"]
+}
+
+test "a reload takes back no stamp, and the belt waits where it was" {
+  tab = at_work()
+  pack(tab, "Otto", 1)
+  pack(tab, "Dot", 2)
+  stamp(tab, 1, "no", "Safety")
+  wait(15s)
+
+  tab.reload()
+  wait(1m)
+  tab.click("Back to work")
+  expect tab.texts(css("#box-1 .imprint, #box-1 .feelings b")) == ["NO It isn’t safe", "Otto"]
+  expect senders_in(tab, 2) == ["Dot"] and tab.count(css(".fallen")) == 1
+  expect on_belt(tab) == ["Yuki", "Greta", "Inés"]
+}
+
+test "a day that's over is kept, even if its newsletter hasn't been opened" {
+  tab = at_work()
+  pack(tab, "Priya", 1)
+  stamp(tab, 1, "no", "Tradition")
+  wait(80s)
+
+  tab.reload()
+  tab.click("Read the newsletter")
+  expect tab.texts(css(".imprint")) == ["NO It’s just not done"]
 }
 
 test "a save that's damaged, or that breaks the rules, isn't played" {
