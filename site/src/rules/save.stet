@@ -1,6 +1,7 @@
 // A week as it's saved, and how much of it can be restored.
 import crc
 import json { Json }
+import ./play { Play }
 import ./request { Request }
 import ./shift { Shift }
 import ./week { Week, Weekday, deal }
@@ -95,5 +96,14 @@ pub proof fn comes_back(week: Week, trusts_old_saves: Bool) {
   claim restored.number == week.number and restored.days.size == week.days.size
   claim every i, day in week.days {
     restored.days[i].requests == day.requests and restored.days[i].shift == day.shift
+  }
+}
+
+// Closing the page takes nothing back: a day that's being worked comes back as it stood.
+pub proof fn game_comes_back(game: Play, trusts_old_saves: Bool) {
+  spec resumed = Play(SavedWeek.of(game.week).restore(trusts_old_saves))
+  claim (resumed.phase == :working) == (game.phase == :working)
+  claim if game.phase == :working {
+    resumed.day.requests == game.day.requests and resumed.day.shift == game.day.shift
   }
 }

@@ -1,0 +1,73 @@
+// Drawn games, in which nothing that the player has decided may be lost.
+import test_tabs { BrowserTab, css, open_blank_tab, wait }
+import ./playing
+import ./rules/shift { BoxId }
+import ./rules/stamp { Answer }
+
+with test_tabs
+
+type Move = pack(BoxId) | put_back(BoxId) | stamp(BoxId, Answer) | dawdle | finish_day | start_over
+
+// With the sound off, a test needs no real browser.
+fn quiet_tab() -> BrowserTab {
+  tab = open_blank_tab()
+  tab.store(:local, "settings", `{"pace":"frantic","is_muted":true}`)
+  tab.visit("/")
+  tab.set_frame_rate(4)
+  tab
+}
+
+// Presses whatever stands between the player and the belt.
+fn go_to_work(tab: BrowserTab) {
+  for button in ["Back to work", "Read the newsletter"] { click_if_there(tab, button) }
+  click_if_there(tab, css(".newsletter footer button"))
+  for button in ["Start week 2", "Start the belt"] { click_if_there(tab, button) }
+}
+
+fn click_if_there(tab: BrowserTab, target: Str) {
+  if tab.is_visible(target) { tab.click(target) }
+}
+
+fn stamp_if_packed(tab: BrowserTab, box: BoxId, answer: Answer) {
+  if tab.count(css("#box-{box + 1} .cell")) > 0 {
+    playing.stamp(tab, box + 1, answer.name, "Money")
+  }
+}
+
+fn make(tab: BrowserTab, move: Move) {
+  go_to_work(tab)
+  match move {
+    :pack(box) => tab.press("{box + 1}")
+    :put_back(box) => click_if_there(tab, css("#box-{box + 1} .cell:first-child .put-back"))
+    :stamp(box, answer) => stamp_if_packed(tab, box, answer)
+    :dawdle => wait(5s)
+    :finish_day => {
+      for box in 0..3 { stamp_if_packed(tab, box, :yes) }
+      wait(35s)
+      tab.click("Read the newsletter")
+    }
+    :start_over => {
+      tab.press("p")
+      tab.click("Start the week over")
+      tab.click("Start over")
+    }
+  }
+}
+
+// The week's standing, and what's in each box and on the floor.
+fn decided(tab: BrowserTab) -> List<Text> {
+  tab.texts(css(".standing b, .numeral, .cell b, .lid .imprint, .feelings b"))
+    + ["{tab.count(css(".fallen"))} fallen"]
+}
+
+test "whatever has been decided is still there after a reload" (moves: [(Move, Bool); 8]) {
+  set_time_limit(120s)
+  tab = quiet_tab()
+  for (move, reloads) in moves {
+    make(tab, move)
+    if not reloads { continue }
+    before = decided(tab)
+    tab.reload()
+    expect decided(tab) == before
+  }
+}
