@@ -1,5 +1,4 @@
 // The state of the game, and everything that the player can do to it.
-import ./rules/play { Play }
 import ./rules/shift { BoxId, spacing }
 import ./rules/stamp { Stamp }
 import ./rules/worker { Worker }
@@ -9,8 +8,7 @@ import ./sound
 const hurried_steps_per_ms = 2.0
 
 // Change this only by its methods. No claim would notice an earlier copy being put back.
-var session = Play(saving.restore())
-pub var is_paused = false
+var session = saving.restore()
 var cursor = 0
 
 // The belt hurries until it has traveled this far.
@@ -27,6 +25,9 @@ pub live riding = @day.shift.tickets_at(:belt).filter(ticket => @day.shift.is_ri
 pub live still_to_come = @day.shift.tickets_at(:belt).size - @riding.size
 pub live is_belt_running = @phase == :working and @day.shift.places.has(:belt)
 
+// A belt that was running when the page was closed waits for the player.
+pub var is_paused = @is_belt_running
+
 // The request that a box's button would pack. If it falls, the one behind it is chosen.
 pub live chosen: Int? = if @riding.first_where(ticket => ticket >= @cursor) is some(ticket) {
   ticket
@@ -40,6 +41,7 @@ pub fn mood_of(worker: Worker) -> Int { @moods.get(worker) else panic("everyone 
 pub fn start_belt() {
   @session.start_belt()
   sound.play(:whistle)
+  save()
 }
 
 pub fn pause() { @is_paused = true }
@@ -67,6 +69,7 @@ pub fn pack(ticket: Int, box: BoxId) {
   // Settle on a request that's already in sight, or the choice would jump when the next one
   // appears.
   @cursor = @riding.first_where(other => other > ticket) else (@riding.first() else 0)
+  save()
 }
 
 pub fn pack_chosen(box: BoxId) { pack(@chosen else return, box) }
@@ -75,14 +78,17 @@ pub fn unpack(ticket: Int) {
   if not @session.unpack(ticket) { return }
   sound.play(:put_back)
   choose(ticket)
+  save()
 }
 
 pub fn seal(box: BoxId, given: Stamp) {
-  if @session.seal(box, given) { sound.play(:stamped) }
+  if not @session.seal(box, given) { return }
+  sound.play(:stamped)
+  save()
 }
 
 pub fn open_newsletter() {
-  if @session.open_newsletter() { saving.save(@week) }
+  if @session.open_newsletter() { save() }
 }
 
 // Goes on to the next morning, or after Friday to the board's verdict.
@@ -93,15 +99,17 @@ pub fn turn_page() {
 
 pub fn start_week(number: Int) {
   if not @session.start_week(number) { return }
-  saving.save(@week)
   clear_desk()
+  save()
 }
 
 pub fn start_over() {
   @session.start_over()
-  saving.save(@week)
   clear_desk()
+  save()
 }
+
+fn save() { saving.save(@session) }
 
 fn clear_desk() {
   @cursor = 0
@@ -137,6 +145,10 @@ task run_belt {
 
 fn advance(steps: u32) {
   had_fallen = @day.shift.tickets_at(:floor).size
+  places_moved = @day.shift.travel / spacing
   @session.advance(steps)
   if @day.shift.tickets_at(:floor).size > had_fallen { sound.play(:fell) }
+
+  // Requests appear and fall, and cups go over the end, only as the belt moves up a whole place.
+  if @day.shift.travel / spacing > places_moved { save() }
 }

@@ -1,4 +1,5 @@
 // Drawn games, in which nothing that the player has decided may be lost.
+import random
 import test_tabs { BrowserTab, css, open_blank_tab, wait }
 import ./playing
 import ./rules/shift { BoxId }
@@ -7,6 +8,19 @@ import ./rules/stamp { Answer }
 with test_tabs
 
 type Move = pack(BoxId) | put_back(BoxId) | stamp(BoxId, Answer) | dawdle | finish_day | start_over
+
+// A game takes seconds to play, so a few seeds stand in for a test's usual hundreds of inputs.
+fn draw_move(edit rng: random.Rng) -> Move {
+  box = BoxId(rng.below(3))
+  match rng.below(16) {
+    0..=4 => :pack(box)
+    5..=7 => :put_back(box)
+    8..=10 => :stamp(box, Answer.all[rng.below(2)])
+    11 | 12 => :dawdle
+    13 | 14 => :finish_day
+    else => :start_over
+  }
+}
 
 // With the sound off, a test needs no real browser.
 fn quiet_tab() -> BrowserTab {
@@ -40,10 +54,10 @@ fn make(tab: BrowserTab, move: Move) {
     :pack(box) => tab.press("{box + 1}")
     :put_back(box) => click_if_there(tab, css("#box-{box + 1} .cell:first-child .put-back"))
     :stamp(box, answer) => stamp_if_packed(tab, box, answer)
-    :dawdle => wait(5s)
+    :dawdle => wait(9s)
     :finish_day => {
       for box in 0..3 { stamp_if_packed(tab, box, :yes) }
-      wait(35s)
+      wait(40s)
       tab.click("Read the newsletter")
     }
     :start_over => {
@@ -60,12 +74,13 @@ fn decided(tab: BrowserTab) -> List<Text> {
     + ["{tab.count(css(".fallen"))} fallen"]
 }
 
-test "whatever has been decided is still there after a reload" (moves: [(Move, Bool); 8]) {
+test "whatever has been decided is still there after a reload" {
   set_time_limit(120s)
+  var rng = random.new(each(1..=6))
   tab = quiet_tab()
-  for (move, reloads) in moves {
-    make(tab, move)
-    if not reloads { continue }
+  for _ in 0..20 {
+    make(tab, draw_move(edit rng))
+    if rng.chance(0.3) { continue }
     before = decided(tab)
     tab.reload()
     expect decided(tab) == before

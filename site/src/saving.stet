@@ -1,8 +1,9 @@
 // What the browser keeps between visits. Each tab plays its own game, and the latest save wins.
 import json { Json }
 import storage
+import ./rules/play { Play }
 import ./rules/save { SavedWeek, is_deal_original }
-import ./rules/week { Pace, Week }
+import ./rules/week { Pace }
 
 data Settings { pace: Pace = :brisk, is_muted: Bool = false }
 Settings is Json
@@ -17,6 +18,6 @@ pub fn set_pace(choice: Pace) { @settings.change(it => it.pace = choice) }
 
 pub fn toggle_sound() { @settings.change(it => it.is_muted = not it.is_muted) }
 
-pub fn save(current: Week) { @saved_week.set(SavedWeek.of(current)) }
+pub fn save(current: Play) { @saved_week.set(SavedWeek.of_game(current)) }
 
-pub fn restore() -> Week { @saved_week.value.restore(is_deal_original) }
+pub fn restore() -> Play { @saved_week.value.resume(is_deal_original) }

@@ -5,15 +5,12 @@ import ./playing {
 
 with test_tabs
 
-test "a reload goes back to the latest newsletter" {
+test "a reload before the belt starts goes back to the latest newsletter" {
   tab = at_work()
   play_monday(tab)
   paper = tab.texts(css(".newsletter"))
   tab.click("On to Tuesday")
   tab.click("Gentle")
-  tab.click("Start the belt")
-  pack(tab, "Priya", 1)
-  stamp(tab, 1, "yes", "Money")
 
   tab.reload()
   expect tab.texts(css(".newsletter")) == paper and tab.texts(css(".standing b")) == ["16", "0"]
@@ -77,7 +74,12 @@ test "stamps that were given to other requests aren't put on today's" {
 
 test "two tabs each play their own game, and the latest save wins" {
   set_time_limit(120s)
-  (first, second) = (at_work(), at_work())
+  (first, second) = (open_tab("/"), open_tab("/"))
+  for tab in [first, second] {
+    tab.set_frame_rate(5)
+    tab.click("Start the belt")
+  }
+
   pack(first, "Priya", 1)
   pack(second, "Priya", 1)
   stamp(first, 1, "yes", "Taste")

@@ -54,9 +54,10 @@ pub fn Day.is_contested(self, ticket: Int) -> Bool {
   require 0 <= ticket < @requests.size
 
   spec needs = @requests[ticket].needs
-  claim result == (needs is not none and any other in 0..@requests.size {
-    other != ticket and @is_approved(other) and @requests[other].needs == needs
-  })
+  claim result
+    == (needs is not none and any other in 0..@requests.size {
+      other != ticket and @is_approved(other) and @requests[other].needs == needs
+    })
 
   resource = @requests[ticket].needs else return false
   @bookings(resource).any(other => other != ticket)

@@ -1,6 +1,6 @@
 // A game in progress: the week's record, the day that's on the screen, and how far it has got.
 import ./day { Day }
-import ./shift { BoxId }
+import ./shift { BoxId, Shift }
 import ./stamp { Stamp }
 import ./week { Week, Weekday }
 
@@ -38,10 +38,23 @@ spec fn is_untouched(day: Day) -> Bool {
   day.shift.places.all(place => place == :belt) and day.shift.stamps.all(given => given is none)
 }
 
-// A week that was left half done opens at its latest newsletter.
-pub fn Play.new(take week: Week) -> Play {
+// A week that was left half done opens in the shift that was `under_way`, if that could be the next
+// day's, or else at its latest newsletter.
+pub fn Play.new(take week: Week, take under_way: Shift? = none) -> Play {
   claim result.week == week
-  claim result.phase == if week.days.is_empty() { Phase.briefing } else { Phase.newsletter }
+  claim if under_way is some(shift)
+      and week.days.size < 5
+      and shift.places.size == Weekday.all[week.days.size].request_count {
+    result.phase == :working and result.day.shift == shift
+  } else {
+    result.phase == if week.days.is_empty() { Phase.briefing } else { Phase.newsletter }
+  }
+
+  if under_way is some(shift)
+      and week.next_day() is some(next)
+      and shift.places.size == next.requests.size {
+    return Play { week, day: Day { ..next, shift }, phase: :working }
+  }
 
   day = week.days.last() else return fresh(week.number)
   Play { week, day, phase: :newsletter }

@@ -12,7 +12,11 @@ pub data SavedWeek {
   number: Int = 1,
   shifts: List<Shift> = [],
   requests: List<List<Request>>? = none,
+  // The day that was being worked, which isn't on the record yet.
+  today: SavedDay? = none,
 }
+
+pub data SavedDay { requests: List<Request>, shift: Shift }
 
 pub SavedWeek is Json
 
@@ -48,6 +52,34 @@ pub fn SavedWeek.of(week: Week) -> SavedWeek {
     shifts: week.days.map(day => day.shift),
     requests: week.days.map(day => gist(day.requests)),
   }
+}
+
+pub fn SavedWeek.of_game(game: Play) -> SavedWeek {
+  record = SavedWeek.of(game.week)
+  if game.phase != :working { return record }
+  SavedWeek {
+    ..record,
+    today: SavedDay { requests: gist(game.day.requests), shift: game.day.shift },
+  }
+}
+
+// The day that was being worked comes back only after all those before it, and on its own requests.
+pub fn SavedWeek.resume(self, trusts_old_saves: Bool) -> Play {
+  claim result.week == @restore(trusts_old_saves)
+  claim if result.phase == :working {
+    result.week.days.size == @shifts.size
+      and @today == SavedDay { requests: gist(result.day.requests), shift: result.day.shift }
+  }
+
+  restored = @restore(trusts_old_saves)
+  if @today is some(today)
+      and restored.days.size == @shifts.size
+      and restored.next_day() is some(next)
+      and today.requests == gist(next.requests) {
+    return Play(restored, under_way: today.shift)
+  }
+
+  Play(restored)
 }
 
 // The week goes on from the first morning whose saved shift couldn't have been that day's, or was
@@ -90,18 +122,15 @@ spec fn SavedWeek.can_restore(self, i: Int, trusts_old_saves: Bool) -> Bool {
     }
 }
 
-// A week comes back with all of its days, and each has its own requests and stamps.
-pub proof fn comes_back(week: Week, trusts_old_saves: Bool) {
-  spec restored = SavedWeek.of(week).restore(trusts_old_saves)
-  claim restored.number == week.number and restored.days.size == week.days.size
-  claim every i, day in week.days {
-    restored.days[i].requests == day.requests and restored.days[i].shift == day.shift
+// Closing the page takes nothing back. A game comes back with all of its days, including one that's
+// being worked, and each has its own requests and stamps.
+pub proof fn comes_back(game: Play, trusts_old_saves: Bool) {
+  spec resumed = SavedWeek.of_game(game).resume(trusts_old_saves)
+  claim resumed.week.number == game.week.number and resumed.week.days.size == game.week.days.size
+  claim every i, day in game.week.days {
+    resumed.week.days[i].requests == day.requests and resumed.week.days[i].shift == day.shift
   }
-}
 
-// Closing the page takes nothing back: a day that's being worked comes back as it stood.
-pub proof fn game_comes_back(game: Play, trusts_old_saves: Bool) {
-  spec resumed = Play(SavedWeek.of(game.week).restore(trusts_old_saves))
   claim (resumed.phase == :working) == (game.phase == :working)
   claim if game.phase == :working {
     resumed.day.requests == game.day.requests and resumed.day.shift == game.day.shift

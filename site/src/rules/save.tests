@@ -1,4 +1,5 @@
 import ./managers { always, play }
+import ./stamp { Stamp }
 
 // A week's number means the same requests to everyone, and old saves count on that. If you change
 // the deal or the catalog on purpose, expect false here, and leave the checksum as it is.
@@ -48,4 +49,30 @@ test "a save doesn't depend on how a tag or a story is worded" {
   text = json.encode(SavedWeek.of(refused_week(1)))
   pipe = deal(1, :monday)[1]
   expect text.contains(pipe.topic) and not text.contains(pipe.ask) and not text.contains(pipe.story)
+}
+
+// Monday has been refused, and Tuesday's first request has just been approved.
+fn on_tuesday() -> Play {
+  var week = Week(1)
+  expect week.finish_day(refused_week(1).days[0].shift)
+  var game = Play(week)
+  game.turn_page()
+  game.start_belt()
+  expect game.pack(0, 2) and game.seal(2, Stamp { answer: :yes, reason: :taste })
+  game
+}
+
+test "a day that's being worked comes back from its JSON, with the same workers fed up" {
+  game = on_tuesday()
+  expect game.day.fed_up == [:priya, :yuki]
+  expect json.decode<SavedWeek>(json.encode(SavedWeek.of_game(game))).resume(false) == game
+}
+
+test "a day that's being worked is played again if its requests, or an earlier day's, have changed" {
+  game = on_tuesday()
+  saved = SavedWeek.of_game(game)
+  reordered = SavedDay { requests: gist(game.day.requests).reversed(), shift: game.day.shift }
+  too_short = SavedDay { requests: gist(game.day.requests), shift: Shift(3) }
+  expect SavedWeek { ..saved, today: each(reordered, too_short) }.resume(true) == Play(game.week)
+  expect SavedWeek { ..saved, requests: [] }.resume(true) == Play(Week(1))
 }

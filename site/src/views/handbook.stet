@@ -41,7 +41,7 @@ pub view Handbook() {
         </p>
         <h3>"Week {game.week.number}"</h3>
         <p>
-          "Your week is saved with each newsletter. "
+          "Your week is saved as you play. "
           <button class="link" on.click={await ask_to_start_over()}>"Start the week over"</button>
         </p>
       </section>
