@@ -2,6 +2,7 @@ import test_tabs { css, open_tab, wait }
 import ./playing {
   at_work, on_belt, pack, play_monday, read_newsletter, senders_in, skip_to, stamp,
 }
+import ./rules/managers
 
 with test_tabs
 
@@ -90,6 +91,35 @@ test "two tabs each play their own game, and the latest save wins" {
   expect first.texts(css(".imprint")) == ["YES It’ll taste better"]
   first.reload()
   expect first.texts(css(".imprint")) == ["NO We can’t afford it"]
+}
+
+test "a tab that was left open goes on from what has been played in another" {
+  left_open = at_work()
+  left_open.hide()
+  other = open_tab("/")
+  other.set_frame_rate(5)
+  other.click("Back to work")
+  play_monday(other)
+  other.close()
+
+  left_open.show()
+  wait(20s)
+  expect left_open.texts(css(".standing b")) == ["16", "0"]
+  left_open.reload()
+  expect left_open.texts(css(".standing b")) == ["16", "0"]
+}
+
+test "a tab that slept through another's save doesn't write over it" {
+  tab = at_work()
+  later = json.encode(SavedWeek.of(managers.play(9, managers.absent)))
+  tab.store(:local, "week", later, is_heard: false)
+  match each("pack", "wait", "start over") {
+    "pack" => tab.press("1")
+    "wait" => wait(8s)
+    else => for button in ["Pause", "Start the week over", "Start over"] { tab.click(button) }
+  }
+
+  expect tab.stored(:local, "week") == later and tab.is_visible("Friday evening, week 9")
 }
 
 test "the week can be started over, but only after a question" {
