@@ -86,3 +86,23 @@ test "whatever has been decided is still there after a reload" {
     expect decided(tab) == before
   }
 }
+
+test "two tabs that take turns play one game, and neither loses what the other decided" {
+  set_time_limit(120s)
+  var rng = random.new(each(7..=10))
+  tabs = [quiet_tab(), quiet_tab()]
+  for _ in 0..20 {
+    turn = rng.below(2)
+    (playing_now, waiting) = (tabs[turn], tabs[1 - turn])
+
+    // Half of the time they're side by side, so that both belts could run.
+    if rng.chance(0.5) { waiting.hide() }
+    make(playing_now, draw_move(edit rng))
+    after_move = decided(playing_now)
+    waiting.show()
+    expect decided(waiting) == after_move
+  }
+
+  tabs[0].reload()
+  expect decided(tabs[0]) == decided(tabs[1])
+}
