@@ -2,6 +2,7 @@ import widgets/dialog
 import ./game
 import ./keys
 import ./rules/play
+import ./saving
 import ./views/belt { Belt }
 import ./views/bench { Bench }
 import ./views/briefing { Briefing }
@@ -10,11 +11,14 @@ import ./views/newsletter { Newsletter }
 import ./views/review { Review }
 import ./views/top_bar { TopBar }
 
-// A game is made only as the page opens, and is thrown away only by way of a question. Otherwise a
+// A game is made only from what's saved, and is thrown away only by way of a question. Otherwise a
 // handler could get round all of a Play's claims by putting another in its place.
-claim never uses play.Play.new except [game.session]
+claim never uses play.Play.new except [game.session, game.catch_up]
 claim never uses play.Play.start_over except [game.start_over]
 claim before game.start_over() { dialog.confirm returned true }
+
+// Nothing writes to the browser's storage but these, so nothing else can erase a week.
+claim never uses Storage.set except [saving.save, saving.set_pace, saving.toggle_sound]
 
 // Each screen is read from the top, wherever the last one was left or the focus has landed.
 task scroll_to_top {

@@ -106,7 +106,15 @@ pub fn start_week(number: Int) {
 pub fn start_over() {
   @session.start_over()
   clear_desk()
+  resume()
   save()
+}
+
+// Takes up the game as another tab has saved it. That tab has the belt until this one is resumed.
+pub fn catch_up() {
+  @session = saving.restore()
+  clear_desk()
+  if @is_belt_running { pause() }
 }
 
 fn save() { saving.save(@session) }
@@ -114,7 +122,6 @@ fn save() { saving.save(@session) }
 fn clear_desk() {
   @cursor = 0
   @hurry_until = 0
-  resume()
 }
 
 fn steps_per_ms() -> F64 {

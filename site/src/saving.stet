@@ -1,6 +1,7 @@
-// What the browser keeps between visits. Each tab plays its own game, and the latest save wins.
+// What the browser keeps between visits. All of its tabs play the one saved game.
 import json { Json }
 import storage
+import ./game
 import ./rules/play { Play }
 import ./rules/save { SavedWeek, is_deal_original }
 import ./rules/week { Pace }
@@ -8,7 +9,7 @@ import ./rules/week { Pace }
 data Settings { pace: Pace = :brisk, is_muted: Bool = false }
 Settings is Json
 
-live saved_week = storage.slot("week", SavedWeek {})
+live saved_week = storage.slot("week", SavedWeek {}, on.outside_change: game.catch_up())
 live settings = storage.slot("settings", Settings {})
 
 pub live pace = @settings.value.pace
@@ -18,6 +19,18 @@ pub fn set_pace(choice: Pace) { @settings.change(it => it.pace = choice) }
 
 pub fn toggle_sound() { @settings.change(it => it.is_muted = not it.is_muted) }
 
-pub fn save(current: Play) { @saved_week.set(SavedWeek.of_game(current)) }
+type Overtaken {}
+
+// A tab that was frozen may not have heard of another's save. If so it hears of it now, and its own
+// move is dropped.
+pub fn save(current: Play) {
+  (seen, next) = (@saved_week.value, SavedWeek.of_game(current))
+  @saved_week.change(newest => {
+    if newest != seen { fail Overtaken {} }
+    newest = next
+  }) catch _ {
+    @saved_week.read_again()
+  }
+}
 
 pub fn restore() -> Play { @saved_week.value.resume(is_deal_original) }

@@ -1,4 +1,4 @@
-import test_tabs { css, open_tab, wait }
+import test_tabs { css, open_tab, role, wait }
 import ./playing {
   at_work, on_belt, pack, play_monday, read_newsletter, senders_in, skip_to, stamp,
 }
@@ -73,24 +73,43 @@ test "stamps that were given to other requests aren't put on today's" {
   expect tab.is_visible("Start the belt") and tab.texts(css(".standing b")) == ["0", "0"]
 }
 
-test "two tabs each play their own game, and the latest save wins" {
-  set_time_limit(120s)
-  (first, second) = (open_tab("/"), open_tab("/"))
+test "with two tabs in sight, the belt runs only in the one that saved last" {
+  first = at_work()
+  second = open_tab("/")
+  second.set_frame_rate(5)
+  second.click("Back to work")
+  second.press("1")
+  wait(22s)
+  expect first.is_visible("Back to work") and not second.is_visible("Back to work")
   for tab in [first, second] {
-    tab.set_frame_rate(5)
-    tab.click("Start the belt")
+    expect senders_in(tab, 1) == ["Priya"] and tab.count(css(".fallen")) == 1
   }
+}
 
-  pack(first, "Priya", 1)
-  pack(second, "Priya", 1)
-  stamp(first, 1, "yes", "Taste")
-  stamp(second, 1, "no", "Money")
-  read_newsletter(first)
-  expect second.texts(css(".imprint")) == ["NO We can’t afford it"]
-  second.click("Read the newsletter")
-  expect first.texts(css(".imprint")) == ["YES It’ll taste better"]
-  first.reload()
-  expect first.texts(css(".imprint")) == ["NO We can’t afford it"]
+test "the game goes on while storage is full, and is saved once there's room" {
+  tab = at_work()
+  tab.set_storage_full(true)
+  pack(tab, "Priya", 1)
+  pack(tab, "Otto", 1)
+  wait(8s)
+  expect senders_in(tab, 1) == ["Priya", "Otto is inspired"] and not tab.is_visible("Back to work")
+  expect tab.has_text(role(:alert), "couldn't be saved")
+
+  tab.set_storage_full(false)
+  pack(tab, "Dot", 2)
+  tab.reload()
+  expect senders_in(tab, 1) == ["Priya", "Otto is inspired"] and senders_in(tab, 2) == ["Dot"]
+}
+
+test "a tab in the middle of a long day can be taken to the middle of a short one" {
+  tab = at_work()
+  monday = tab.stored(:local, "week")
+  skip_to(tab, "Tuesday")
+  wait(35s)
+  pack(tab, "Lola", 1)
+  tab.store(:local, "week", monday)
+  tab.click("Back to work")
+  expect on_belt(tab) == ["Priya", "Otto", "Dot"] and tab.count(css(".cell, .fallen")) == 0
 }
 
 test "a tab that was left open goes on from what has been played in another" {
