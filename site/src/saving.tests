@@ -71,6 +71,8 @@ test "stamps that were given to other requests aren't put on today's" {
   tab.store(:local, "week", saved.replace("the pipe repair", "the moat"))
   tab.reload()
   expect tab.is_visible("Start the belt") and tab.texts(css(".standing b")) == ["0", "0"]
+  expect tab.texts(css(".apology"))
+    == ["Sorry: your saved game couldn’t be used from this day on, so it’s played again from here."]
 }
 
 test "with two tabs in sight, the belt runs only in the one that saved last" {
