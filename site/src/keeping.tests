@@ -1,8 +1,11 @@
 // Drawn games, in which nothing that the player has decided may be lost.
+import json
 import random
 import test_tabs { BrowserTab, css, open_blank_tab, wait }
 import ./playing
-import ./rules/shift { BoxId }
+import ./rules/managers
+import ./rules/save { SavedDay, SavedWeek }
+import ./rules/shift { BoxId, Shift }
 import ./rules/stamp { Answer }
 
 with test_tabs
@@ -105,4 +108,44 @@ test "two tabs that take turns play one game, and neither loses what the other d
 
   tabs[0].reload()
   expect decided(tabs[0]) == decided(tabs[1])
+}
+
+// A save from the middle of Wednesday.
+fn midweek() -> SavedWeek {
+  whole = SavedWeek.of(managers.play(1, managers.absent))
+  requests = whole.requests else panic("a new save has its requests")
+  SavedWeek {
+    shifts: whole.shifts[..2],
+    requests: requests[..2],
+    today: SavedDay { requests: requests[2], shift: Shift(11) },
+  }
+}
+
+// Opens a save, and goes on to the first day that there is to play.
+fn resumed_from(text: Str) -> BrowserTab {
+  tab = quiet_tab()
+  tab.store(:local, "week", text)
+  tab.reload()
+  click_if_there(tab, css(".newsletter footer button"))
+  tab
+}
+
+// The one damage that can't be noticed is to the key "today", since a sound save may have none.
+test "if a save is spoiled, the player gets all of it back or is told before it's replaced" {
+  set_time_limit(120s)
+  sound = json.encode(midweek())
+  var rng = random.new(each(1..=30))
+  at = sound.bytes[..rng.below(sound.size)].find_last('"') else 0
+  spoiled = sound[..at] + (if rng.chance(0.5) { `"x` } else { `x"` }) + sound[at + 1..]
+
+  tab = resumed_from(spoiled)
+  has_it_all = tab.texts(css("[aria-current=date]")) == ["Wed"] and tab.count(css(".bench")) == 1
+  expect tab.count(css(".apology")) == if has_it_all { 0 } else { 1 }
+  expect tab.stored(:local, "week") == spoiled
+}
+
+test "there's no apology on a first visit, or for a save that's sound" {
+  expect quiet_tab().count(css(".apology")) == 0
+  tab = resumed_from(json.encode(SavedWeek { ..midweek(), today: none }))
+  expect tab.is_visible("Start the belt") and tab.count(css(".apology")) == 0
 }
