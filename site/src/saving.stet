@@ -33,4 +33,10 @@ pub fn save(current: Play) {
   }
 }
 
+// Whether something was saved after this many days, or what was saved can't be read at all.
+pub fn goes_beyond(day_count: Int) -> Bool {
+  saved = @saved_week.value
+  @saved_week.is_unreadable or saved.shifts.size > day_count or saved.today is not none
+}
+
 pub fn restore() -> Play { @saved_week.value.resume(is_deal_original) }

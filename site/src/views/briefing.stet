@@ -11,6 +11,11 @@ pub view Briefing() {
     <div class="message">
       <p class="letterhead">"Pemberton’s Chocolates · Memo · Week {game.week.number}"</p>
       <h2>{greeting(game.weekday)}</h2>
+      if saving.goes_beyond(game.week.days.size) {
+        <p class="apology" role="status">
+          "Sorry: your saved game couldn’t be used from this day on, so it’s played again from here."
+        </p>
+      }
       if game.weekday == :monday { <Induction/> } else { <Update/> }
     </div>
     <div class="orders">
