@@ -1,4 +1,4 @@
-import test_tabs { css, wait }
+import test_tabs { css, role, wait }
 import ../playing { at_work, choose, chosen, on_belt, pack, senders_in }
 
 with test_tabs
@@ -50,4 +50,13 @@ test "a request can be put back until its cup goes over the end" {
   expect tab.is_visible("Put back the salted caramel")
   wait(18s)
   expect not tab.is_visible("Put back the salted caramel") and senders_in(tab, 1) == ["Priya"]
+}
+
+test "a packed request's full wording can be read with the keyboard alone" {
+  tab = at_work()
+  tab.press("1")
+  wait(18s)
+  tab.press_in("Pack into box 1", "tab")
+  wait(1s)
+  expect tab.texts(role(:tooltip)) == ["Launch my salted caramel. It tested superbly"]
 }
