@@ -1,5 +1,8 @@
+import json
 import test_tabs { BrowserTab, css, open_blank_tab, open_tab, wait }
-import ./playing { read_newsletter, senders_in, stamp }
+import ./playing { play_monday, read_newsletter, senders_in, stamp }
+import ./rules/managers
+import ./rules/save { SavedWeek }
 
 with test_tabs
 
@@ -33,4 +36,29 @@ test "nothing that's clicked or typed at random breaks the page" {
     tab.run_random_steps(25)
     wait(10s)
   }
+}
+
+// A title shows only under a mouse, and a tooltip reaches the keyboard only on what takes the
+// focus.
+fn needs_no_mouse(tab: BrowserTab) -> Bool {
+  tab.count(css("[title], [data-tip]:not(button):not([tabindex='0'])")) == 0
+}
+
+test "no screen tells a mouse anything that it doesn't tell a keyboard" {
+  set_time_limit(120s)
+  tab = open_tab("/")
+  tab.set_frame_rate(2)
+  always(
+    () => needs_no_mouse(tab),
+    () => {
+      for button in ["Rules", "Back to work", "Start the belt"] { tab.click(button) }
+      play_monday(tab)
+      skip_to_verdict(tab)
+    },
+  )
+}
+
+fn skip_to_verdict(tab: BrowserTab) {
+  tab.store(:local, "week", json.encode(SavedWeek.of(managers.play(1, managers.absent))))
+  tab.click("Face the board")
 }
