@@ -59,4 +59,4 @@ To check it all, run `stet prove --thorough` and `stet test --thorough --scripts
 | hand.stet, keys.stet, saving.stet, sound.stet | Dragging, shortcuts, storage and noises |
 | views/ | The screens and drawings, each with its styles beside it |
 
-It uses Stet's look, icons, dialog, shortcuts and data_table, and the dragging part of extra/sortable. It leaves out sortable's lists, since the belt moves by itself and a box has no order. It leaves out toasts, which would cover a box during play, and tooltips, since a phone can't hover.
+It uses Stet's look, icons, dialog, shortcuts, tooltips and data_table, and the dragging part of extra/sortable. It leaves out sortable's lists, since the belt moves by itself and a box has no order. It leaves out toasts, which would cover a box during play.

@@ -47,7 +47,7 @@ fn needs_no_mouse(tab: BrowserTab) -> Bool {
 test "no screen tells a mouse anything that it doesn't tell a keyboard" {
   set_time_limit(120s)
   tab = open_tab("/")
-  tab.set_frame_rate(2)
+  tab.set_frame_rate(5)
   always(
     () => needs_no_mouse(tab),
     () => {

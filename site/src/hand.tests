@@ -45,3 +45,14 @@ test "a request that falls while it's held is gone, and no other is packed in it
   tab.pointer_up()
   expect tab.count(css(".cell")) == 0 and tab.count(css(".fallen")) == 1
 }
+
+// A tooltip that was showing would keep Escape for itself.
+test "Escape cancels a drag that has come to rest on a packed request" {
+  tab = at_work()
+  pack(tab, "Priya", 2)
+  carry(tab, "Otto", "#box-2 .cell")
+  wait(1s)
+  tab.press("escape")
+  tab.pointer_up()
+  expect senders_in(tab, 2) == ["Priya"]
+}

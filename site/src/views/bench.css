@@ -57,6 +57,9 @@
 .put-back { position: absolute; left: -.1em; top: -.1em; display: grid; place-items: center; width: 1.55em; height: 1.55em; padding: 0; border-radius: .4em 0; background: #e9dcc6; box-shadow: 0 0 0 1.5px var(--ink); font: inherit }
 .put-back:hover { background: var(--gold) }
 
+/* A tooltip may lie over the Pack button, and mustn't take its click. */
+:global(.tip) { pointer-events: none }
+
 @media (width < 1000px) {
   .bench { align-items: start; gap: .4em; padding: .6em .4em 1em }
   .box { gap: .35em; padding: .35em }

@@ -1,5 +1,6 @@
 // The manager's bench, with the day's boxes on it.
 import icons { Icon }
+import widgets/tooltips
 import ../game
 import ../hand
 import ../rules/reaction { Company }
@@ -27,6 +28,9 @@ pub view Bench() {
       </article>
     }
   </section>
+
+  // During a drag, a tooltip would hide the box's forecast and keep Escape for itself.
+  if hand.held is none { <tooltips.Tooltips popup_class="tip"/> }
 }
 
 view OpenBox(box: BoxId) {
@@ -81,7 +85,7 @@ view Cell(ticket: Int, box: BoxId, reason: Reason?) {
   live is_contested = game.day.is_contested(ticket)
   live can_unpack = game.day.shift.can_unpack(ticket)
 
-  <li class="cell" title={@request.ask}>
+  <li class="cell" tabindex="0" data-tip={@request.ask} data-tip-side="top">
     <span class="nest">
       <Chocolate request={@request}/>
       if @request.needs is some(resource) {
@@ -105,7 +109,7 @@ view Cell(ticket: Int, box: BoxId, reason: Reason?) {
       <button
         class="plain put-back"
         aria-label="Put back {@request.topic}"
-        title="Put it back on the belt"
+        data-tip="Put it back on the belt"
         on.click={game.unpack(ticket)}
       >
         <Icon name={icons.undo_2}/>

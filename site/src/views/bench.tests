@@ -60,3 +60,16 @@ test "a packed request's full wording can be read with the keyboard alone" {
   wait(1s)
   expect tab.texts(role(:tooltip)) == ["Launch my salted caramel. It tested superbly"]
 }
+
+test "a tooltip that lies over the Pack button doesn't get in its way" {
+  tab = at_work()
+  tab.press("1")
+  wait(1s)
+  tab.hover(css(".cell"))
+  wait(1s)
+  tip = tab.bounding_box(role(:tooltip))
+  button = tab.bounding_box("Pack into box 1")
+  tab.point_at("Pack into box 1", tip.x + tip.width / 2.0 - button.x, tip.y + 5.0 - button.y)
+  tab.click("Pack into box 1")
+  expect senders_in(tab, 1) == ["Priya", "Otto is inspired"]
+}
