@@ -40,6 +40,23 @@ test "nothing moves or is packed during a pause" {
   expect tab.count(css(".fallen")) == 1
 }
 
+test "the browser's own shortcuts, such as printing the handbook, don't end a pause" {
+  tab = at_work()
+  tab.press("p")
+  tab.press(each("ctrl+p", "meta+p", "alt+p"))
+  wait(20s)
+  expect tab.is_visible("Back to work") and tab.count(css(".fallen")) == 0
+}
+
+test "with Caps Lock on, P both pauses and carries on" {
+  tab = at_work()
+  for is_paused in [true, false] {
+    tab.key_down("P")
+    tab.key_up("P")
+    expect tab.is_visible("Back to work") == is_paused
+  }
+}
+
 test "the handbook's figures are the ones that the game uses" {
   tab = open_tab("/")
   tab.click("Rules")
