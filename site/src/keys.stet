@@ -33,3 +33,9 @@ pub fn press(event: KeyEvent) {
     :pause => game.pause()
   }
 }
+
+// The other keys are left to the handbook, which scrolls and closes by them.
+pub fn press_while_paused(event: KeyEvent) {
+  pausing = @commands.filter(command => command.id == :pause)
+  if not event.repeat and @listener.press(event, pausing) is not none { game.resume() }
+}

@@ -15,7 +15,7 @@ pub view Handbook() {
     class="handbook"
     aria-label="The manager’s handbook"
     on.close={game.resume()}
-    on.keydown={if event.key == "p" and not event.repeat { game.resume() }}
+    on.keydown={keys.press_while_paused(event)}
   >
     <header>
       <h2>"The manager’s handbook"</h2>
