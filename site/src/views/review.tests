@@ -139,3 +139,10 @@ test "a week starts afresh, with the same requests or with the next week's" {
   tab.reload()
   expect tab.has_text(css(".letterhead"), "Week {number}") and on_belt(tab).join(" ") == senders
 }
+
+test "the board meets after the last week that there is, and offers only to try it again" {
+  tab = open_tab("/")
+  tab.store(:local, "week", json.encode(SavedWeek.of(play(Int.max_value(), managers.absent))))
+  tab.click("Face the board")
+  expect tab.texts(css(".again button")) == ["Try this week again"]
+}
