@@ -149,3 +149,25 @@ test "there's no apology on a first visit, or for a save that's sound" {
   tab = resumed_from(json.encode(SavedWeek { ..midweek(), today: none }))
   expect tab.is_visible("Start the belt") and tab.count(css(".apology")) == 0
 }
+
+// These are the only numbers in a save that nothing bounds.
+test "a save with any week number, and a belt that has gone any distance, can be played out" {
+  number = each(Int.min_value(), -1, 0, Int.max_value())
+  whole = SavedWeek.of(managers.play(number, managers.absent))
+  requests = whole.requests else panic("a new save has its requests")
+  friday = SavedWeek {
+    number,
+    shifts: whole.shifts[..4],
+    requests: requests[..4],
+    today: SavedDay { requests: requests[4], shift: whole.shifts[4] },
+  }
+
+  travel = each(18_000, Int.max_value())
+  tab = resumed_from(json.encode(friday).replace("{whole.shifts[4].travel}", "{travel}"))
+  for key in ["h", "1", "left", "right"] { tab.press(key) }
+  for button in ["Read the newsletter", "Face the board", "Try this week again"] {
+    tab.click(button)
+  }
+
+  expect tab.has_text(css(".letterhead"), "Week {number}")
+}
