@@ -48,7 +48,9 @@ pub fn pause() { @is_paused = true }
 
 pub fn resume() { @is_paused = false }
 
-pub fn hurry() { @hurry_until = @day.shift.travel + spacing }
+pub fn hurry() {
+  if @is_belt_running { @hurry_until = @day.shift.travel + spacing }
+}
 
 pub fn choose(ticket: Int) { @cursor = ticket }
 

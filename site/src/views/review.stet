@@ -27,9 +27,9 @@ pub view Review() {
     </dl>
     <div class="group-photo"><Staff/></div>
     <div class="again">
-      <button class="brass" on.click={game.start_week(game.week.number + 1)}>
-        "Start week {game.week.number + 1}"
-      </button>
+      if game.week.number.checked_add(1) is some(next) {
+        <button class="brass" on.click={game.start_week(next)}>"Start week {next}"</button>
+      }
       <button class="link" on.click={game.start_week(game.week.number)}>
         "Try this week again"
       </button>
