@@ -59,3 +59,13 @@ pub fn Reaction.mood(self) -> Int {
 
   answer_mood(@answer) + @fit.mood + @company.mood
 }
+
+// Whatever the figures are, the reason and the company each count, and in the right direction.
+pub proof fn feelings_count(felt: Reaction) {
+  claim Reaction { ..felt, company: :offended }.mood()
+    < Reaction { ..felt, company: :unmoved }.mood()
+    < Reaction { ..felt, company: :inspired }.mood()
+  claim Reaction { ..felt, fit: :backwards }.mood()
+    < Reaction { ..felt, fit: :beside_the_point }.mood()
+    < Reaction { ..felt, fit: :apt }.mood()
+}
