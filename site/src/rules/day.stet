@@ -207,6 +207,10 @@ pub fn Day.outcomes(self) -> List<Outcome> {
       and every ticket, outcome in result { @outcome(ticket) == outcome }
   }
 
+  claim every outcome in result {
+    if outcome.is_in_clash { outcome.request.needs is not none }
+  }
+
   var outcomes = List<Outcome>()
   for ticket in 0..@requests.size {
     if @outcome(ticket) is some(outcome) { outcomes.push(outcome) }

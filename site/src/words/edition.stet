@@ -9,11 +9,37 @@ pub data Clash { resource: Resource, parties: List<Outcome> }
 pub data Edition { clashes: List<Clash>, happened: List<Outcome>, shelved: List<Outcome> }
 
 pub fn of(today: Day) -> Edition {
+  // No request is left out of the paper, or printed under the wrong heading.
+  claim every outcome in today.outcomes() {
+    result.shelved.has(outcome) == not outcome.is_approved
+      and result.happened.has(outcome) == (outcome.is_approved and not outcome.is_in_clash)
+  }
+
+  claim every outcome in today.outcomes() {
+    if outcome.is_in_clash {
+      any clash in result.clashes {
+        clash.resource == outcome.request.needs and clash.parties.has(outcome)
+      }
+    }
+  }
+
+  claim every clash in result.clashes {
+    every party in clash.parties {
+      today.outcomes().has(party) and party.is_in_clash and party.request.needs == clash.resource
+    }
+  }
+
   outcomes = today.outcomes()
   clashes = Resource.all.map(resource => Clash {
     resource,
     parties: outcomes.filter(it => it.is_in_clash and it.request.needs == resource),
   })
+
+  prove every outcome in outcomes {
+    if outcome.is_in_clash and outcome.request.needs is some(resource) {
+      clashes[Int(resource)].resource == resource and clashes[Int(resource)].parties.has(outcome)
+    }
+  }
 
   Edition {
     clashes: clashes
