@@ -6,10 +6,19 @@ A game for the browser. You're the new manager of a chocolate factory, and the s
 
 It's written in Stet, whose pages are experimental. It has been tried only in Chromium.
 
+## Open questions for the owner
+The brief doesn't settle these. Each says what the game does today, and then the alternative.
+
+- **Does going ahead unanswered count as approval?** It does, so it can cause a clash. Otherwise only a stamped yes would.
+- **How long is a resource booked?** For one day. Otherwise Monday's van could clash with Friday's.
+- **Should a finished week be kept?** Starting the next, or trying again, discards its ledger without asking. The game could keep past weeks, and let a player choose a week's number, which friends need to compare any but the one they've reached.
+- **Should a phone show a packed request's full wording?** It shows only the topic, since the wording is in a tooltip. Showing it would take taller boxes.
+- **Should the oldest saves be trusted after week 20?** They are, though a change to the deal of only those weeks would put their stamps on other requests. Refusing them would cost those players their week now.
+
 ## How to play
 1. **Pack.** Drag a request into a box. Or choose it, by a click or the arrow keys, and then press the box's Pack button or its number. Common sense has to tell you which ideas will make crates.
 2. **Stamp.** Pick one of four reasons, and then YES or NO. Each tag gives its request's pro and its con. People like a yes for their pro, or a no for their con.
-3. **Read the newsletter,** which says what went ahead, what clashed and who took offense.
+3. **Read the newsletter,** which says what went ahead, what clashed and who took offense. For each request that didn't go ahead, it says what would have happened if that one alone had.
 
 H hurries the belt. P pauses it and opens the handbook, which has all the scoring and three belt speeds. A week's number decides its requests, so friends can compare the same week. Your week is saved as you play. After a reload the belt is paused within one place of where it was, and between days you're back at the latest newsletter. A saved day whose requests a later version of the game has changed is played again, along with the days after it, and that morning's memo says so. The belt waits while the tab is hidden. All of a browser's tabs show the one game, and playing in one pauses the others.
 
@@ -18,25 +27,24 @@ These are proved, in site/src/rules, for any requests and any order of moves.
 
 - **Every request is answered in exactly one box, or falls off unanswered.** That holds whenever a day is over. A request falls when it reaches the end of the belt and no sooner. Until then it can be packed into any open box that has room, and no box holds more than four.
 - **A stamp applies to everything in its box,** and to nothing else. No move changes an answer, brings back a fallen request, or adds to a stamped box. The list that a lid and the newsletter are given for a stamped box has each of its requests once, and none from another box.
-- **Workers judge the stated reason against their own request.** It's a good reason just when it's their pro with a yes, or their con with a no, and backwards just when it's the other way round.
-- **Box mates compare notes.** A chore or a grand plan is offended just when there's a whim in its box. Anyone who isn't offended is inspired just when someone else's grand plan is there.
+- **Workers judge the stated reason against their own request.** It's a good reason just when it's their pro with a yes, or their con with a no, and backwards just when it's the other way round. A good reason always pleases more than an irrelevant one, and that more than a backwards one.
+- **Box mates compare notes.** A chore or a grand plan is offended just when there's a whim in its box. Anyone who isn't offended is inspired just when someone else's grand plan is there. Being offended always lowers their mood and being inspired raises it.
 - **Approved requests that need the same resource always clash,** and no others do. A request in a clash always loses crates, and does worse than it would have alone. One that isn't approved changes no crates.
 - **A fallen request is decided by its sender,** who goes ahead just when they're headstrong or fed up. They're fed up just when they began the day at −3 or lower. Adding up their mood is only tested.
-- **A day in play keeps its requests and its answers until it's on the record.** It changes only by moving the belt, packing, putting back and stamping. The one way out is to start the week over, which the page does only after a yes to its question.
+- **The newsletter is given every request under the right heading:** in its resource's clash, among what happened, or among what didn't. That none is there twice is only tested.
+- **A day in play keeps its requests and its answers until it's on the record.** It changes only by moving the belt, packing, putting back and stamping. The one move that ends it sooner is to start the week over, which the page does only after a yes to its question. That a reload or a second tab takes nothing back is only tested.
 - **The record has each day as it was played,** with its requests, its fed-up workers and its boxes. A finished day is always accepted, and an unfinished one never is. It stays there until the board has met, or the week is started over.
-- **A save never puts a stamp on another request.** It holds each day's requests, and a day comes back only if it would be dealt the same ones now, apart from the wording of a tag or a story. While the deal is unchanged, every saved day comes back with its requests and its stamps.
+- **A save never puts a stamp on another request.** It holds each day's requests, and a day comes back only if it would be dealt the same ones now, apart from the wording of a tag or a story. While the deal is unchanged, every saved day comes back with its requests and its stamps, and one that was being worked comes back as it was saved.
 - **The board's verdict follows from the week's figures:** whether the quota was made, whether morale is 0 or better, and for a legend, whether both were beaten by 25.
 - **Nobody sends two requests in a day.**
-
-The brief leaves two things open. Here a resource is booked for one day, and a sender who goes ahead unanswered counts as approved, so they can cause a clash.
 
 ### Where the proofs stop
 - They're about calls that return, so they don't rule out a panic.
 - They don't say what's drawn, or that a control makes the move that its label names.
-- The game is one value, in a var that only game.stet can set. The compiler checks that no handler makes a new game, but no claim would notice if that file kept an earlier copy and put it back. It keeps none, and a test uses the other controls in the middle of a day.
-- The proof about saves leaves out JSON and the browser's storage. Stet's claims about a page's handlers are experimental.
+- The game is one value, in a var that only game.stet can set. The compiler checks that a game is made only from the save, as the page opens or hears from another tab, and that only saving.stet writes to storage. But no claim would notice if game.stet kept an earlier copy and put it back, as an Undo would. It keeps none, and a test uses the other controls in the middle of a day.
+- The proof about saves leaves out JSON, the browser's storage, and when the page saves. The browser has no lock, so if two tabs save within a few milliseconds, one's move may be lost. Stet's claims about a page's handlers are experimental.
 
-### What's checked as the page opens
+### What's checked when a save is read
 - A saved day is refused if a box is overfull, or a request has fallen too soon. A save that's edited by hand and keeps the rules is played as it stands.
 - A save from before they held requests is used only while weeks 1 to 20 are dealt as they were then, going by a checksum that's taken when the page is built. A change that touched only later weeks would get past that.
 
@@ -44,9 +52,10 @@ The brief leaves two things open. Here a resource is booked for one day, and a s
 - The size of each change in mood, the day's and the week's totals, and the quota. Generated weeks are scored again by a plain model of the handbook.
 - The deal: no request comes twice in a week, and weeks 1 to 20 haven't changed.
 - The balance, for weeks 1 to 8. A search that sees each day in advance earns the best verdict, and ignoring, approving or refusing everything gets you dismissed.
-- That the newsletter reports each request once, and that a box's warnings of clashes and offense come true.
+- That the newsletter reports each request once, and that what it says would have happened does when the day is replayed. A box's warnings of clashes and offense come true too.
+- Saving. In drawn games, no move is lost to a reload or to a second tab, and a spoiled save gets an apology. A tab that missed another's save doesn't write over it.
 - The belt's timing: each day's speed, each pace, and that it waits while it's paused or the tab is hidden.
-- All that the page shows and does: who's listed under each box, the five verdicts, its figures, dragging, keys, saving, two tabs at once and the phone's layout. Nothing tests how the noises sound, or most of the stories' and voices' wording.
+- All that the page shows and does: who's listed under each box, the five verdicts, its figures, dragging, keys, tooltips and the phone's layout. Nothing tests how the noises sound, or most of the stories' and voices' wording.
 
 To check it all, run `stet prove --thorough` and `stet test --thorough --scripts`. The tests need Chromium.
 
