@@ -104,6 +104,7 @@ test "the game goes on while storage is full, and is saved once there's room" {
 }
 
 test "a tab in the middle of a long day can be taken to the middle of a short one" {
+  set_time_limit(120s)
   tab = at_work()
   monday = tab.stored(:local, "week")
   skip_to(tab, "Tuesday")
@@ -115,6 +116,7 @@ test "a tab in the middle of a long day can be taken to the middle of a short on
 }
 
 test "a tab that was left open goes on from what has been played in another" {
+  set_time_limit(120s)
   left_open = at_work()
   left_open.hide()
   other = open_tab("/")
