@@ -6,21 +6,22 @@ A game for the browser. You're the new manager of a chocolate factory, and the s
 
 It's written in Stet, whose pages are experimental. It has been tried only in Chromium.
 
-## Open questions for the owner
-The brief doesn't settle these. Each says what the game does today, and then the alternative.
-
-- **Does going ahead unanswered count as approval?** It does, so it can cause a clash. Otherwise only a stamped yes would.
-- **How long is a resource booked?** For one day. Otherwise Monday's van could clash with Friday's.
-- **Should a finished week be kept?** Starting the next, or trying again, discards its ledger without asking. The game could keep past weeks, and let a player choose a week's number, which friends need to compare any but the one they've reached.
-- **Should a phone show a packed request's full wording?** It shows only the topic, since the wording is in a tooltip. Showing it would take taller boxes.
-- **Should the oldest saves be trusted after week 20?** They are, though a change to the deal of only those weeks would put their stamps on other requests. Refusing them would cost those players their week now.
-
 ## How to play
 1. **Pack.** Drag a request into a box. Or choose it, by a click or the arrow keys, and then press the box's Pack button or its number. Common sense has to tell you which ideas will make crates.
 2. **Stamp.** Pick one of four reasons, and then YES or NO. Each tag gives its request's pro and its con. People like a yes for their pro, or a no for their con.
 3. **Read the newsletter,** which says what went ahead, what clashed and who took offense. For each request that didn't go ahead, it says what would have happened if that one alone had.
 
 H hurries the belt. P pauses it and opens the handbook, which has all the scoring and three belt speeds. A week's number decides its requests, so friends can compare the same week. Your week is saved as you play. After a reload the belt is paused within one place of where it was, and between days you're back at the latest newsletter. A saved day whose requests a later version of the game has changed is played again, along with the days after it, and that morning's memo says so. The belt waits while the tab is hidden. All of a browser's tabs show the one game, and playing in one pauses the others.
+
+## Rules and limits
+- **Going ahead unanswered counts as approval,** so it can cause a clash.
+- **A resource is booked for one day,** so Monday's van can't clash with Friday's.
+- **A week can be chosen** on Monday's memo and on the board's verdict, and nowhere else. Enter a whole number from 1 to 9999, and that week's Monday memo opens and is saved. Anything else is refused with a line that gives the range. The verdict's own buttons aren't held to that range, so week 10000 follows 9999.
+- **A finished week's ledger isn't kept.** Starting or choosing a week from the verdict discards it without asking.
+- **A save that holds no requests isn't trusted,** in any week. It keeps its week's number, and any days that it had are played again, with the memo's apology.
+- **No control changes an answer,** other than starting the week over after its question.
+- **Not every week has to allow a legend.**
+- **Panics may stay unproved.**
 
 ## The rules that it keeps
 These are proved, in site/src/rules, for any requests and any order of moves.
