@@ -35,7 +35,7 @@ These are proved, in site/src/rules, for any requests and any order of moves.
 - **The newsletter is given every request under the right heading:** in its resource's clash, among what happened, or among what didn't. That none is there twice is only tested.
 - **A day in play keeps its requests and its answers until it's on the record.** It changes only by moving the belt, packing, putting back and stamping. The one move that ends it sooner is to start the week over, which the page does only after a yes to its question. That a reload or a second tab takes nothing back is only tested.
 - **The record has each day as it was played,** with its requests, its fed-up workers and its boxes. A finished day is always accepted, and an unfinished one never is. It stays there until the board has met, or the week is started over.
-- **A save never puts a stamp on another request.** It holds each day's requests, and a day comes back only if it would be dealt the same ones now, apart from the wording of a tag or a story. While the deal is unchanged, every saved day comes back with its requests and its stamps, and one that was being worked comes back as it was saved.
+- **A save never puts a stamp on another request.** It holds each day's requests, and a day comes back only if it would be dealt the same ones now, apart from the wording of a tag or a story. No day comes back from a save that holds no requests. While the deal is unchanged, every saved day comes back with its requests and its stamps, and one that was being worked comes back as it was saved.
 - **The board's verdict follows from the week's figures:** whether the quota was made, whether morale is 0 or better, and for a legend, whether both were beaten by 25.
 - **Nobody sends two requests in a day.**
 
@@ -47,11 +47,10 @@ These are proved, in site/src/rules, for any requests and any order of moves.
 
 ### What's checked when a save is read
 - A saved day is refused if a box is overfull, or a request has fallen too soon. A save that's edited by hand and keeps the rules is played as it stands.
-- A save from before they held requests is used only while weeks 1 to 20 are dealt as they were then, going by a checksum that's taken when the page is built. A change that touched only later weeks would get past that.
 
 ## What's only tested
 - The size of each change in mood, the day's and the week's totals, and the quota. Generated weeks are scored again by a plain model of the handbook.
-- The deal: no request comes twice in a week, and weeks 1 to 20 haven't changed.
+- The deal: no request comes twice in a week, and weeks 1 to 20 still have the same quotas, and the same first and last requests.
 - The balance, for weeks 1 to 8. A search that sees each day in advance earns the best verdict, and ignoring, approving or refusing everything gets you dismissed.
 - That the newsletter reports each request once, and that what it says would have happened does when the day is replayed. A box's warnings of clashes and offense come true too.
 - Saving. In drawn games, no move is lost to a reload or to a second tab, and a spoiled save gets an apology. A tab that missed another's save doesn't write over it.

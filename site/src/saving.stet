@@ -3,7 +3,7 @@ import json { Json }
 import storage
 import ./game
 import ./rules/play { Play }
-import ./rules/save { SavedWeek, is_deal_original }
+import ./rules/save { SavedWeek }
 import ./rules/week { Pace }
 
 data Settings { pace: Pace = :brisk, is_muted: Bool = false }
@@ -39,4 +39,4 @@ pub fn goes_beyond(day_count: Int) -> Bool {
   @saved_week.is_unreadable or saved.shifts.size > day_count or saved.today is not none
 }
 
-pub fn restore() -> Play { @saved_week.value.resume(is_deal_original) }
+pub fn restore() -> Play { @saved_week.value.resume() }

@@ -75,6 +75,18 @@ test "stamps that were given to other requests aren't put on today's" {
     == ["Sorry: your saved game couldn’t be used from this day on, so it’s played again from here."]
 }
 
+test "a save that holds no requests opens at its week's Monday, with an apology if it had a day" {
+  monday = `{"places":[{"boxed":0},"floor","floor","floor","floor","floor","floor"],`
+    + `"stamps":[{"answer":"yes","reason":"money"},null,null],"travel":11000}`
+  (saved, apologies) = each((`{"number":7,"shifts":[` + monday + "]}", 1), (`{"number":7}`, 0))
+  tab = open_tab("/")
+  tab.store(:local, "week", saved)
+  tab.reload()
+  expect tab.texts(css(".letterhead")) == ["Pemberton’s Chocolates · Memo · Week 7"]
+  expect tab.texts(css("[aria-current=date], .standing")) == ["Mon", "Crates 0 of 51", "Morale 0"]
+  expect tab.count(css(".apology")) == apologies
+}
+
 test "with two tabs in sight, the belt runs only in the one that saved last" {
   first = at_work()
   second = open_tab("/")

@@ -1,5 +1,4 @@
 // A week as it's saved, and how much of it can be restored.
-import crc
 import json { Json }
 import ./play { Play }
 import ./request { Request }
@@ -19,21 +18,6 @@ pub data SavedWeek {
 pub data SavedDay { requests: List<Request>, shift: Shift }
 
 pub SavedWeek is Json
-
-// Whether weeks are still dealt as they were when saves held no requests.
-pub const is_deal_original = deal_checksum() == 1_988_750_087
-
-// The first twenty weeks, which between them have every request, stand for all the rest.
-fn deal_checksum() -> u32 {
-  var sum: u32 = 0
-  for number in 1..=20 {
-    for weekday in Weekday.all {
-      sum = crc.crc32(sum, json.encode(gist(deal(number, weekday))))
-    }
-  }
-
-  sum
-}
 
 // Rewording a tag or a story doesn't make it another request, so that needn't cost anyone a week.
 fn gist(requests: [Request]) -> List<Request> {
@@ -64,14 +48,14 @@ pub fn SavedWeek.of_game(game: Play) -> SavedWeek {
 }
 
 // The day that was being worked comes back only after all those before it, and on its own requests.
-pub fn SavedWeek.resume(self, trusts_old_saves: Bool) -> Play {
-  claim result.week == @restore(trusts_old_saves)
+pub fn SavedWeek.resume(self) -> Play {
+  claim result.week == @restore()
   claim if result.phase == :working {
     result.week.days.size == @shifts.size
       and @today == SavedDay { requests: gist(result.day.requests), shift: result.day.shift }
   }
 
-  restored = @restore(trusts_old_saves)
+  restored = @restore()
   if @today is some(today)
       and restored.days.size == @shifts.size
       and restored.next_day() is some(next)
@@ -83,49 +67,42 @@ pub fn SavedWeek.resume(self, trusts_old_saves: Bool) -> Play {
 }
 
 // The week goes on from the first morning whose saved shift couldn't have been that day's, or was
-// played on other requests. A save that has no requests is used only if `trusts_old_saves`.
-pub fn SavedWeek.restore(self, trusts_old_saves: Bool) -> Week {
+// played on other requests. A save that has no requests keeps only its week's number.
+pub fn SavedWeek.restore(self) -> Week {
   claim result.number == @number and result.days.size <= @shifts.size
   claim every i, day in result.days { day.shift == @shifts[i] }
 
   // No stamp is put on another request than the one that it was given to.
-  claim match @requests {
-    some(played) => every i, day in result.days { played.get(i) == gist(day.requests) }
-    none => trusts_old_saves or result.days.is_empty()
+  claim every i, day in result.days {
+    @requests is some(played) and played.get(i) == gist(day.requests)
   }
 
   // No day is dropped without cause.
-  claim not @can_restore(result.days.size, trusts_old_saves)
+  claim not @can_restore(result.days.size)
 
   var restored = Week(@number)
+  played = @requests else return restored
   for finished in @shifts {
     next = restored.next_day() else break
-    is_same_deal = match @requests {
-      some(played) => played.get(restored.days.size) == gist(next.requests)
-      none => trusts_old_saves
-    }
-
+    is_same_deal = played.get(restored.days.size) == gist(next.requests)
     if not (is_same_deal and restored.finish_day(finished)) { break }
   }
 
   restored
 }
 
-spec fn SavedWeek.can_restore(self, i: Int, trusts_old_saves: Bool) -> Bool {
+spec fn SavedWeek.can_restore(self, i: Int) -> Bool {
   0 <= i < min(@shifts.size, 5)
     and @shifts[i].is_over()
     and @shifts[i].places.size == Weekday.all[i].request_count
-    and if @requests is some(played) {
-      played.get(i) == gist(deal(@number, Weekday.all[i]))
-    } else {
-      trusts_old_saves
-    }
+    and @requests is some(played)
+    and played.get(i) == gist(deal(@number, Weekday.all[i]))
 }
 
 // Closing the page takes nothing back. A game comes back with all of its days, including one that's
 // being worked, and each has its own requests and stamps.
-pub proof fn comes_back(game: Play, trusts_old_saves: Bool) {
-  spec resumed = SavedWeek.of_game(game).resume(trusts_old_saves)
+pub proof fn comes_back(game: Play) {
+  spec resumed = SavedWeek.of_game(game).resume()
   claim resumed.week.number == game.week.number and resumed.week.days.size == game.week.days.size
   claim every i, day in game.week.days {
     resumed.week.days[i].requests == day.requests and resumed.week.days[i].shift == day.shift

@@ -1,22 +1,11 @@
 import ./managers { always, play }
 import ./stamp { Stamp }
 
-// A week's number means the same requests to everyone, and old saves count on that. If you change
-// the deal or the catalog on purpose, expect false here, and leave the checksum as it is.
-expect is_deal_original
-
-test "the weeks that the checksum covers have every request" {
-  dealt = List
-    .filled_by(20, i => i + 1)
-    .flat_map(number => Weekday.all.flat_map(weekday => deal(number, weekday)))
-  expect Set.of(dealt.map(request => request.topic)).size == 70
-}
-
 fn refused_week(number: Int) -> Week { play(number, day => always(:no, day)) }
 
 test "a week comes back from its JSON just as it was, with the same workers fed up" (number: u16) {
   week = refused_week(number)
-  expect json.decode<SavedWeek>(json.encode(SavedWeek.of(week))).restore(false) == week
+  expect json.decode<SavedWeek>(json.encode(SavedWeek.of(week))).restore() == week
 }
 
 test "a day whose requests have changed is played again, and so are the days after it" {
@@ -36,13 +25,12 @@ test "a day whose requests have changed is played again, and so are the days aft
     else => wednesday.truncate(10)
   }
 
-  expect SavedWeek { ..SavedWeek.of(week), requests: played }.restore(true).days == week.days[..2]
+  expect SavedWeek { ..SavedWeek.of(week), requests: played }.restore().days == week.days[..2]
 }
 
-test "a save with no requests is used only while the deal is the original one" {
-  week = refused_week(3)
-  saved = SavedWeek { ..SavedWeek.of(week), requests: none }
-  expect saved.restore(true) == week and saved.restore(false) == Week(3)
+test "a save with no requests keeps its week's number, and none of its days" (number: u16) {
+  expect SavedWeek { ..SavedWeek.of(refused_week(number)), requests: none }.restore()
+    == Week(number)
 }
 
 test "a save doesn't depend on how a tag or a story is worded" {
@@ -65,7 +53,7 @@ fn on_tuesday() -> Play {
 test "a day that's being worked comes back from its JSON, with the same workers fed up" {
   game = on_tuesday()
   expect game.day.fed_up == [:priya, :yuki]
-  expect json.decode<SavedWeek>(json.encode(SavedWeek.of_game(game))).resume(false) == game
+  expect json.decode<SavedWeek>(json.encode(SavedWeek.of_game(game))).resume() == game
 }
 
 test "a day that's being worked is played again if its requests, or an earlier day's, have changed" {
@@ -73,6 +61,6 @@ test "a day that's being worked is played again if its requests, or an earlier d
   saved = SavedWeek.of_game(game)
   reordered = SavedDay { requests: gist(game.day.requests).reversed(), shift: game.day.shift }
   too_short = SavedDay { requests: gist(game.day.requests), shift: Shift(3) }
-  expect SavedWeek { ..saved, today: each(reordered, too_short) }.resume(true) == Play(game.week)
-  expect SavedWeek { ..saved, requests: [] }.resume(true) == Play(Week(1))
+  expect SavedWeek { ..saved, today: each(reordered, too_short) }.resume() == Play(game.week)
+  expect SavedWeek { ..saved, requests: [] }.resume() == Play(Week(1))
 }

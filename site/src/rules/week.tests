@@ -10,6 +10,41 @@ test "no request comes twice in a week, and nobody sends two in a day" (number: 
 
 expect deal(1, :monday) != deal(2, :monday)
 
+fn dealt_in(number: Int) -> List<Text> {
+  Weekday.all.flat_map(weekday => deal(number, weekday)).map(request => request.topic)
+}
+
+// Friends compare weeks by number, and a saved day is played again if its deal has changed.
+test "the first twenty weeks keep their quotas, and their first and last requests" {
+  expect List.filled_by(20, i => (Week(i + 1).quota(), dealt_in(i + 1)[0], dealt_in(i + 1)[52]))
+    == [
+      (44, "the salted caramel", "the seaside trip"),
+      (53, "the jingle", "the locked door"),
+      (53, "the sign", "the chimney bow"),
+      (54, "the truffle blimp", "the garlic toffee"),
+      (57, "the bean deal", "the market stall"),
+      (47, "the musket salute", "the husk boiler"),
+      (51, "the market stall", "the world tour"),
+      (48, "the wax Santas", "the brakes"),
+      (51, "the battery", "the violet cream"),
+      (52, "the turnip bar", "the turbo belt"),
+      (51, "the scrubbing", "the turbo belt"),
+      (55, "the husk boiler", "the bath"),
+      (52, "the lost recipe", "the oven door"),
+      (48, "the tiny helmets", "the jar labels"),
+      (56, "the love notes", "the single wrapper"),
+      (42, "the jar labels", "the prize batch"),
+      (50, "the ton of popping candy", "the invoices"),
+      (49, "the glass of water", "the taped valve"),
+      (49, "the ghost’s wages", "the pretzel bar"),
+      (44, "the battery", "the slicer lesson"),
+    ]
+}
+
+test "the first twenty weeks between them have every request" {
+  expect Set.of(List.filled_by(20, i => i + 1).flat_map(dealt_in)).size == 70
+}
+
 expect judge(25, 25) == :legend and judge(24, 99) == :kept_on and judge(99, 24) == :kept_on
 expect judge(0, 0) == :kept_on and judge(0, -1) == :feared
 expect judge(-1, 0) == :loved and judge(-1, -1) == :dismissed

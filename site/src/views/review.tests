@@ -1,30 +1,29 @@
 import json
 import test_tabs { BrowserTab, css, open_tab }
 import ../playing { at_work, on_belt, play_monday, read_newsletter, skip_to }
-import ../rules/managers { aiming, play }
+import ../rules/managers { Plan, aiming, play }
 import ../rules/save { SavedWeek }
+import ../rules/stamp { Stamp }
+import ../rules/week { Week }
 
 with test_tabs
 
 // Opens a saved week in which Monday went as in `play_monday`, and the other days were ignored.
-// It's in the form that saves had before they held their requests.
 fn before_the_board() -> BrowserTab {
-  monday = `{"places":[{"boxed":0},{"boxed":0},{"boxed":1},"floor",{"boxed":1},"floor","floor"],`
-    + `"stamps":[{"answer":"yes","reason":"safety"},{"answer":"no","reason":"taste"},null],"travel":11000}`
+  monday = Plan {
+    stamps: [Stamp { answer: :yes, reason: :safety }, Stamp { answer: :no, reason: :taste }],
+    boxes: [0, 0, 1, none, 1, none, none],
+  }
+
+  facing_board(play(1, day => if day.requests.size == 7 { monday } else { managers.absent(day) }))
+}
+
+fn facing_board(finished: Week) -> BrowserTab {
   tab = open_tab("/")
-  tab.store(
-    :local,
-    "week",
-    `{"shifts":[` + monday + [9, 11, 12, 14].map(ignored_day).join("") + "]}",
-  )
+  tab.store(:local, "week", json.encode(SavedWeek.of(finished)))
   tab.reload()
   tab.click("Face the board")
   tab
-}
-
-fn ignored_day(request_count: Int) -> Text {
-  places = List.filled(request_count, `"floor"`).join(",")
-  `,{"places":[` + places + `],"stamps":[null,null,null],"travel":18000}`
 }
 
 test "after a whole week, the board gives its verdict and the week's figures" {
@@ -44,12 +43,7 @@ test "after a whole week, the board gives its verdict and the week's figures" {
 
 // Faces the board after a week of aiming for these crates and this morale each day.
 fn after_week(crates: Int, mood: Int) -> BrowserTab {
-  finished = play(1, day => aiming(day, crates, mood))
-  tab = open_tab("/")
-  tab.store(:local, "week", json.encode(SavedWeek.of(finished)))
-  tab.reload()
-  tab.click("Face the board")
-  tab
+  facing_board(play(1, day => aiming(day, crates, mood)))
 }
 
 // The week's crates and morale, and what the board says of them.
