@@ -35,6 +35,7 @@ These are proved, in site/src/rules, for any requests and any order of moves.
 - **The newsletter is given every request under the right heading:** in its resource's clash, among what happened, or among what didn't. That none is there twice is only tested.
 - **A day in play keeps its requests and its answers until it's on the record.** It changes only by moving the belt, packing, putting back and stamping. The one move that ends it sooner is to start the week over, which the page does only after a yes to its question. That a reload or a second tab takes nothing back is only tested.
 - **The record has each day as it was played,** with its requests, its fed-up workers and its boxes. A finished day is always accepted, and an unfinished one never is. It stays there until the board has met, or the week is started over.
+- **Choosing a week never throws away a day that the board hasn't judged.** A week is begun just when the game is at the verdict, or at Monday's memo, where nothing has been done yet. Anywhere else the choice changes nothing. An entry is taken just when it reads as a whole number from 1 to 9999. That a tab which missed another's play can't choose a week over it is only tested.
 - **A save never puts a stamp on another request.** It holds each day's requests, and a day comes back only if it would be dealt the same ones now, apart from the wording of a tag or a story. No day comes back from a save that holds no requests. While the deal is unchanged, every saved day comes back with its requests and its stamps, and one that was being worked comes back as it was saved.
 - **The board's verdict follows from the week's figures:** whether the quota was made, whether morale is 0 or better, and for a legend, whether both were beaten by 25.
 - **Nobody sends two requests in a day.**

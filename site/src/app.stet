@@ -22,7 +22,7 @@ claim never uses Storage.set except [saving.save, saving.set_pace, saving.toggle
 
 // Each screen is read from the top, wherever the last one was left or the focus has landed.
 task scroll_to_top {
-  restart on game.phase
+  restart on game.phase, game.week.number
 
   await next_draw()
   Window.scroll_to("top")
@@ -34,7 +34,7 @@ view Page() {
     match game.phase {
       :briefing | :working => {
         <Belt/>
-        if game.phase == :briefing { <Briefing/> } else { <Bench/> }
+        if game.phase == :briefing { <Briefing key={game.week.number}/> } else { <Bench/> }
       }
       :newsletter => <Newsletter/>
       :review => <Review/>

@@ -28,9 +28,14 @@ pub type Play { pub readonly week: Week, pub readonly day: Day, pub readonly pha
   // The record lasts until the board has met.
   claim every method except [start_over] {
     if old @phase != :review {
-      @week.number == old @week.number
-        and @week.days.size >= old @week.days.size
+      @week.days.size >= old @week.days.size
         and every i, earlier in old @week.days { @week.days[i] == earlier }
+    }
+  }
+  // No week is left for another between the start of its first belt and the board's verdict.
+  claim every method {
+    if @week.number != old @week.number {
+      old @phase == :review or (old @phase == :briefing and old @week.days.is_empty())
     }
   }
 
@@ -153,12 +158,16 @@ pub fn Play.turn_page(edit self) {
   @phase = :briefing
 }
 
-// Begins a week, once the board has met. Returns false before that.
+// Begins a week, from Monday's memo or the board's verdict. Returns false anywhere else.
 pub fn Play.start_week(edit self, number: Int) -> Bool {
-  claim result == (old @phase == :review)
-  claim if result { @is_at_start_of(number) }
+  claim result == (old @phase == :review or (old @phase == :briefing and old @weekday() == :monday))
+  claim if result { @is_at_start_of(number) } else { identical(self, old self) }
 
-  if @phase != :review { return false }
+  // All that's thrown away is a week that has been judged, or one in which nothing has been done.
+  claim if result and old @phase != :review { old @week.days.is_empty() and is_untouched(old @day) }
+
+  is_between_weeks = @phase == :review or (@phase == :briefing and @week.days.is_empty())
+  if not is_between_weeks { return false }
   self = fresh(number)
   true
 }

@@ -31,3 +31,18 @@ test "after Friday's newsletter comes the board, and then a new week" {
   expect game.phase == :review and game.start_week(8)
   expect game == Play(Week(8))
 }
+
+test "a week can be chosen on Monday's memo, and then not until the board has met" {
+  var game = Play(Week(1))
+  expect game.start_week(7) and game == Play(Week(7))
+  for weekday in Weekday.all {
+    if weekday != :monday { expect game.phase == :briefing and not game.start_week(2) }
+    game.start_belt()
+    expect not game.start_week(2)
+    game.advance(60_000)
+    expect game.open_newsletter() and not game.start_week(2)
+    game.turn_page()
+  }
+
+  expect game.week.number == 7 and game.week.days.size == 5 and game.start_week(2)
+}

@@ -45,6 +45,18 @@ pub fn Week.new(number: Int) -> Week {
   Week { number, days: [] }
 }
 
+pub const last_choosable = 9999
+
+// The week that a player means by what they've entered, if it's one that can be chosen.
+pub fn read_choice(entry: Str) -> Int? {
+  claim every number: Int {
+    (result == number) == (entry.trim().to_int() == number and 1 <= number <= 9999)
+  }
+
+  number = try entry.trim().to_int()
+  if 1 <= number <= last_choosable { number } else { none }
+}
+
 // No request comes twice in a week, and no worker sends two in a day.
 pub fn deal(number: Int, weekday: Weekday) -> List<Request> {
   claim result.size == weekday.request_count

@@ -45,6 +45,27 @@ test "the first twenty weeks between them have every request" {
   expect Set.of(List.filled_by(20, i => i + 1).flat_map(dealt_in)).size == 70
 }
 
+test "each week from 1 to 9999 can be chosen, and nothing else" {
+  for number in 1..=9999 { expect read_choice("{number}") == number }
+  expect read_choice(" 7 ") == 7 and read_choice("007") == 7
+  for entry in [
+    "",
+    " ",
+    "0",
+    "10000",
+    "-3",
+    "−3",
+    "2.5",
+    "1e3",
+    "0x10",
+    "7 7",
+    "7th",
+    "9".repeat(30),
+  ] {
+    expect read_choice(entry) is none
+  }
+}
+
 expect judge(25, 25) == :legend and judge(24, 99) == :kept_on and judge(99, 24) == :kept_on
 expect judge(0, 0) == :kept_on and judge(0, -1) == :feared
 expect judge(-1, 0) == :loved and judge(-1, -1) == :dismissed

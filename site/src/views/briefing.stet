@@ -5,6 +5,7 @@ import ../rules/week { Pace, Weekday }
 import ../saving
 import ../words/phrases { listed }
 import ./staff { Staff }
+import ./week_choice { WeekChoice }
 
 pub view Briefing() {
   <section class="memo" aria-label="Memo">
@@ -23,6 +24,7 @@ pub view Briefing() {
       <p class="goal">"By Friday, make {game.quota} crates and keep morale at 0 or better."</p>
       <Paces/>
       <button class="brass" autofocus on.click={game.start_belt()}>"Start the belt"</button>
+      if game.weekday == :monday { <WeekChoice/> }
     </div>
   </section>
 }

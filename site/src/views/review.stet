@@ -4,6 +4,7 @@ import ../rules/week { Verdict, legend_margin }
 import ../words/phrases { figure, signed }
 import ./ledger { Ledger }
 import ./staff { Staff }
+import ./week_choice { WeekChoice }
 
 pub view Review() {
   live verdict = game.week.verdict()
@@ -34,6 +35,7 @@ pub view Review() {
         "Try this week again"
       </button>
     </div>
+    <WeekChoice/>
     <h3>"Everything you decided, or didn’t"</h3>
     <Ledger/>
   </article>
