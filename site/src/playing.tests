@@ -9,13 +9,22 @@
 //   Greta  the kippers         whim   pro tradition  con taste      oven    -3  headstrong
 //   Inés   the love notes      whim   pro tradition  con money              +2
 //   Jun    the slicer lesson   chore  pro safety     con money              +3  headstrong
-import test_tabs { BrowserTab, css, open_tab, wait }
+import test_tabs { BrowserTab, css, open_blank_tab, open_tab, wait }
 
 // A tab whose belt has just been started.
 pub fn at_work() -> BrowserTab {
   tab = open_tab("/")
   tab.set_frame_rate(5)
   tab.click("Start the belt")
+  tab
+}
+
+// A tab with a touch screen of this size, which hasn't got a page yet.
+pub fn phone(width: Int, height: Int) -> BrowserTab {
+  tab = open_blank_tab()
+  tab.add_touch_screen()
+  tab.resize(width, height)
+  tab.set_frame_rate(5)
   tab
 }
 
