@@ -1,6 +1,13 @@
 // Playing by touch, on a small screen.
-import test_tabs { BrowserTab, css, wait }
-import ./playing { phone, senders_in }
+import json
+import random
+import test_tabs { BoundingBox, BrowserTab, css, wait }
+import ./playing { each_match, phone, senders_in }
+import ./rules/managers
+import ./rules/play { Play }
+import ./rules/save { SavedWeek }
+import ./rules/shift { BoxId, spacing }
+import ./rules/week { Week }
 
 with test_tabs
 
@@ -34,4 +41,69 @@ test "a tap on a packed request shows its wording, until a tap elsewhere" {
   expect tab.is_visible(pipe_wording) and tab.count(css(".fallen")) == 2
   tab.tap(css(".queue"))
   expect not tab.is_visible(pipe_wording)
+}
+
+// A week's Friday, with three requests drawn for each box, one on the floor and four on the belt.
+fn busy_friday(number: Int) -> Play {
+  var week = Week(number)
+  for day in managers.play(number, managers.absent).days[..4] { expect week.finish_day(day.shift) }
+  var game = Play(week)
+  game.turn_page()
+  game.start_belt()
+
+  var boxes: List<BoxId> = [0, 0, 0, 1, 1, 1, 2, 2, 2]
+  var rng = random.new(number)
+  rng.shuffle(edit boxes)
+  for i, box in boxes {
+    expect game.pack(i + 1, box)
+    game.advance(spacing)
+  }
+
+  game.advance(spacing + 100)
+  game
+}
+
+fn resumed_on(width: Int, height: Int, game: Play) -> BrowserTab {
+  tab = phone(width, height)
+  tab.store(:local, "settings", `{"pace":"gentle","is_muted":true}`)
+  tab.store(:local, "week", json.encode(SavedWeek.of_game(game)))
+  tab.set_reduced_motion(true)
+  tab.visit("/")
+  tab.tap("Back to work")
+  tab
+}
+
+fn window_of(width: Int, height: Int) -> BoundingBox {
+  BoundingBox { x: 0.0, y: 0.0, width: F64(width), height: F64(height) }
+}
+
+// Layout is in fractions of a pixel, so half of one may stick out.
+fn is_inside(inner: BoundingBox, outer: BoundingBox) -> Bool {
+  inner.x >= outer.x - 0.5
+    and inner.y >= outer.y - 0.5
+    and inner.x + inner.width <= outer.x + outer.width + 0.5
+    and inner.y + inner.height <= outer.y + outer.height + 0.5
+}
+
+fn box_sizes(tab: BrowserTab) -> List<(F64, F64)> {
+  tab.bounding_boxes(css(".box")).map(box => (box.width, box.height))
+}
+
+// A button's tip only names it, and a tap there is meant to make its move.
+test "whatever a tooltip tells a mouse, a tap tells a finger, and changes nothing else" {
+  set_time_limit(120s)
+  (width, height) = each((360, 640), (844, 390))
+  tab = resumed_on(width, height, busy_friday(each(1..=2)))
+  (saved, sizes) = (tab.stored(:local, "week"), box_sizes(tab))
+  tipped = each_match(tab, "[data-tip]:not(button)")
+  expect tipped.size >= 9
+
+  for selector in tipped {
+    tip = tab.attribute(css(selector), "data-tip") else panic("it was found by its tip")
+    tab.tap(css(selector))
+    expect tab.texts(css(".floating-panel")) == [tip]
+    expect is_inside(tab.bounding_box(css(".floating-panel")), window_of(width, height))
+    expect not tab.overflows_horizontally(css(".floating-panel"))
+    expect tab.stored(:local, "week") == saved and box_sizes(tab) == sizes
+  }
 }

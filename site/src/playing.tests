@@ -86,3 +86,19 @@ pub fn skip_to(tab: BrowserTab, weekday: Str) {
     if has_arrived { return }
   }
 }
+
+// A selector of its own for each visible element inside `within` that matches, so that a test can
+// go through them without knowing their names.
+pub fn each_match(tab: BrowserTab, selector: Str, within: Str = "body") -> List<Text> {
+  var found = List<Text>()
+  if tab.count(css("{within} :is({selector})")) == 0 { return found }
+  for place in 1..=child_count(tab, within) {
+    child = "{within} > :nth-child({place})"
+    if tab.is_visible(css("{child}:is({selector})")) { found.push(child) }
+    found.append(each_match(tab, selector, within: child))
+  }
+
+  found
+}
+
+fn child_count(tab: BrowserTab, parent: Str) -> Int { tab.count(css("{parent} > *")) }
