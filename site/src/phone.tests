@@ -43,6 +43,34 @@ test "a tap on a packed request shows its wording, until a tap elsewhere" {
   expect not tab.is_visible(pipe_wording)
 }
 
+test "the wording goes when its request is put back or stamped, and doesn't come back with it" {
+  set_time_limit(120s)
+  tab = at_work_on(360, 640)
+  pack_by_touch(tab, "Otto", 1)
+  tab.tap(css("#box-1 .reasons button", text: "Safety"))
+  wait(1s)
+  for _ in 0..2 { tab.tap(css("#box-1 .cell")) }
+  expect tab.texts(css(".floating-panel")) == [pipe_wording]
+
+  // By the keyboard, so that it isn't just a tap elsewhere that ends it.
+  tab.press_in(each("Put back the pipe repair", css("#box-1 .rubber.yes")), "enter")
+  expect tab.count(css(".floating-panel")) == 0
+  tab.press("2")
+  expect tab.count(css(".cell")) == 1 and tab.count(css(".floating-panel")) == 0
+}
+
+test "a tap on the wording puts it away, and doesn't press the Pack button beneath" {
+  set_time_limit(120s)
+  tab = at_work_on(360, 640)
+  pack_by_touch(tab, "Otto", 2)
+  wait(1s)
+  tab.tap(css("#box-2 .cell"))
+  wording = css(".floating-panel")
+  expect tab.bounding_box(wording).overlaps(tab.bounding_box("Pack into box 2"))
+  tab.tap(wording)
+  expect tab.count(wording) == 0 and senders_in(tab, 2) == ["Otto"]
+}
+
 // A week's Friday, with three requests drawn for each box, one on the floor and four on the belt.
 fn busy_friday(number: Int) -> Play {
   var week = Week(number)
@@ -94,7 +122,8 @@ test "whatever a tooltip tells a mouse, a tap tells a finger, and changes nothin
   set_time_limit(120s)
   (width, height) = each((360, 640), (844, 390))
   tab = resumed_on(width, height, busy_friday(each(1..=2)))
-  (saved, sizes) = (tab.stored(:local, "week"), box_sizes(tab))
+  whereabouts = css(".rider .from b, .numeral, .sender")
+  (before, sizes) = (tab.texts(whereabouts), box_sizes(tab))
   tipped = each_match(tab, "[data-tip]:not(button)")
   expect tipped.size >= 9
 
@@ -104,6 +133,7 @@ test "whatever a tooltip tells a mouse, a tap tells a finger, and changes nothin
     expect tab.texts(css(".floating-panel")) == [tip]
     expect is_inside(tab.bounding_box(css(".floating-panel")), window_of(width, height))
     expect not tab.overflows_horizontally(css(".floating-panel"))
-    expect tab.stored(:local, "week") == saved and box_sizes(tab) == sizes
+    expect tab.texts(whereabouts) == before and box_sizes(tab) == sizes
+    wait(1s)
   }
 }

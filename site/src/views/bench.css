@@ -59,6 +59,8 @@
 
 /* A tooltip may lie over the Pack button, and mustn't take its click. */
 :global(.tip) { pointer-events: none }
+.cell :global(.wording) { width: max-content; min-width: 0; padding: 0; border: 0; border-radius: .4em; background: var(--ink); color: var(--paper); box-shadow: 0 0 0 1.5px var(--gold) }
+.cell p { padding: .15em .5em; font: 700 1.1em/1.2 var(--font-heading) }
 
 @media (width < 1000px) {
   .bench { align-items: start; gap: .4em; padding: .6em .4em 1em }

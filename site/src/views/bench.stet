@@ -1,5 +1,6 @@
 // The manager's bench, with the day's boxes on it.
 import icons { Icon }
+import widgets/floating
 import widgets/tooltips
 import ../game
 import ../hand
@@ -80,12 +81,21 @@ fn stirred(box: BoxId, feeling: Company) -> Text {
 
 // Its pro or its con lights up if that's the `reason` that the manager has in mind.
 view Cell(ticket: Int, box: BoxId, reason: Reason?) {
+  var is_tapped = false
   live request = game.day.requests[ticket]
   live company = game.day.company(ticket, box)
   live is_contested = game.day.is_contested(ticket)
   live can_unpack = game.day.shift.can_unpack(ticket)
 
-  <li class="cell" tabindex="0" data-tip={@request.ask} data-tip-side="top">
+  // allow(a11y): the keyboard gets the same words from the tooltip.
+  <li
+    class="cell"
+    id="cell-{ticket}"
+    tabindex="0"
+    data-tip={if @is_tapped { none } else { some(@request.ask) }}
+    data-tip-side="top"
+    on.click={@is_tapped = true}
+  >
     <span class="nest">
       <Chocolate request={@request}/>
       if @request.needs is some(resource) {
@@ -115,5 +125,26 @@ view Cell(ticket: Int, box: BoxId, reason: Reason?) {
         <Icon name={icons.undo_2}/>
       </button>
     }
+    if @is_tapped {
+      <Wording ticket={ticket} on.dismiss={@is_tapped = false}/>
+    }
   </li>
+}
+
+// A tooltip hides at a press, so a finger gets the wording here. It takes a tap that lands on it,
+// which would otherwise press the button beneath.
+view Wording(ticket: Int, on.dismiss) {
+  task dismiss_at_press_elsewhere {
+    await Window.wait_for_press_outside("#cell-{ticket}")
+    await on.dismiss()
+  }
+
+  <floating.Panel
+    id="wording-{ticket}"
+    anchor={:element("#cell-{ticket}")}
+    placement={floating.Placement { side: :top, align: :center, gap: 0 }}
+    popup_class="wording"
+  >
+    <p role="presentation" on.click={on.dismiss()}>{game.day.requests[ticket].ask}</p>
+  </floating.Panel>
 }
