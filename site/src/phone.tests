@@ -2,7 +2,7 @@
 import json
 import random
 import test_tabs { BoundingBox, BrowserTab, css, wait }
-import ./playing { each_match, phone, senders_in }
+import ./playing { chosen, each_match, phone, senders_in }
 import ./rules/managers
 import ./rules/play { Play }
 import ./rules/save { SavedWeek }
@@ -136,4 +136,35 @@ test "whatever a tooltip tells a mouse, a tap tells a finger, and changes nothin
     expect tab.texts(whereabouts) == before and box_sizes(tab) == sizes
     wait(1s)
   }
+}
+
+// Whether the belt, the chosen request's whole tag and these are all on the screen at once.
+fn is_in_sight(tab: BrowserTab, target: Str, screen: BoundingBox) -> Bool {
+  (tag, factory) = (tab.bounding_box(css(".close-up")), tab.bounding_box(css(".factory")))
+  is_inside(factory, screen)
+    and is_inside(tag, factory)
+    and is_inside(tab.bounding_box(css(".conveyor")), factory)
+    and not tab.bounding_boxes(css(".rider > *, .conveyor")).any(part => part.overlaps(tag))
+    and tab.bounding_boxes(target).all(part => is_inside(part, screen))
+}
+
+test "a full box can be stamped with the belt and the next request's tag in sight" {
+  set_time_limit(120s)
+  (width, height) = each((360, 640), (844, 390))
+  tab = at_work_on(width, height)
+  wait(4s)
+  for _ in 0..4 {
+    expect is_in_sight(tab, "Pack into box 1", window_of(width, height))
+    tab.tap("Pack into box 1")
+  }
+
+  wait(7s)
+  expect chosen(tab) == ["Greta"]
+  for button in [css("#box-1 .reasons button", text: "Safety"), css("#box-1 .rubber.yes")] {
+    expect is_in_sight(tab, button, window_of(width, height))
+    tab.tap(button)
+  }
+
+  expect tab.texts(css("#box-1 .imprint, #box-1 .feelings b"))
+    == ["YES It’s safer", "Priya", "Otto", "Dot", "Yuki"]
 }
