@@ -168,3 +168,61 @@ test "a full box can be stamped with the belt and the next request's tag in sigh
   expect tab.texts(css("#box-1 .imprint, #box-1 .feelings b"))
     == ["YES It’s safer", "Priya", "Otto", "Dot", "Yuki"]
 }
+
+// Whether each packed request's pro, con and resource are in view, with nothing laid over them.
+fn are_requests_legible(tab: BrowserTab, box: Int) -> Bool {
+  cells = tab.bounding_boxes(css("#box-{box} .cell"))
+  parts = tab.bounding_boxes(css("#box-{box} :is(.label b, .sender, .side, .resource, .put-back)"))
+  cells.all(cell => is_inside(cell, tab.bounding_box(css("#box-{box} .tray"))))
+    and parts.all(part => parts.count(other => is_covering(other, part)) == 1)
+    and tab.bounding_boxes(css("#box-{box} :is(.side, .resource)"))
+      .all(fact => cells.any(cell => is_inside(fact, cell)))
+    and not tab.overflows_horizontally(css("#box-{box} :is(.tray, .side, .resource)"))
+}
+
+fn is_covering(over: BoundingBox, under: BoundingBox) -> Bool {
+  over.overlaps(BoundingBox {
+    x: under.x + 2.0,
+    y: under.y + 2.0,
+    width: under.width - 4.0,
+    height: under.height - 4.0,
+  })
+}
+
+// Fills and stamps each box in turn, and asks `holds` about it before each tap.
+fn clear_bench(tab: BrowserTab, holds: fn(Int) -> Bool) {
+  for box in 1..=3 {
+    for button in [
+      "Pack into box {box}",
+      css("#box-{box} .reasons button", text: "Money"),
+      css("#box-{box} .rubber.yes"),
+    ] {
+      expect holds(box)
+      tab.tap(button)
+    }
+  }
+}
+
+const controls = ".factory .hurry, .tools button, .box :is(.pack, .reasons button, .rubber)"
+
+test "whatever is in the boxes, all of their buttons and requests are in sight with the belt" {
+  set_time_limit(120s)
+  (width, height) = each((360, 640), (844, 390))
+  game = busy_friday(each(1..=8))
+  tab = resumed_on(width, height, game)
+  needing = game.day.requests[1..10].count(request => request.needs is not none)
+  expect tab.texts(css(".cell .side")).size == 18
+    and tab.texts(css(".cell .resource")).size == needing
+  clear_bench(
+    tab,
+    box => is_in_sight(tab, css(controls), window_of(width, height))
+      and are_requests_legible(tab, box),
+  )
+}
+
+test "the boxes' buttons are in sight with the belt on other phones, and on a tablet" {
+  set_time_limit(120s)
+  (width, height) = each((320, 568), (390, 844), (430, 932), (667, 375), (932, 430), (768, 1024))
+  tab = resumed_on(width, height, busy_friday(1))
+  clear_bench(tab, _ => is_in_sight(tab, css(controls), window_of(width, height)))
+}
