@@ -141,10 +141,13 @@ test "whatever a tooltip tells a mouse, a tap tells a finger, and changes nothin
 // Whether the belt, the chosen request's whole tag and these are all on the screen at once.
 fn is_in_sight(tab: BrowserTab, target: Str, screen: BoundingBox) -> Bool {
   (tag, factory) = (tab.bounding_box(css(".close-up")), tab.bounding_box(css(".factory")))
+  belt = tab.bounding_box(css(".conveyor"))
+
+  // A request that's still coming on is partly hidden, wherever the belt begins.
+  riders = tab.bounding_boxes(css(".rider > *, .cup")).filter(part => part.x >= belt.x)
   is_inside(factory, screen)
     and is_inside(tag, factory)
-    and is_inside(tab.bounding_box(css(".conveyor")), factory)
-    and not tab.bounding_boxes(css(".rider > *, .conveyor")).any(part => part.overlaps(tag))
+    and (riders + [belt]).all(part => is_inside(part, factory) and not part.overlaps(tag))
     and tab.bounding_boxes(target).all(part => is_inside(part, screen))
 }
 

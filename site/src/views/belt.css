@@ -101,6 +101,36 @@
   .closing { top: 2em; padding-inline: 1em }
 }
 
+/* A phone needs most of its height for the boxes. */
+@media (width < 1000px) and (height < 900px) {
+  .factory { --end: 5em; height: clamp(14.9em, 100dvh - 43em, 23em); border-bottom-width: .2em }
+  .lane { bottom: 2.5em }
+  .close-up { top: .4em; width: min(96%, 32em); font-size: 1.05em }
+  .close-up :global(.tag) { grid-template-columns: 1fr auto; gap: .1em 1em; padding: .2em .5em }
+  .close-up :global(.from) { --portrait: 1.5em }
+  .close-up :global(.arguments) { grid-area: 1 / 2; gap: .6em }
+  .close-up :global(:is(.ask, .small-print)) { grid-column: 1 / -1 }
+  .close-up :global(.small-print) { min-height: 1.6em; padding-top: .15em }
+  .rider > :global(.tag) { padding-block: 0 }
+  .sweet { margin-top: 0; --chocolate: 3em }
+  .rider[aria-pressed=true]:enabled > :global(.tag) { translate: none }
+  .cup { width: 3em; height: .8em; left: calc(-10cqw - 1.5em) }
+  .boss { bottom: 2em; height: 6.8em }
+  .floor { height: 2.4em }
+  .hurry { height: 2em }
+  .closing { top: .5em; gap: .3em; padding-block: .5em .8em }
+  .closing p { font-size: 1.4em }
+}
+
+/* On its side, the belt comes out from behind a board, where the tag hangs. */
+@media (560px <= width < 1000px) and (height < 560px) {
+  .factory { height: 9.2em }
+  .factory::before { content: ""; position: absolute; z-index: 1; inset: 0 auto 2.4em 0; width: 28em; border-right: 2px solid var(--ink); background: #8a5636 }
+  .close-up, .closing { z-index: 1 }
+  .close-up { display: grid; bottom: 2.55em; left: .5em; translate: none; width: 26em }
+  .lane { left: 28em; clip-path: inset(-3em -5em -3em 0) }
+}
+
 @keyframes hang { from { top: -8em } }
 @keyframes teeter { from { rotate: -5deg } to { rotate: 6deg } }
 @keyframes fall { from { right: calc(var(--end) - 1.5em); bottom: 6.3em; scale: 1.7; rotate: 0deg } 40% { right: calc(var(--end) - 4em); bottom: 5em } }

@@ -63,21 +63,48 @@
 .cell p { padding: .15em .5em; font: 700 1.1em/1.2 var(--font-heading) }
 
 @media (width < 1000px) {
-  .bench { align-items: start; gap: .4em; padding: .6em .4em 1em }
-  .box { gap: .35em; padding: .35em }
+  /* The boxes take what's left of the window, so that their stamps are in sight with the belt. */
+  .bench { flex: 1; gap: .4em; padding: .6em .4em 1em }
+  .box { gap: .35em; min-height: 0; padding: .35em }
   .pack { gap: .35em; height: 4.4em; padding: 0 .3em }
   .numeral { width: 1.2em }
   .forecast { max-height: 100%; white-space: normal }
   .forecast small { display: block; font-size: .8em; line-height: 1.1 }
   .topic { display: none }
-  .tray { grid-template: repeat(4, auto) / minmax(0, 1fr); gap: .2em; padding: .2em }
-  .tray li { min-height: 4.5em }
-  .tray .gap { min-height: 3.6em; background-size: 2.6em 2.6em }
+  .tray { contain: size; min-height: 5em; overflow: hidden auto; scrollbar-width: thin; grid-template: repeat(4, minmax(min-content, 1fr)) / minmax(0, 1fr); gap: .2em; padding: .2em }
+  .tray li { min-height: 0 }
+  .tray .gap { background-size: 2.6em 2.6em }
   .cell { gap: .15em; padding: .15em }
   .nest { width: 2.5em; gap: .1em; --chocolate: 2.4em }
   .nest :global(.resource) { flex-direction: column; gap: 0; padding: .1em; font-size: .62em; text-align: center }
   .sender { white-space: normal }
   .side :global(svg) { display: none }
+}
+
+/* On a phone, a request's words get the cell's whole width, and its pictures go in the corners. */
+@media (width < 1000px) and (height < 900px) {
+  .bench { gap: .3em; padding: .3em .3em .5em }
+  .box { gap: .25em; padding: .3em }
+  .pack { position: relative; height: 3.8em }
+  .numeral { position: absolute; top: .2em; right: .2em; font-size: 1em; line-height: 1 }
+  .forecast small { line-height: 1.05 }
+  .forecast b { line-height: 1.1 }
+  .tray { gap: .15em; padding: .15em }
+  .cell { padding: .1em .25em; line-height: 1.1 }
+  .label { flex: 1 }
+  .label b { min-height: 1.75em; margin-right: 1.7em; font-size: 1.1em }
+  .side { justify-self: start }
+  .nest { position: absolute; right: .15em; bottom: .15em; justify-items: end; width: 3em; --chocolate: 1.5em }
+  .nest :global(.resource) { padding: .1em .2em; font-size: .72em; line-height: 1 }
+  .nest :global(.resource svg) { display: none }
+  .put-back { inset: 0 0 auto auto; border-radius: 0 .4em }
+}
+
+/* A phone on its side. */
+@media (560px <= width < 1000px) and (height < 560px) {
+  .pack { height: 2.6em }
+  .forecast small { display: inline }
+  .tray { grid-template: repeat(2, minmax(min-content, 1fr)) / repeat(2, minmax(0, 1fr)) }
 }
 
 @keyframes land { from { translate: 0 -2.5em; scale: 1.15; opacity: 0 } }

@@ -57,14 +57,40 @@
 @media (width < 1000px) {
   .reasons, .stamps { display: grid; grid-template-columns: repeat(2, minmax(0, 1fr)); gap: .25em }
   .reasons button { flex-direction: column; gap: 0; height: 3.3em; padding: 0; font-size: .82em }
-  .rubber { flex-direction: column; gap: 0; height: auto; min-height: 4em; padding: .3em .2em; text-align: center }
+  .rubber { flex-direction: column; justify-content: center; gap: 0; height: auto; min-height: 0; padding: .2em; line-height: 1; text-align: center }
   .rubber span { font-size: .78em }
   .rubber b { font-size: 1.15em }
-  .lid { padding: .6em .3em }
+  .lid { contain: size; overflow: hidden auto; scrollbar-width: thin; padding: .6em .3em }
   .lid .imprint { flex-direction: column; gap: 0; padding: .2em; font-size: 1em; text-align: center }
   .reply { flex-wrap: wrap; justify-content: center; gap: .1em .4em; text-align: center; --portrait: 2.8em }
   .words { flex-basis: 100%; order: 1 }
   .words q { font-size: .9em }
+
+  /* A warning of clashes is too long for the YES, so it runs under both stamps and points to that
+     one. Its room comes out of theirs, so no button moves from under a finger. */
+  .stamps { position: relative; height: 5.2em }
+  .stamps:has(.clash) { padding-bottom: 1.8em }
+  .clash { position: absolute; inset: auto 0 0; display: grid; align-items: center; min-height: 2.1em; margin: 0; text-align: start; pointer-events: none }
+  .clash::before { content: ""; position: absolute; bottom: 100%; left: 1em; border: .5em solid #0000; border-bottom-color: var(--gold) }
+
+  /* Either effect would pull the warning back inside the YES. */
+  .rubber:enabled:is(:hover, :active) { filter: none; translate: none }
+}
+
+@media (width < 1000px) and (height < 900px) {
+  .reasons button { height: 2.7em }
+}
+
+@media (560px <= width < 1000px) and (height < 560px) {
+  .reasons { display: flex }
+  .reasons button { flex-direction: row; gap: .2em }
+  .rubber { flex-direction: row; gap: .4em }
+  .stamps { height: 3.8em }
+  .stamps:has(.clash) { padding-bottom: 1.3em }
+  .clash { min-height: 1.4em }
+  .lid .imprint { flex-direction: row; gap: .5em; padding-inline: .5em }
+  .reply { flex-wrap: nowrap; text-align: start }
+  .words { flex-basis: 0; order: 0 }
 }
 
 @keyframes close { from { translate: 0 -30%; opacity: 0 } }

@@ -22,3 +22,14 @@ h1 i { font-weight: 400 }
   .days, .standing { order: 1 }
   .days li:not([aria-current=date]) { display: none }
 }
+
+/* While the boxes are out, a phone can spare only one line for this. */
+@media (width < 1000px) and (height < 900px) {
+  .at-work { flex-wrap: nowrap; gap: .7em; min-height: 0; padding-block: .2em }
+  .at-work h1 { flex: none }
+  .at-work .tools { order: 2 }
+}
+
+@media (width < 560px) and (height < 900px) {
+  .at-work h1, .at-work .meter { display: none }
+}

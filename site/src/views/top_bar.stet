@@ -9,7 +9,7 @@ pub view TopBar() {
   live crates = game.week.crates()
   live morale = game.week.morale()
 
-  <header class="top-bar">
+  <header class="top-bar" class.at-work={game.phase == :working}>
     <h1>"One Answer " <i>"per"</i> " Box"</h1>
     <ol class="days" aria-label="Week {game.week.number}">
       for weekday in Weekday.all {
