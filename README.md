@@ -43,7 +43,7 @@ These are proved, in site/src/rules, for any requests and any order of moves.
 ### Where the proofs stop
 - They're about calls that return, so they don't rule out a panic.
 - They don't say what's drawn, or that a control makes the move that its label names.
-- The game is one value, in a var that only game.stet can set. The compiler checks that a game is made only from the save, as the page opens or hears from another tab, and that only saving.stet writes to storage. But no claim would notice if game.stet kept an earlier copy and put it back, as an Undo would. It keeps none, and a test uses the other controls in the middle of a day.
+- The game is one value, in a var that only game.stet can set. The compiler checks that a game is made only from the save, as the page opens or hears from another tab, and that only saving.stet writes to storage. But no claim would notice if game.stet kept an earlier copy and put it back, as an Undo would. It keeps none, and only the test of every control, below, would catch one.
 - The proof about saves leaves out JSON, the browser's storage, and when the page saves. The browser has no lock, so if two tabs save within a few milliseconds, one's move may be lost. Stet's claims about a page's handlers are experimental.
 
 ### What's checked when a save is read
@@ -55,6 +55,7 @@ These are proved, in site/src/rules, for any requests and any order of moves.
 - The balance, for weeks 1 to 8. A search that sees each day in advance earns the best verdict, and ignoring, approving or refusing everything gets you dismissed.
 - That the newsletter reports each request once, and that what it says would have happened does when the day is replayed. A box's warnings of clashes and offense come true too.
 - Saving. In drawn games, no move is lost to a reload or to a second tab, and a spoiled save gets an apology. A tab that missed another's save doesn't write over it.
+- That no control changes an answer. After a stamp, a test finds each control that the day offers, in dialogs too, and each shortcut in the handbook. It uses each on a fresh stamp, and looks at the box before and after a reload. Another presses the other keys, with and without modifiers. They don't try gestures, such as a double click or a swipe.
 - The belt's timing: each day's speed, each pace, and that it waits while it's paused or the tab is hidden.
 - All that the page shows and does: who's listed under each box, the five verdicts, its figures, dragging, keys, tooltips and the phone's layout. Nothing tests how the noises sound, or most of the stories' and voices' wording.
 

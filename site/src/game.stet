@@ -7,7 +7,8 @@ import ./sound
 
 const hurried_steps_per_ms = 2.0
 
-// Change this only by its methods. No claim would notice an earlier copy being put back.
+// Change this only by its methods. No claim would notice an earlier copy being put back, so
+// stamps_are_final.tests tries every control for that.
 var session = saving.restore()
 var cursor = 0
 

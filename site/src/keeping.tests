@@ -1,8 +1,8 @@
 // Drawn games, in which nothing that the player has decided may be lost.
 import json
 import random
-import test_tabs { BrowserTab, css, open_blank_tab, wait }
-import ./playing
+import test_tabs { BrowserTab, css, wait }
+import ./playing { quiet_tab }
 import ./rules/managers
 import ./rules/save { SavedDay, SavedWeek }
 import ./rules/shift { BoxId, Shift }
@@ -23,15 +23,6 @@ fn draw_move(edit rng: random.Rng) -> Move {
     13 | 14 => :finish_day
     else => :start_over
   }
-}
-
-// With the sound off, a test needs no real browser.
-fn quiet_tab() -> BrowserTab {
-  tab = open_blank_tab()
-  tab.store(:local, "settings", `{"pace":"frantic","is_muted":true}`)
-  tab.visit("/")
-  tab.set_frame_rate(4)
-  tab
 }
 
 // Presses whatever stands between the player and the belt.

@@ -19,6 +19,17 @@ pub fn at_work() -> BrowserTab {
   tab
 }
 
+pub const quiet_settings = `{"pace":"frantic","is_muted":true}`
+
+// With the sound off, a test needs no real browser.
+pub fn quiet_tab() -> BrowserTab {
+  tab = open_blank_tab()
+  tab.store(:local, "settings", quiet_settings)
+  tab.visit("/")
+  tab.set_frame_rate(4)
+  tab
+}
+
 // A tab with a touch screen of this size, which hasn't got a page yet.
 pub fn phone(width: Int, height: Int) -> BrowserTab {
   tab = open_blank_tab()
