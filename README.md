@@ -7,11 +7,11 @@ A game for the browser. You're the new manager of a chocolate factory, and the s
 It's written in Stet, whose pages are experimental. It has been tried only in Chromium.
 
 ## How to play
-1. **Pack.** Drag a request into a box. Or choose it, by a click or the arrow keys, and then press the box's Pack button or its number. Common sense has to tell you which ideas will make crates.
+1. **Pack.** Drag a request into a box. Or choose it, by a click or the arrow keys, and then press the box's Pack button or its number. Common sense has to tell you which ideas will make crates. Tap or point at a packed request to read its full wording again.
 2. **Stamp.** Pick one of four reasons, and then YES or NO. Each tag gives its request's pro and its con. People like a yes for their pro, or a no for their con.
 3. **Read the newsletter,** which says what went ahead, what clashed and who took offense. For each request that didn't go ahead, it says what would have happened if that one alone had.
 
-H hurries the belt. P pauses it and opens the handbook, which has all the scoring and three belt speeds. A week's number decides its requests, so friends can compare the same week. Your week is saved as you play. After a reload the belt is paused within one place of where it was, and between days you're back at the latest newsletter. A saved day whose requests a later version of the game has changed is played again, along with the days after it, and that morning's memo says so. The belt waits while the tab is hidden. All of a browser's tabs show the one game, and playing in one pauses the others.
+H hurries the belt. P pauses it and opens the handbook, which has all the scoring and three belt speeds. A week's number decides its requests, so friends can compare the same week: enter it beside "Go to week". Your week is saved as you play. After a reload the belt is paused within one place of where it was, and between days you're back at the latest newsletter. A saved day whose requests a later version of the game has changed is played again, along with the days after it, and that morning's memo says so. The belt waits while the tab is hidden. All of a browser's tabs show the one game, and playing in one pauses the others.
 
 ## Rules and limits
 - **Going ahead unanswered counts as approval,** so it can cause a clash.
@@ -20,10 +20,12 @@ H hurries the belt. P pauses it and opens the handbook, which has all the scorin
 - **A finished week's ledger isn't kept.** Starting or choosing a week from the verdict discards it without asking.
 - **A save that holds no requests isn't trusted,** in any week. It keeps its week's number, and any days that it had are played again, with the memo's apology.
 - **No control changes an answer,** other than starting the week over after its question.
+- **A tapped request's wording stays** until the next tap elsewhere, or until the request is put back or stamped. The tap makes no move, and the belt goes on. A click does the same.
+- **On a phone, the belt, the chosen tag and all three boxes are on the screen together.** At 360×640 and at 844×390 that includes each packed request's pro, con and resource. On a smaller screen a box's requests scroll inside it, and so may the replies on a lid. An upright phone drops the title and the crates' meter while the boxes are out.
 - **Not every week has to allow a legend.**
 - **Panics may stay unproved.**
 
-## The rules that it keeps
+## What's proved
 These are proved, in site/src/rules, for any requests and any order of moves.
 
 - **Every request is answered in exactly one box, or falls off unanswered.** That holds whenever a day is over. A request falls when it reaches the end of the belt and no sooner. Until then it can be packed into any open box that has room, and no box holds more than four.
@@ -35,7 +37,7 @@ These are proved, in site/src/rules, for any requests and any order of moves.
 - **The newsletter is given every request under the right heading:** in its resource's clash, among what happened, or among what didn't. That none is there twice is only tested.
 - **A day in play keeps its requests and its answers until it's on the record.** It changes only by moving the belt, packing, putting back and stamping. The one move that ends it sooner is to start the week over, which the page does only after a yes to its question. That a reload or a second tab takes nothing back is only tested.
 - **The record has each day as it was played,** with its requests, its fed-up workers and its boxes. A finished day is always accepted, and an unfinished one never is. It stays there until the board has met, or the week is started over.
-- **Choosing a week never throws away a day that the board hasn't judged.** A week is begun just when the game is at the verdict, or at Monday's memo, where nothing has been done yet. Anywhere else the choice changes nothing. An entry is taken just when it reads as a whole number from 1 to 9999. That a tab which missed another's play can't choose a week over it is only tested.
+- **Choosing a week never throws away a day that the board hasn't judged.** A week is begun just when the game is at the verdict, or at Monday's memo, where nothing has been done yet. Anywhere else the choice changes nothing. Saved days that the memo has apologized for are no longer in the game, and a choice there writes over them, as starting the belt does. An entry is taken just when it reads as a whole number from 1 to 9999. That a tab which missed another's play can't choose a week over it is only tested.
 - **A save never puts a stamp on another request.** It holds each day's requests, and a day comes back only if it would be dealt the same ones now, apart from the wording of a tag or a story. No day comes back from a save that holds no requests. While the deal is unchanged, every saved day comes back with its requests and its stamps, and one that was being worked comes back as it was saved.
 - **The board's verdict follows from the week's figures:** whether the quota was made, whether morale is 0 or better, and for a legend, whether both were beaten by 25.
 - **Nobody sends two requests in a day.**
@@ -57,7 +59,8 @@ These are proved, in site/src/rules, for any requests and any order of moves.
 - Saving. In drawn games, no move is lost to a reload or to a second tab, and a spoiled save gets an apology. A tab that missed another's save doesn't write over it.
 - That no control changes an answer. After a stamp, a test finds each control that the day offers, in dialogs too, and each shortcut in the handbook. It uses each on a fresh stamp, and looks at the box before and after a reload. Another presses the other keys, with and without modifiers. They don't try gestures, such as a double click or a swipe.
 - The belt's timing: each day's speed, each pace, and that it waits while it's paused or the tab is hidden.
-- All that the page shows and does: who's listed under each box, the five verdicts, its figures, dragging, keys, tooltips and the phone's layout. Nothing tests how the noises sound, or most of the stories' and voices' wording.
+- The phone's layout, in Chromium with a simulated touch screen. Drawn boxes are filled and stamped at 360×640 and 844×390, and the buttons are checked at six other sizes. The fit is close, so a phone with wider fonts may have to scroll a full box's requests.
+- All that the page shows and does: who's listed under each box, the five verdicts, its figures, dragging, keys, tooltips, a tapped request's wording and where a week can be entered. Nothing tests how the noises sound, or most of the stories' and voices' wording.
 
 To check it all, run `stet prove --thorough` and `stet test --thorough --scripts`. The tests need Chromium.
 
@@ -70,4 +73,4 @@ To check it all, run `stet prove --thorough` and `stet test --thorough --scripts
 | hand.stet, keys.stet, saving.stet, sound.stet | Dragging, shortcuts, storage and noises |
 | views/ | The screens and drawings, each with its styles beside it |
 
-It uses Stet's look, icons, dialog, shortcuts, tooltips and data_table, and the dragging part of extra/sortable. It leaves out sortable's lists, since the belt moves by itself and a box has no order. It leaves out toasts, which would cover a box during play.
+It uses Stet's look, icons, dialog, shortcuts, tooltips, floating and data_table, and the dragging part of extra/sortable. It leaves out sortable's lists, since the belt moves by itself and a box has no order. It leaves out toasts, which would cover a box during play. A tapped request's wording is in a floating panel, since a tooltip hides at a press, and a popover of widgets/menus is a button, which a request that holds its own Put back button can't be.
