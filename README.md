@@ -13,6 +13,15 @@ It's written in Stet, whose pages are experimental. It has been tried only in Ch
 
 H hurries the belt. P pauses it and opens the handbook, which has all the scoring and three belt speeds. A week's number decides its requests, so friends can compare the same week: enter it beside "Go to week". Your week is saved as you play. After a reload the belt is paused within one place of where it was, and between days you're back at the latest newsletter. A saved day whose requests a later version of the game has changed is played again, along with the days after it, and that morning's memo says so. The belt waits while the tab is hidden. All of a browser's tabs show the one game, and playing in one pauses the others.
 
+## Appeals and spirits
+- **A request comes back next day as an appeal** if it's refused on Monday to Thursday for any reason but its con. A fallen request doesn't, and an appeal never comes back again. The first answer and that day's figures stand.
+- **Appeals ride first,** in yesterday's order. If the sender was dealt a new request for that day, it's never sent. The other new requests follow in their usual order, so the day may be longer. The quota doesn't change.
+- **An appeal is packed, stamped and clashes like any other request.** But an irrelevant reason costs 2 morale and a backwards one 4, with a yes or a no. If it falls, that costs 2, and its sender always goes ahead.
+- **Yesterday's company changes a request's worth.** It's worth 2 crates more if its sender was inspired yesterday, and 2 fewer if they were offended. That goes for appeals too, and may take a worth to 0 or past 9. It lasts that one day, even if they send nothing. Clashes, and what the newsletter says would have happened, use the changed worth.
+- **Nothing carries into another week.**
+- **An appeal, and a +2 or −2, are marked** on the belt and in an open box. Once a reason is picked, the box shows who would appeal against a NO. The newsletter says who will, and where spirits changed a figure. The memo names the day's appeals, and each has a marked row in the ledger and counts as a request in the verdict.
+- **A save from before these rules** comes back up to the first day that now has an appeal or a changed worth. From there it's played again, with the memo's apology.
+
 ## Rules and limits
 - **Going ahead unanswered counts as approval,** so it can cause a clash.
 - **A resource is booked for one day,** so Monday's van can't clash with Friday's.
@@ -21,7 +30,9 @@ H hurries the belt. P pauses it and opens the handbook, which has all the scorin
 - **A save that holds no requests isn't trusted,** in any week. It keeps its week's number, and any days that it had are played again, with the memo's apology.
 - **No control changes an answer,** other than starting the week over after its question.
 - **A tapped request's wording stays** until the next tap elsewhere, or until the request is put back or stamped. The tap makes no move, and the belt goes on. A click does the same.
-- **On a phone, the belt, the chosen tag and all three boxes are on the screen together.** At 360×640 and at 844×390 that includes each packed request's pro, con and resource. On a smaller screen a box's requests scroll inside it, and so may the replies on a lid. An upright phone drops the title and the crates' meter while the boxes are out.
+- **The chosen tag is always wholly readable,** even while its request is still coming onto the belt.
+- **Each line under "Off the end of the belt" names its request,** and none of their sentences comes twice in a newsletter.
+- **On a phone, the belt, the chosen tag and all three boxes are on the screen together.** At 360×640 and at 844×390 that includes each packed request's pro, con, resource and marks, and who would appeal. On a smaller screen a box's requests scroll inside it, and so may the replies on a lid. An upright phone drops the title and the crates' meter while the boxes are out.
 - **Not every week has to allow a legend.**
 - **Panics may stay unproved.**
 
