@@ -64,7 +64,7 @@ These are proved, in site/src/rules, for any requests and any order of moves.
 
 ## What's only tested
 - The size of each change in mood, the day's and the week's totals, and the quota. Generated weeks are scored again by a plain model of the handbook.
-- The deal: no request comes twice in a week, and weeks 1 to 20 still have the same quotas, and the same first and last requests.
+- The deal: no request comes twice in a week, and weeks 1 to 20 still deal the same requests in the same order. A checksum of each week covers every request's topic, sender, kind, pro, con, resource and usual worth.
 - The balance, for weeks 1 to 8. A search that sees each day in advance earns the best verdict, and ignoring, approving or refusing everything gets you dismissed.
 - That the newsletter reports each request once, and that what it says would have happened does when the day is replayed. A box's warnings of clashes and offense come true too.
 - Saving. In drawn games, no move is lost to a reload or to a second tab, and a spoiled save gets an apology. A tab that missed another's save doesn't write over it.

@@ -1,3 +1,4 @@
+import crc
 import ./managers { Plan, absent, always, carry_out, play, thoughtful }
 
 type WeekNumber = Int where 1 <= it <= 100_000
@@ -39,6 +40,29 @@ test "the first twenty weeks keep their quotas, and their first and last request
       (49, "the ghost’s wages", "the pretzel bar"),
       (44, "the battery", "the slicer lesson"),
     ]
+}
+
+// All that's dealt, apart from how a tag or a story is worded. A topic is a request's name.
+fn facts_of(number: Int) -> Text {
+  var lines = List<Text>()
+  for weekday in Weekday.all {
+    for it in deal(number, weekday) {
+      tag = "{it.kind.name} {it.merit.name} {it.snag.name} {it.needs?.name else "nothing"}"
+      lines.push("{weekday.name} {it.topic} {it.sender.name} {tag} {it.crates}")
+    }
+  }
+
+  lines.join("\n")
+}
+
+// If you change the deal on purpose, put the new sums here.
+test "the first twenty weeks deal the same requests in the same order, in every detail but wording" {
+  expect List.filled_by(20, i => crc.crc32(0, facts_of(i + 1))) == [
+    0x1766dce0, 0x44407aab, 0x27bcdb31, 0x0b647694, 0x96d3c03b,
+    0xb4dc845a, 0xfa0c48de, 0x77dcdaa6, 0x10565640, 0x270c7e31,
+    0xa0813058, 0xb3082a5c, 0x45104030, 0xd2787f33, 0xb0d2631a,
+    0xe7951f40, 0x29d6d71c, 0x02f02be0, 0x53446a3e, 0xa59889cf,
+  ]
 }
 
 test "the first twenty weeks between them have every request" {
