@@ -34,12 +34,14 @@ test "the newsletter reports every request, and its figures add up" {
     "Jun, apprentice: ignored",
   ]
   expect tab.texts(css(".quote .change")) == ["0", "+4", "−2", "+1", "−1", "−1", "−1"]
-  expect tab.texts(css(".quote q"))[..5] == [
+  expect tab.texts(css(".quote q")) == [
     "Safer? Who are we protecting with the salted caramel?",
     "Right answer, right reason. Hmph. Good. Hearing about the salted caramel has got my steam up.",
     "Taste? Nobody was asked to lick the milk race.",
     "True. I’ll let that one cool.",
-    "It was probably a silly thing to ask.",
+    "I suppose the rabbit mold will never take shape now.",
+    "It was probably silly of me to ask about the love notes.",
+    "I heard a thud, and thought it was a stamp for the slicer lesson.",
   ]
   expect tab.texts(css(".totals dd")) == ["+16", "0"]
 }

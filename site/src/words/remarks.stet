@@ -6,7 +6,7 @@ import ../rules/stamp { Answer, Reason }
 import ./voices
 
 pub fn about_answer(outcome: Outcome) -> Text {
-  :answered(_, given) = outcome.fate else return shrug(outcome.is_approved, outcome.ticket % 3)
+  :answered(_, given) = outcome.fate else return shrug(outcome)
   match (reaction.judge(outcome.request, given), given.answer) {
     (:apt, :yes) => voices.delighted(outcome.request.sender)
     (:apt, :no) => voices.persuaded(outcome.request.sender)
@@ -76,11 +76,9 @@ table retort(answer: Answer, is_backwards: Bool, reason: Reason) -> Str {
   :no  | true  | :tradition => "Not done? My grandmother swore by %!"
 }
 
-table shrug(goes_ahead: Bool, variety: Int) -> Str {
-  true  | 0 => "Nobody said I couldn’t."
-  true  | 1 => "I took the silence as a yes."
-  true  | _ => "I heard a thud, and assumed it was a stamp."
-  false | 0 => "It was probably a silly thing to ask."
-  false | 1 => "I watched it go all the way over the edge."
-  false | _ => "Never mind. I expect they were busy."
+// Nobody sends two requests in a day, so lines of their own can't come twice in a newsletter.
+fn shrug(outcome: Outcome) -> Text {
+  sender = outcome.request.sender
+  line = if outcome.is_approved { voices.going_ahead(sender) } else { voices.giving_up(sender) }
+  line.replace("%", outcome.request.topic)
 }

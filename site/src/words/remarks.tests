@@ -1,6 +1,7 @@
 import ../rules/reaction { Reaction }
 import ../rules/request { Request }
 import ../rules/stamp { Stamp }
+import ../rules/worker { Worker }
 
 // What Femi says when his handrail, which has this pro and this con, gets this stamp.
 fn reply(merit: Reason, snag: Reason, given: Stamp) -> Text {
@@ -46,4 +47,31 @@ test "each way of giving a poor reason has its own retort, which names the reque
 
   expect retorts.size == 16
   for line in retorts { expect line.has('%') }
+}
+
+fn fallen(sender: Worker, goes_ahead: Bool) -> Outcome {
+  Outcome {
+    ticket: 0,
+    request: Request {
+      sender,
+      kind: :chore,
+      merit: :safety,
+      snag: :money,
+      crates: 3,
+      topic: "the handrail",
+    },
+    fate: :fell,
+    reaction: none,
+    is_approved: goes_ahead,
+    is_in_clash: false,
+  }
+}
+
+// They all have the same topic, so that a sentence can't pass as new just by naming another.
+test "each line about a fallen request is one sentence, which names it and is nobody else's" {
+  lines = Worker.all.flat_map(sender => [true, false].map(it => about_answer(fallen(sender, it))))
+  expect Set.of(lines).size == 28
+  for line in lines {
+    expect line.contains("the handrail") and not line.contains(". ")
+  }
 }

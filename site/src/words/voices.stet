@@ -1,4 +1,5 @@
-// Each worker's own way of putting things. A % stands for the topic of a box mate's request.
+// Each worker's own way of putting things. A % stands for a request's topic: a box mate's in
+// `offended` and `inspired`, and otherwise their own.
 import ../rules/worker { Worker }
 
 // After a yes, for a good reason.
@@ -69,4 +70,40 @@ pub table inspired(worker: Worker) -> Str {
   :lola   => "Me and %? Darling, that’s a campaign."
   :nigel  => "I lay awake all day dreaming of %."
   :yuki   => "After %, I see shapes in everything."
+}
+
+// After a request has fallen, and its sender has done it anyway.
+pub table going_ahead(worker: Worker) -> Str {
+  :mabel  => "At my age I can’t wait about, so I got on with %."
+  :otto   => "Nobody said I couldn’t, so that was % settled."
+  :priya  => "Hearing no objection to %, I began the experiment."
+  :cedric => "I’ve entered % under “approved by default.”"
+  :dot    => "No red light for %, so I put my foot down."
+  :femi   => "I assessed the risk of waiting, and proceeded with %."
+  :greta  => "I wasn’t going to let % go cold."
+  :hugo   => "In the silence about %, I detected a note of yes."
+  :ines   => "I hope nobody minds, but I went ahead with %."
+  :jun    => "I heard a thud, and thought it was a stamp for %."
+  :walter => "There’s a precedent from 1908 for not waiting on %."
+  :lola   => "No comment on % means yes, darling."
+  :nigel  => "I saw to % while nobody was looking."
+  :yuki   => "I’d already set my mind on %, and it had hardened."
+}
+
+// After a request has fallen, and its sender has dropped it.
+pub table giving_up(worker: Worker) -> Str {
+  :mabel  => "I’ll save % for the next manager."
+  :otto   => "That’s % gone up the flue, then."
+  :priya  => "I’ve recorded % as a null result."
+  :cedric => "I have written off %."
+  :dot    => "I’ve parked % for good."
+  :femi   => "I watched % go over the edge, where there’s still no railing."
+  :greta  => "I’ve taken % off the heat."
+  :hugo   => "Being ignored about % leaves a long, flat aftertaste."
+  :ines   => "It was probably silly of me to ask about %."
+  :jun    => "I guess they were too busy for %."
+  :walter => "I have filed % with the other lost causes."
+  :lola   => "We’re no longer taking questions about %."
+  :nigel  => "I waited up all day for news of %."
+  :yuki   => "I suppose % will never take shape now."
 }
