@@ -2,7 +2,7 @@
 import json
 import random
 import test_tabs { BoundingBox, BrowserTab, css, wait }
-import ./playing { chosen, each_match, phone, senders_in }
+import ./playing { chosen, each_match, is_inside, phone, senders_in }
 import ./rules/managers
 import ./rules/play { Play }
 import ./rules/save { SavedWeek }
@@ -103,14 +103,6 @@ fn resumed_on(width: Int, height: Int, game: Play) -> BrowserTab {
 
 fn window_of(width: Int, height: Int) -> BoundingBox {
   BoundingBox { x: 0.0, y: 0.0, width: F64(width), height: F64(height) }
-}
-
-// Layout is in fractions of a pixel, so half of one may stick out.
-fn is_inside(inner: BoundingBox, outer: BoundingBox) -> Bool {
-  inner.x >= outer.x - 0.5
-    and inner.y >= outer.y - 0.5
-    and inner.x + inner.width <= outer.x + outer.width + 0.5
-    and inner.y + inner.height <= outer.y + outer.height + 0.5
 }
 
 fn box_sizes(tab: BrowserTab) -> List<(F64, F64)> {

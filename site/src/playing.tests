@@ -9,7 +9,7 @@
 //   Greta  the kippers         whim   pro tradition  con taste      oven    -3  headstrong
 //   Inés   the love notes      whim   pro tradition  con money              +2
 //   Jun    the slicer lesson   chore  pro safety     con money              +3  headstrong
-import test_tabs { BrowserTab, css, open_blank_tab, open_tab, wait }
+import test_tabs { BoundingBox, BrowserTab, css, open_blank_tab, open_tab, wait }
 
 // A tab whose belt has just been started.
 pub fn at_work() -> BrowserTab {
@@ -37,6 +37,14 @@ pub fn phone(width: Int, height: Int) -> BrowserTab {
   tab.resize(width, height)
   tab.set_frame_rate(5)
   tab
+}
+
+// Layout is in fractions of a pixel, so half of one may stick out.
+pub fn is_inside(inner: BoundingBox, outer: BoundingBox) -> Bool {
+  inner.x >= outer.x - 0.5
+    and inner.y >= outer.y - 0.5
+    and inner.x + inner.width <= outer.x + outer.width + 0.5
+    and inner.y + inner.height <= outer.y + outer.height + 0.5
 }
 
 pub fn choose(tab: BrowserTab, name: Str) { tab.click(css(".rider .from b", text: name)) }

@@ -84,6 +84,12 @@
 .closing { position: absolute; top: 2.8em; left: 50%; translate: -50%; display: grid; justify-items: center; gap: .5em; width: max-content; max-width: 92%; padding: 1em 2em 1.2em; border: 2px solid; border-radius: .7em; background: var(--paper); box-shadow: 0 .4em 0 #0003; text-align: center; animation: hang .4s }
 .closing p { font: 700 1.7em var(--font-heading) }
 
+/* The chosen tag waits just inside the edge for its chocolate, and passes in front of the manager. */
+@media (width >= 1000px) {
+  .rider[aria-pressed=true] > :global(.tag) { position: relative; left: max(0px, 20.5cqw + .5em - var(--progress) * .022cqw) }
+  .lane, .closing { z-index: 2 }
+}
+
 @media (width < 1000px) {
   .factory { --end: 6em; height: 23em }
   .lane { bottom: 3.9em }

@@ -1,4 +1,5 @@
-import test_tabs { css, open_tab, wait }
+import test_tabs { BrowserTab, becomes_true, css, open_tab, wait }
+import ../playing { at_work, chosen, is_inside }
 
 with test_tabs
 
@@ -48,4 +49,32 @@ test "a chocolate's foil shows its pro, and only a grand plan wears gold" {
   expect tab.count(css(".rider .chocolate.reason-safety .cocoa")) == 1
   expect tab.count(css(".rider .chocolate.reason-tradition .stripe")) == 1
   expect tab.count(css(".rider .chocolate .gold")) == 2
+}
+
+fn is_chosen_tag_whole(tab: BrowserTab) -> Bool {
+  tag = tab.bounding_box(css(".rider[aria-pressed=true] .tag"))
+  is_inside(tag, tab.bounding_box(css(".factory")))
+}
+
+test "on a wide screen, all of the chosen tag is in sight from when it arrives until it falls" {
+  set_time_limit(120s)
+  (width, height) = each((1280, 800), (1000, 700), (2560, 1080))
+  tab = at_work()
+  tab.resize(width, height)
+  for _ in 0..3 { tab.press("1") }
+  expect becomes_true(2s, () => chosen(tab) == ["Yuki"])
+  while chosen(tab) == ["Yuki"] {
+    expect is_chosen_tag_whole(tab)
+    wait(2s)
+  }
+}
+
+test "an arriving tag that's chosen comes into sight, and the request ahead can still be chosen" {
+  tab = at_work()
+  tab.resize(1280, 800)
+  wait(600ms)
+  for _ in 0..3 { tab.press("left") }
+  expect chosen(tab) == ["Yuki"] and is_chosen_tag_whole(tab)
+  tab.click(css(".rider:nth-child(3) .sweet"))
+  expect chosen(tab) == ["Dot"] and is_chosen_tag_whole(tab)
 }
