@@ -16,7 +16,7 @@ test "a reload before the belt starts goes back to the latest newsletter" {
   tab.reload()
   expect tab.texts(css(".newsletter")) == paper and tab.texts(css(".standing b")) == ["16", "0"]
   tab.click("On to Tuesday")
-  expect on_belt(tab) == ["Priya", "Cedric", "Nigel"]
+  expect on_belt(tab) == ["Dot", "Priya", "Cedric"]
   expect tab.texts(css(".paces [aria-pressed=true]")) == ["Gentle"]
 }
 

@@ -5,6 +5,7 @@ import ./shift { BoxId, Fate, Place, Shift }
 import ./worker { Worker }
 
 pub const ignored_mood = -1
+pub const ignored_appeal_mood = -2
 pub const clash_mood = -2
 pub const clash_crates = -2
 
@@ -12,7 +13,10 @@ pub const clash_crates = -2
 pub data Day { requests: List<Request>, fed_up: List<Worker>, shift: Shift }
   where requests.size == shift.places.size
 
-pub fn Day.acts_alone(self, worker: Worker) -> Bool { worker.is_headstrong or @fed_up.has(worker) }
+// Whether a request's sender goes ahead with it if it falls.
+pub fn Day.acts_alone(self, request: Request) -> Bool {
+  request.is_appeal or request.sender.is_headstrong or @fed_up.has(request.sender)
+}
 
 // A request is approved by a yes on its box, or by its own sender once it has fallen off.
 pub fn Day.is_approved(self, ticket: Int) -> Bool {
@@ -20,7 +24,7 @@ pub fn Day.is_approved(self, ticket: Int) -> Bool {
 
   match @shift.fate(ticket) {
     some(:answered(_, stamp)) => stamp.answer == :yes
-    some(:fell) => @acts_alone(@requests[ticket].sender)
+    some(:fell) => @acts_alone(@requests[ticket])
     none => false
   }
 }
@@ -125,6 +129,7 @@ pub fn Day.outcome(self, ticket: Int) -> Outcome? {
       answer: stamp.answer,
       fit: reaction.judge(request, stamp),
       company: @company(ticket, box),
+      is_appeal: request.is_appeal,
     }
     :fell => none
   }
@@ -145,9 +150,11 @@ spec fn Day.is_true_account(self, ticket: Int, outcome: Outcome) -> Bool {
       and felt.answer == stamp.answer
       and felt.fit == reaction.judge(request, stamp)
       and felt.company == @company(ticket, box)
+      and felt.is_appeal == request.is_appeal
     :floor => outcome.fate == :fell
       and outcome.reaction is none
-      and outcome.is_approved == (request.sender.is_headstrong or @fed_up.has(request.sender))
+      and outcome.is_approved
+        == (request.is_appeal or request.sender.is_headstrong or @fed_up.has(request.sender))
     :belt => false
   }
 
@@ -197,7 +204,8 @@ pub fn Outcome.mood(self) -> Int {
     if @is_in_clash { result < felt.mood() } else { result == felt.mood() }
   }
 
-  (@reaction?.mood() else ignored_mood) + (if @is_in_clash { clash_mood } else { 0 })
+  if_ignored = if @request.is_appeal { ignored_appeal_mood } else { ignored_mood }
+  (@reaction?.mood() else if_ignored) + (if @is_in_clash { clash_mood } else { 0 })
 }
 
 // Once the day is over, this has each request exactly once.

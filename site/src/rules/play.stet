@@ -47,9 +47,7 @@ spec fn is_untouched(day: Day) -> Bool {
 // day's, or else at its latest newsletter.
 pub fn Play.new(take week: Week, take under_way: Shift? = none) -> Play {
   claim result.week == week
-  claim if under_way is some(shift)
-      and week.days.size < 5
-      and shift.places.size == Weekday.all[week.days.size].request_count {
+  claim if under_way is some(shift) and week.could_be_next(shift) {
     result.phase == :working and result.day.shift == shift
   } else {
     result.phase == if week.days.is_empty() { Phase.briefing } else { Phase.newsletter }
@@ -76,7 +74,7 @@ fn morning_of(week: Week) -> Day {
 }
 
 pub fn Play.weekday(self) -> Weekday {
-  claim @day.requests == week.deal(@week.number, result)
+  claim @day.requests == week.line_up(@week.number, result, @week.days)
 
   Weekday.all[if @phase is :briefing | :working { @week.days.size } else { @week.days.size - 1 }]
 }

@@ -2,10 +2,10 @@
 import ./request { Kind, Request }
 import ./stamp { Answer, Stamp }
 
-pub table Fit      | mood: Int {
-  apt              | 2
-  beside_the_point | -1
-  backwards        | -2
+pub table Fit      | mood: Int | mood_on_appeal: Int {
+  apt              | 2         | 2
+  beside_the_point | -1        | -2
+  backwards        | -2        | -4
 }
 
 pub table Company | mood: Int {
@@ -48,7 +48,7 @@ pub fn compare_notes(own: Kind, mates: [Kind]) -> Company {
   if mates.has(:grand) { :inspired } else { :unmoved }
 }
 
-pub data Reaction { answer: Answer, fit: Fit, company: Company }
+pub data Reaction { answer: Answer, fit: Fit, company: Company, is_appeal: Bool = false }
 
 pub fn Reaction.mood(self) -> Int {
   // A straight answer pleases, even a no, unless the box mates spoil it.
@@ -57,7 +57,7 @@ pub fn Reaction.mood(self) -> Int {
   // A nonsensical one never pleases, whatever the company.
   claim if @fit == :backwards { result <= 0 }
 
-  answer_mood(@answer) + @fit.mood + @company.mood
+  answer_mood(@answer) + (if @is_appeal { @fit.mood_on_appeal } else { @fit.mood }) + @company.mood
 }
 
 // Whatever the figures are, the reason and the company each count, and in the right direction.

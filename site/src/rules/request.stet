@@ -34,6 +34,8 @@ pub data Request {
   ask: Text = "",
   topic: Text = "",
   story: Text = "",
+  // Whether it's back for a second asking, after a poor refusal yesterday.
+  is_appeal: Bool = false,
 } where merit != snag
 
 Request is Json

@@ -3,7 +3,7 @@ import json { Json }
 import ./play { Play }
 import ./request { Request }
 import ./shift { Shift }
-import ./week { Week, Weekday, deal }
+import ./week { Week, Weekday, line_up }
 
 // A shift knows its requests only by their turns on the belt, so `requests` says which they were
 // on each day. It's none in a save from before they were kept.
@@ -78,7 +78,7 @@ pub fn SavedWeek.restore(self) -> Week {
   }
 
   // No day is dropped without cause.
-  claim not @can_restore(result.days.size)
+  claim not @can_extend(result)
 
   var restored = Week(@number)
   played = @requests else return restored
@@ -91,12 +91,13 @@ pub fn SavedWeek.restore(self) -> Week {
   restored
 }
 
-spec fn SavedWeek.can_restore(self, i: Int) -> Bool {
-  0 <= i < min(@shifts.size, 5)
+spec fn SavedWeek.can_extend(self, restored: Week) -> Bool {
+  i = restored.days.size
+  i < @shifts.size
     and @shifts[i].is_over()
-    and @shifts[i].places.size == Weekday.all[i].request_count
+    and restored.could_be_next(@shifts[i])
     and @requests is some(played)
-    and played.get(i) == gist(deal(@number, Weekday.all[i]))
+    and played.get(i) == gist(line_up(@number, Weekday.all[i], restored.days))
 }
 
 // Closing the page takes nothing back. A game comes back with all of its days, including one that's

@@ -35,7 +35,7 @@ test "a save with no requests keeps its week's number, and none of its days" (nu
 
 test "a save doesn't depend on how a tag or a story is worded" {
   text = json.encode(SavedWeek.of(refused_week(1)))
-  pipe = deal(1, :monday)[1]
+  pipe = week.deal(1, :monday)[1]
   expect text.contains(pipe.topic) and not text.contains(pipe.ask) and not text.contains(pipe.story)
 }
 

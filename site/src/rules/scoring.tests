@@ -21,13 +21,14 @@ fn placed(choices: Choices, request_count: Int) -> List<BoxId?> {
 
 fn mood_in_box(request: Request, stamp: Stamp, mates: [Request]) -> Int {
   is_yes = stamp.answer == :yes
+  (irrelevant, backwards) = if request.is_appeal { (-2, -4) } else { (-1, -2) }
   var mood = if is_yes { 1 } else { -1 }
   if stamp.reason == request.merit {
-    mood += if is_yes { 2 } else { -2 }
+    mood += if is_yes { 2 } else { backwards }
   } else if stamp.reason == request.snag {
-    mood += if is_yes { -2 } else { 2 }
+    mood += if is_yes { backwards } else { 2 }
   } else {
-    mood -= 1
+    mood += irrelevant
   }
 
   if request.kind != :whim and mates.any(mate => mate.kind == :whim) { return mood - 2 }
@@ -39,7 +40,8 @@ fn scores(requests: [Request], boxes: [BoxId?], stamps: [Stamp], moods: [Int]) -
   tickets = List.filled_by(requests.size, ticket => ticket)
   going_ahead = tickets.filter(ticket => {
     sender = requests[ticket].sender
-    box = boxes[ticket] else return sender.is_headstrong or moods[Int(sender)] <= -3
+    is_impatient = requests[ticket].is_appeal or sender.is_headstrong or moods[Int(sender)] <= -3
+    box = boxes[ticket] else return is_impatient
     stamps[box].answer == :yes
   })
 
@@ -47,7 +49,8 @@ fn scores(requests: [Request], boxes: [BoxId?], stamps: [Stamp], moods: [Int]) -
     request = requests[ticket]
     mates =
       tickets.filter(it => it != ticket and boxes[it] == boxes[ticket]).map(it => requests[it])
-    mood = boxes[ticket].map(box => mood_in_box(request, stamps[box], mates)) else -1
+    if_fallen = if request.is_appeal { -2 } else { -1 }
+    mood = boxes[ticket].map(box => mood_in_box(request, stamps[box], mates)) else if_fallen
     if not going_ahead.has(ticket) { return Score { crates: 0, mood } }
 
     users = going_ahead.count(it => requests[it].needs == request.needs)
@@ -56,15 +59,33 @@ fn scores(requests: [Request], boxes: [BoxId?], stamps: [Stamp], moods: [Int]) -
   })
 }
 
+fn appeals_from(requests: [Request], boxes: [BoxId?], stamps: [Stamp]) -> List<Request> {
+  var appeals = List<Request>()
+  for ticket, request in requests {
+    stamp = stamps[boxes[ticket] else continue]
+    if request.is_appeal or stamp.answer == :yes or stamp.reason == request.snag { continue }
+    appeals.push(Request { ..request, is_appeal: true })
+  }
+
+  appeals
+}
+
 test "any week is scored as the handbook says" (number: u16, days: [Choices; 5]) {
   var week = Week(number), moods = List.filled(14, 0), crates = 0, good_crates = 0
+  var appeals = List<Request>()
   for i, weekday in Weekday.all {
-    requests = deal(number, weekday)
+    var requests = copy appeals
+    for request in deal(number, weekday) {
+      if not appeals.map(it => it.sender).has(request.sender) { requests.push(request) }
+      if request.crates > 0 { good_crates += request.crates }
+    }
+
     boxes = placed(days[i], requests.size)
     expect week.finish_day(carry_out(Plan { stamps: days[i].stamps, boxes }))
 
     expected = scores(requests, boxes, days[i].stamps, moods)
     today = week.days[i]
+    expect today.requests == requests
     expect today.outcomes().map(it => Score { crates: it.crates(), mood: it.mood() }) == expected
     expect today.crates() == expected.sum(it => it.crates)
       and today.mood() == expected.sum(it => it.mood)
@@ -72,11 +93,11 @@ test "any week is scored as the handbook says" (number: u16, days: [Choices; 5])
     for ticket, request in requests {
       moods[Int(request.sender)] += expected[ticket].mood
       crates += expected[ticket].crates
-      if request.crates > 0 { good_crates += request.crates }
     }
 
     expect Worker.all.map(worker => week.mood_of(worker)) == moods
     expect week.crates() == crates and week.morale() == moods.sum()
+    appeals = appeals_from(requests, boxes, days[i].stamps)
   }
 
   // The top bar divides by the quota.

@@ -2,6 +2,7 @@
 import random
 import ../words/catalog
 import ./day { Day, Outcome }
+import ./overnight
 import ./request { Request }
 import ./shift { Shift }
 import ./worker { Worker }
@@ -31,8 +32,8 @@ const quota_percent = 40
 pub type Week { pub readonly number: Int, pub readonly days: List<Day> }
   // Only finished days are on the record.
   claim @days.size <= 5 and @days.all(day => day.shift.is_over())
-  // Each has the requests that were dealt for it.
-  claim every i, day in @days { day.requests == deal(@number, Weekday.all[i]) }
+  // Each has the requests that were dealt for it, as changed by the day before.
+  claim every i, day in @days { day.requests == line_up(@number, Weekday.all[i], @days) }
   // What's on the record stays there, as it was.
   claim every method { @number == old @number and @days.size >= old @days.size }
   claim every method {
@@ -57,7 +58,7 @@ pub fn read_choice(entry: Str) -> Int? {
   if 1 <= number <= last_choosable { number } else { none }
 }
 
-// No request comes twice in a week, and no worker sends two in a day.
+// A day's new requests. None is dealt twice in a week, and no worker is dealt two in a day.
 pub fn deal(number: Int, weekday: Weekday) -> List<Request> {
   claim result.size == weekday.request_count
   claim every sender: Worker { result.count(request => request.sender == sender) <= 1 }
@@ -81,6 +82,14 @@ pub fn deal(number: Int, weekday: Weekday) -> List<Request> {
   requests
 }
 
+// What rides the belt on a day, given the days that the week has on its record.
+pub fn line_up(number: Int, weekday: Weekday, days: [Day]) -> List<Request> {
+  require Int(weekday) <= days.size
+
+  dealt = deal(number, weekday)
+  if weekday == :monday { dealt } else { overnight.carry_over(days[Int(weekday) - 1], dealt) }
+}
+
 // The day that's to be played next, or none after Friday.
 pub fn Week.weekday(self) -> Weekday? { Weekday.all.get(@days.size) }
 
@@ -93,7 +102,7 @@ pub fn Week.next_day(self) -> Day? {
       and day.shift.travel == 0
   }
 
-  requests = deal(@number, try @weekday())
+  requests = line_up(@number, try @weekday(), @days)
   fed_up = Worker.all.filter(worker => @mood_of(worker) <= fed_up_mood)
   Day { requests, fed_up, shift: Shift(requests.size) }
 }
@@ -101,16 +110,18 @@ pub fn Week.next_day(self) -> Day? {
 // Whether a day has the requests that come next, and just the workers who are fed up by now.
 pub spec fn Week.is_next(self, day: Day) -> Bool {
   @days.size < 5
-    and day.requests == deal(@number, Weekday.all[@days.size])
+    and day.requests == line_up(@number, Weekday.all[@days.size], @days)
     and day.fed_up == Worker.all.filter(worker => @mood_of(worker) <= -3)
+}
+
+// Whether a shift has a place for each of the next day's requests.
+pub spec fn Week.could_be_next(self, shift: Shift) -> Bool {
+  @days.size < 5 and shift.places.size == line_up(@number, Weekday.all[@days.size], @days).size
 }
 
 // Records how the next day went. Returns false if the shift isn't a finished one for that day.
 pub fn Week.finish_day(edit self, shift: Shift) -> Bool {
-  claim result
-    == (old @days.size < 5
-      and shift.is_over()
-      and shift.places.size == Weekday.all[old @days.size].request_count)
+  claim result == (shift.is_over() and old @could_be_next(shift))
   claim if result { @days.size == old @days.size + 1 } else { identical(self, old self) }
 
   // The day on the record is the one that was played.

@@ -50,7 +50,7 @@ view Rider(ticket: Int) {
 
 view RequestTag(ticket: Int) {
   live request = game.day.requests[ticket]
-  live acts_alone = game.day.acts_alone(@request.sender)
+  live acts_alone = game.day.acts_alone(@request)
   live is_contested = game.day.is_contested(ticket)
 
   <Tag

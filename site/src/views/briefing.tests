@@ -20,10 +20,10 @@ test "the memo and the top bar give the goal and the standing" {
   expect tab.texts(css(".staff li")).filter(text => not text.ends_with(" 0"))
     == ["Otto +4", "Dot −2", "Greta +1", "Inés −1", "Jun −1", "Yuki −1"]
 
-  // Of Tuesday's nine, these go ahead: -8 +7 +4 -6 +3 +4.
+  // Of Tuesday's nine, these go ahead: -3 -8 +7 +4 -6 +3. The first is Dot's appeal.
   tab.click("Start the belt")
   read_newsletter(tab)
-  expect tab.texts(css(".standing")) == ["Crates 20 of 44", "Morale −9"]
+  expect tab.texts(css(".standing")) == ["Crates 13 of 44", "Morale −10"]
 }
 
 test "someone who's fed up is named in the memo, and stops waiting for an answer" {
@@ -36,8 +36,8 @@ test "someone who's fed up is named in the memo, and stops waiting for an answer
   tab.click("On to Tuesday")
   expect tab.is_visible("Fed up, and will go ahead if ignored: Yuki.")
 
-  // Of the first three on the belt, only Priya was ignored on Monday.
-  expect tab.count(css(".rider .scowl")) == 1
+  // Of the first three on the belt, Yuki is back on appeal, and Priya was ignored on Monday.
+  expect tab.count(css(".rider .scowl")) == 2
   tab.click("Start the belt")
   read_newsletter(tab)
   tab.click("On to Wednesday")

@@ -83,7 +83,7 @@ test "the next day has new requests and empty boxes" {
   tab = at_work()
   play_monday(tab)
   tab.click("On to Tuesday")
-  expect on_belt(tab) == ["Priya", "Cedric", "Nigel"] and tab.count(css(".fallen")) == 0
+  expect on_belt(tab) == ["Dot", "Priya", "Cedric"] and tab.count(css(".fallen")) == 0
   tab.click("Start the belt")
   expect tab.count(css(".gap")) == 12
 }

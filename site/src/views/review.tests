@@ -37,8 +37,8 @@ test "after a whole week, the board gives its verdict and the week's figures" {
   tab.click("Face the board")
   expect tab.texts(css(".verdict")) == ["Dismissed"]
 
-  // The days make 16, 4, -12, 8 and -28 crates. After Monday, 46 are ignored and 9 of them clash.
-  expect tab.texts(css(".figures dd")) == ["−12 of 44", "−64", "4 of 53", "9"]
+  // The days make 16, -3, -12, 8 and -28 crates. After Monday, 46 are ignored and 9 of them clash.
+  expect tab.texts(css(".figures dd")) == ["−19 of 44", "−65", "4 of 53", "9"]
 }
 
 // Faces the board after a week of aiming for these crates and this morale each day.
@@ -54,7 +54,7 @@ fn hearing(crates: Int, mood: Int) -> List<Text> {
 
 test "with the quota made and morale below 0, the staff walk out" {
   expect hearing(10, -5) == [
-    "48 of 44",
+    "47 of 44",
     "−25",
     "Staff walk out",
     "You made the quota. The staff have marked the occasion by leaving, and taking the ladder.",
@@ -63,8 +63,8 @@ test "with the quota made and morale below 0, the staff walk out" {
 
 test "with the quota missed and morale up, the manager is loved but broke" {
   expect hearing(0, 5) == [
-    "−4 of 44",
-    "+21",
+    "1 of 44",
+    "+23",
     "Loved, but broke",
     "You missed the quota, but everyone has signed your leaving card, some of them twice.",
   ]
@@ -72,7 +72,7 @@ test "with the quota missed and morale up, the manager is loved but broke" {
 
 test "with both goals met, the manager is kept on" {
   expect hearing(10, 1) == [
-    "47 of 44",
+    "46 of 44",
     "+5",
     "Kept on",
     "The chocolate got made, and people still say good morning. With 25 crates to spare and morale at 25, you’d be a legend.",
@@ -81,8 +81,8 @@ test "with both goals met, the manager is kept on" {
 
 test "with both met by 25 or more, the manager is a legend" {
   expect hearing(99, 99) == [
-    "88 of 44",
-    "+52",
+    "84 of 44",
+    "+56",
     "A legend",
     "The vans are full and the staff are whistling. A praline is to be named after you.",
   ]
@@ -98,7 +98,7 @@ test "with both missed, the manager is dismissed" {
 }
 
 test "the top bar marks whichever of the two goals is being missed" {
-  (crates, mood, missed) = each((10, -5, "Morale −25"), (0, 5, "Crates −4 of 44"))
+  (crates, mood, missed) = each((10, -5, "Morale −25"), (0, 5, "Crates 1 of 44"))
   expect after_week(crates, mood).texts(css(".standing.short")) == [missed]
 }
 

@@ -1,0 +1,80 @@
+import ./managers { Plan, carry_out }
+import ./shift { BoxId }
+import ./stamp { Answer, Reason }
+import ./week { Week, deal }
+import ./worker { Worker }
+
+fn tomorrow(week: Week) -> Day { week.next_day() else panic("the week is over") }
+
+// Plays the next day with these people in these boxes, and lets the rest fall.
+fn play_day(edit week: Week, boxes: [(List<Worker>, Answer, Reason)]) {
+  plan = Plan {
+    stamps: boxes.map(((_, answer, reason)) => Stamp { answer, reason }),
+    boxes: tomorrow(week).requests
+      .map(request => BoxId.of(boxes.find_where(box => box.0.has(request.sender)) else -1)),
+  }
+
+  expect week.finish_day(carry_out(plan))
+}
+
+fn appellants(day: Day) -> List<Worker> {
+  day.requests.filter(request => request.is_appeal).map(request => request.sender)
+}
+
+fn after_dot_is_refused_for_taste() -> Week {
+  var week = Week(1)
+  play_day(edit week, [([:priya, :otto], :yes, :safety), ([:dot, :greta], :no, :taste)])
+  week
+}
+
+test "a refusal for any reason but the con comes back first, in place of its sender's new request" {
+  week = after_dot_is_refused_for_taste()
+  tuesday = tomorrow(week)
+  expect tuesday.requests[0] == Request { ..deal(1, :monday)[2], is_appeal: true }
+  expect tuesday.requests[1..].map(it => it.topic) == deal(1, :tuesday)[..8].map(it => it.topic)
+  expect appellants(tuesday) == [:dot] and week.quota() == 44
+}
+
+test "appeals keep yesterday's order whichever boxes they were in, and can lengthen the day" {
+  var week = Week(1)
+  play_day(edit week, [([:ines], :no, :safety), ([:yuki], :no, :money), ([:otto], :no, :taste)])
+  expect tomorrow(week).requests.map(it => it.sender)
+    == [:otto, :yuki, :ines, :priya, :cedric, :nigel, :jun, :greta, :hugo, :lola, :dot]
+}
+
+test "a poor reason costs twice as much on appeal, and the appeal doesn't come back" {
+  (answer, reason, mood) = each(
+    (Answer.no, Reason.tradition, -5),
+    (:no, :money, -3),
+    (:no, :safety, 1),
+    (:yes, :tradition, 3),
+    (:yes, :safety, -3),
+    (:yes, :money, -1),
+  )
+  var week = after_dot_is_refused_for_taste()
+  monday = copy week.days[0]
+  play_day(edit week, [([:dot], answer, reason)])
+  expect week.days[1].outcomes()[0].mood() == mood
+  expect tomorrow(week).requests == deal(1, :wednesday)
+  expect week.days[0] == monday and monday.crates() == 16 and monday.mood() == 0
+}
+
+test "an appeal that falls goes ahead, even if its sender is patient and isn't fed up" {
+  var week = Week(1)
+  play_day(edit week, [([:ines], :no, :safety)])
+  expect tomorrow(week).fed_up == [] and not Worker.ines.is_headstrong
+  play_day(edit week, [])
+  love_notes = week.days[1].outcomes()[0]
+  expect love_notes.is_approved and love_notes.crates() == 2 and love_notes.mood() == -2
+  expect appellants(tomorrow(week)) == []
+}
+
+test "Thursday's refusals come back, and a Friday has no more than one request from each worker" {
+  var week = Week(1)
+  for _ in 0..3 { play_day(edit week, []) }
+  thursday = tomorrow(week)
+  expect week.finish_day(carry_out(managers.always(:no, thursday)))
+  expect appellants(tomorrow(week))
+    == thursday.requests.filter(it => it.snag != :money).map(it => it.sender)
+  expect tomorrow(week).requests.map(it => Int(it.sender)).sorted() == List.filled_by(14, i => i)
+}
