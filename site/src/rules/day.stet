@@ -188,13 +188,13 @@ pub proof fn nothing_else_clashes(day: Day, ticket: Int) {
 // A clash spoils whatever good a request would have done, but none of the harm.
 pub fn Outcome.crates(self) -> Int {
   claim if not @is_approved { result == 0 }
-  claim if @is_approved and not @is_in_clash { result == @request.crates }
+  claim if @is_approved and not @is_in_clash { result == @request.worth() }
 
   // Causing a clash is never a way to come out ahead.
-  claim if @is_approved and @is_in_clash { result < 0 and result < @request.crates }
+  claim if @is_approved and @is_in_clash { result < 0 and result < @request.worth() }
 
   if not @is_approved { return 0 }
-  if @is_in_clash { min(Int(@request.crates), 0) + clash_crates } else { @request.crates }
+  if @is_in_clash { min(@request.worth(), 0) + clash_crates } else { @request.worth() }
 }
 
 pub fn Outcome.mood(self) -> Int {

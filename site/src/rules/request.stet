@@ -21,6 +21,13 @@ pub table Resource | label: Str {
 
 pub type Crates = Int where -9 <= it <= 9
 
+// How a worker comes in after yesterday's company, and what that adds to their request's worth.
+pub table Spirits | crates: Int {
+  good            | 2
+  usual           | 0
+  bad             | -2
+}
+
 pub data Request {
   sender: Worker,
   kind: Kind,
@@ -28,7 +35,7 @@ pub data Request {
   merit: Reason,
   snag: Reason,
   needs: Resource? = none,
-  // What the factory gains or loses if it goes ahead undisturbed.
+  // What the factory usually gains or loses if it goes ahead undisturbed.
   crates: Crates,
   // How it's asked for, what people call it afterward, and what the newsletter says if it happens.
   ask: Text = "",
@@ -36,6 +43,10 @@ pub data Request {
   story: Text = "",
   // Whether it's back for a second asking, after a poor refusal yesterday.
   is_appeal: Bool = false,
+  spirits: Spirits = :usual,
 } where merit != snag
 
 Request is Json
+
+// What it gains or loses today, if it goes ahead undisturbed.
+pub fn Request.worth(self) -> Int { @crates + @spirits.crates }

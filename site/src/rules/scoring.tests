@@ -31,12 +31,33 @@ fn mood_in_box(request: Request, stamp: Stamp, mates: [Request]) -> Int {
     mood += irrelevant
   }
 
-  if request.kind != :whim and mates.any(mate => mate.kind == :whim) { return mood - 2 }
-  if mates.any(mate => mate.kind == :grand) { mood + 1 } else { mood }
+  if is_offended(request, mates) { return mood - 2 }
+  if is_inspired(request, mates) { mood + 1 } else { mood }
 }
 
-// `moods` has each worker's mood that morning.
-fn scores(requests: [Request], boxes: [BoxId?], stamps: [Stamp], moods: [Int]) -> List<Score> {
+fn is_offended(request: Request, mates: [Request]) -> Bool {
+  request.kind != :whim and mates.any(mate => mate.kind == :whim)
+}
+
+fn is_inspired(request: Request, mates: [Request]) -> Bool {
+  not is_offended(request, mates) and mates.any(mate => mate.kind == :grand)
+}
+
+fn mates_of(ticket: Int, requests: [Request], boxes: [BoxId?]) -> List<Request> {
+  List
+    .filled_by(requests.size, other => other)
+    .filter(other => other != ticket and boxes[other] == boxes[ticket])
+    .map(other => requests[other])
+}
+
+// `moods` has each worker's mood that morning, and `bonuses` what their spirits add.
+fn scores(
+  requests: [Request],
+  boxes: [BoxId?],
+  stamps: [Stamp],
+  moods: [Int],
+  bonuses: [Int],
+) -> List<Score> {
   tickets = List.filled_by(requests.size, ticket => ticket)
   going_ahead = tickets.filter(ticket => {
     sender = requests[ticket].sender
@@ -47,15 +68,15 @@ fn scores(requests: [Request], boxes: [BoxId?], stamps: [Stamp], moods: [Int]) -
 
   tickets.map(ticket => {
     request = requests[ticket]
-    mates =
-      tickets.filter(it => it != ticket and boxes[it] == boxes[ticket]).map(it => requests[it])
+    mates = mates_of(ticket, requests, boxes)
     if_fallen = if request.is_appeal { -2 } else { -1 }
     mood = boxes[ticket].map(box => mood_in_box(request, stamps[box], mates)) else if_fallen
     if not going_ahead.has(ticket) { return Score { crates: 0, mood } }
 
+    worth = request.crates + bonuses[Int(request.sender)]
     users = going_ahead.count(it => requests[it].needs == request.needs)
-    if request.needs is none or users == 1 { return Score { crates: request.crates, mood } }
-    Score { crates: min(Int(request.crates), 0) - 2, mood: mood - 2 }
+    if request.needs is none or users == 1 { return Score { crates: worth, mood } }
+    Score { crates: min(worth, 0) - 2, mood: mood - 2 }
   })
 }
 
@@ -70,9 +91,21 @@ fn appeals_from(requests: [Request], boxes: [BoxId?], stamps: [Stamp]) -> List<R
   appeals
 }
 
+fn bonuses_from(requests: [Request], boxes: [BoxId?]) -> List<Int> {
+  var bonuses = List.filled(14, 0)
+  for ticket, request in requests {
+    if boxes[ticket] is none { continue }
+    mates = mates_of(ticket, requests, boxes)
+    if is_inspired(request, mates) { bonuses[Int(request.sender)] = 2 }
+    if is_offended(request, mates) { bonuses[Int(request.sender)] = -2 }
+  }
+
+  bonuses
+}
+
 test "any week is scored as the handbook says" (number: u16, days: [Choices; 5]) {
   var week = Week(number), moods = List.filled(14, 0), crates = 0, good_crates = 0
-  var appeals = List<Request>()
+  var appeals = List<Request>(), bonuses = List.filled(14, 0)
   for i, weekday in Weekday.all {
     var requests = copy appeals
     for request in deal(number, weekday) {
@@ -83,9 +116,10 @@ test "any week is scored as the handbook says" (number: u16, days: [Choices; 5])
     boxes = placed(days[i], requests.size)
     expect week.finish_day(carry_out(Plan { stamps: days[i].stamps, boxes }))
 
-    expected = scores(requests, boxes, days[i].stamps, moods)
+    expected = scores(requests, boxes, days[i].stamps, moods, bonuses)
     today = week.days[i]
-    expect today.requests == requests
+    expect today.requests.map(it => Request { ..it, spirits: :usual }) == requests
+    expect today.requests.all(it => it.worth() == it.crates + bonuses[Int(it.sender)])
     expect today.outcomes().map(it => Score { crates: it.crates(), mood: it.mood() }) == expected
     expect today.crates() == expected.sum(it => it.crates)
       and today.mood() == expected.sum(it => it.mood)
@@ -98,6 +132,7 @@ test "any week is scored as the handbook says" (number: u16, days: [Choices; 5])
     expect Worker.all.map(worker => week.mood_of(worker)) == moods
     expect week.crates() == crates and week.morale() == moods.sum()
     appeals = appeals_from(requests, boxes, days[i].stamps)
+    bonuses = bonuses_from(requests, boxes)
   }
 
   // The top bar divides by the quota.

@@ -20,10 +20,11 @@ test "the memo and the top bar give the goal and the standing" {
   expect tab.texts(css(".staff li")).filter(text => not text.ends_with(" 0"))
     == ["Otto +4", "Dot −2", "Greta +1", "Inés −1", "Jun −1", "Yuki −1"]
 
-  // Of Tuesday's nine, these go ahead: -3 -8 +7 +4 -6 +3. The first is Dot's appeal.
+  // Of Tuesday's nine, these go ahead: -3 -8 +7 +4 -4 +3. The first is Dot's appeal, and Otto is in
+  // good spirits.
   tab.click("Start the belt")
   read_newsletter(tab)
-  expect tab.texts(css(".standing")) == ["Crates 13 of 44", "Morale −10"]
+  expect tab.texts(css(".standing")) == ["Crates 15 of 44", "Morale −10"]
 }
 
 test "someone who's fed up is named in the memo, and stops waiting for an answer" {

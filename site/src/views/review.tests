@@ -37,8 +37,8 @@ test "after a whole week, the board gives its verdict and the week's figures" {
   tab.click("Face the board")
   expect tab.texts(css(".verdict")) == ["Dismissed"]
 
-  // The days make 16, -3, -12, 8 and -28 crates. After Monday, 46 are ignored and 9 of them clash.
-  expect tab.texts(css(".figures dd")) == ["−19 of 44", "−65", "4 of 53", "9"]
+  // The days make 16, -1, -12, 8 and -28 crates. After Monday, 46 are ignored and 9 of them clash.
+  expect tab.texts(css(".figures dd")) == ["−17 of 44", "−65", "4 of 53", "9"]
 }
 
 // Faces the board after a week of aiming for these crates and this morale each day.
@@ -54,7 +54,7 @@ fn hearing(crates: Int, mood: Int) -> List<Text> {
 
 test "with the quota made and morale below 0, the staff walk out" {
   expect hearing(10, -5) == [
-    "47 of 44",
+    "50 of 44",
     "−25",
     "Staff walk out",
     "You made the quota. The staff have marked the occasion by leaving, and taking the ladder.",
@@ -64,7 +64,7 @@ test "with the quota made and morale below 0, the staff walk out" {
 test "with the quota missed and morale up, the manager is loved but broke" {
   expect hearing(0, 5) == [
     "1 of 44",
-    "+23",
+    "+24",
     "Loved, but broke",
     "You missed the quota, but everyone has signed your leaving card, some of them twice.",
   ]
@@ -72,8 +72,8 @@ test "with the quota missed and morale up, the manager is loved but broke" {
 
 test "with both goals met, the manager is kept on" {
   expect hearing(10, 1) == [
-    "46 of 44",
-    "+5",
+    "49 of 44",
+    "+3",
     "Kept on",
     "The chocolate got made, and people still say good morning. With 25 crates to spare and morale at 25, you’d be a legend.",
   ]
@@ -81,8 +81,8 @@ test "with both goals met, the manager is kept on" {
 
 test "with both met by 25 or more, the manager is a legend" {
   expect hearing(99, 99) == [
-    "84 of 44",
-    "+56",
+    "81 of 44",
+    "+73",
     "A legend",
     "The vans are full and the staff are whistling. A praline is to be named after you.",
   ]
@@ -90,7 +90,7 @@ test "with both met by 25 or more, the manager is a legend" {
 
 test "with both missed, the manager is dismissed" {
   expect hearing(0, -5) == [
-    "−1 of 44",
+    "1 of 44",
     "−25",
     "Dismissed",
     "Too little chocolate and too many grudges. The board put your case in a box with some others, and the answer was no.",

@@ -99,13 +99,17 @@ pub fn byline(outcome: Outcome) -> Text {
 
 // What would have come of a shelved request, if it had gone ahead and nothing else had changed.
 pub fn might_have_been(today: Day, outcome: Outcome) -> Text {
-  crates = outcome.request.crates
-  worth = "{if crates > 0 { "made" } else { "cost" }} {crates.abs()} crates"
+  worth = effect(outcome.request.worth())
   if outcome.request.needs is some(resource) and today.is_contested(outcome.ticket) {
     "would have clashed over the {resource.label}, or {worth} on another day."
   } else {
     "would have {worth}."
   }
+}
+
+fn effect(crates: Int) -> Text {
+  if crates == 0 { return "made no difference" }
+  "{if crates > 0 { "made" } else { "cost" }} {crates.abs().with_noun("crate", "crates")}"
 }
 
 table collision(resource: Resource) -> Str {

@@ -1,3 +1,4 @@
+import ../rules/request { Request, Spirits }
 import ../rules/shift { BoxId, spacing }
 import ../rules/stamp { Stamp }
 import ../rules/week { Weekday }
@@ -58,20 +59,32 @@ test "the costliest clash makes the headline, which names its resource and its p
   expect lead.parties.all(party => headline.contains(party.request.topic.lower_ascii()))
 }
 
+fn in_spirits(today: Day, spirits: [Spirits]) -> Day {
+  Day {
+    ..today,
+    requests: today.requests.map(it => Request { ..it, spirits: spirits[Int(it.sender)] }),
+  }
+}
+
 // The same day, except that this request falls off and its sender goes ahead with it.
 fn replayed_with(today: Day, number: Int, shelved: Outcome) -> Day {
   var boxes = today.shift.places.map(place => if place is :boxed(box) { some(box) } else { none })
   boxes[shelved.ticket] = none
   stamps = today.shift.stamps.map(given => given else Stamp { answer: :no, reason: :money })
-  Day { ..played(number, :friday, boxes, stamps), fed_up: [shelved.request.sender] }
+  Day {
+    requests: today.requests,
+    fed_up: [shelved.request.sender],
+    shift: played(number, :friday, boxes, stamps).shift,
+  }
 }
 
 test "what the newsletter says would have happened does happen, if the day is played that way" (
   number: u16,
   boxes: [BoxId?; 14],
   stamps: [Stamp; 3],
+  spirits: [Spirits; 14],
 ) {
-  friday = played(number, :friday, boxes, stamps)
+  friday = in_spirits(played(number, :friday, boxes, stamps), spirits)
   for shelved in of(friday).shelved {
     other = replayed_with(friday, number, shelved)
     line = might_have_been(friday, shelved)
@@ -80,7 +93,12 @@ test "what the newsletter says would have happened does happen, if the day is pl
       expect line.starts_with("would have clashed over the {resource.label},")
     } else {
       gain = other.crates() - friday.crates()
-      expect line == "would have {if gain > 0 { "made {gain}" } else { "cost {-gain}" }} crates."
+      expect line == match gain {
+        -1 => "would have cost 1 crate."
+        0 => "would have made no difference."
+        1 => "would have made 1 crate."
+        else => "would have {if gain > 0 { "made {gain}" } else { "cost {-gain}" }} crates."
+      }
     }
   }
 }
