@@ -12,7 +12,7 @@ test "a day whose requests have changed is played again, and so are the days aft
   week = refused_week(1)
   var played = week.days.map(day => gist(day.requests))
   edit wednesday = played[2]
-  match each("order", "topic", "merit", "crates", "resource", "count") {
+  match each("order", "topic", "merit", "crates", "resource", "appeal", "spirits", "count") {
     "order" => wednesday.swap(9, 10)
     "topic" => wednesday[0].topic = "the moat"
     "merit" => wednesday[0] = Request {
@@ -22,6 +22,8 @@ test "a day whose requests have changed is played again, and so are the days aft
     }
     "crates" => wednesday[0].crates = 0
     "resource" => wednesday[0].needs = if wednesday[0].needs is none { :van } else { none }
+    "appeal" => wednesday[0].is_appeal = not wednesday[0].is_appeal
+    "spirits" => wednesday[0].spirits = if wednesday[0].spirits == :good { :bad } else { :good }
     else => wednesday.truncate(10)
   }
 
@@ -50,9 +52,10 @@ fn on_tuesday() -> Play {
   game
 }
 
-test "a day that's being worked comes back from its JSON, with the same workers fed up" {
+test "a day that's being worked comes back from its JSON, with the same appeals, spirits and tempers" {
   game = on_tuesday()
   expect game.day.fed_up == [:priya, :yuki]
+  expect game.day.requests[0].is_appeal and game.day.requests[0].spirits == :bad
   expect json.decode<SavedWeek>(json.encode(SavedWeek.of_game(game))).resume() == game
 }
 

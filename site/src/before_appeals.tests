@@ -1,0 +1,45 @@
+// Saves of week 1, just as the game wrote them before it had appeals and spirits.
+import test_tabs { BrowserTab, css }
+import ./playing { on_belt, quiet_tab }
+
+with test_tabs
+
+// Monday went as in `play_monday`, and all of Tuesday fell.
+const dot_refused: Str = embed "before_appeals/dot_refused.json"
+
+// Monday had only that day's box 1, and Tuesday is being worked, with one box stamped.
+const otto_inspired: Str = embed "before_appeals/otto_inspired.json"
+
+const all_fallen: Str = embed "before_appeals/all_fallen.json"
+
+fn opened(saved: Str) -> BrowserTab {
+  tab = quiet_tab()
+  tab.store(:local, "week", saved)
+  tab.reload()
+  tab
+}
+
+test "an old day that would now have an appeal is played again, with an apology" {
+  tab = opened(dot_refused)
+  expect tab.is_visible("Monday evening, week 1") and tab.texts(css(".standing b")) == ["16", "0"]
+  tab.click("On to Tuesday")
+  expect tab.count(css(".apology")) == 1 and on_belt(tab) == ["Dot", "Priya", "Cedric"]
+  expect tab.texts(css(".rider .ask"))[0] == "Race the milkman, like my dad did"
+}
+
+test "so is one that has the same requests, if a worth has changed" {
+  tab = opened(otto_inspired)
+  expect tab.is_visible("Monday evening, week 1")
+  tab.click("On to Tuesday")
+  expect tab.count(css(".apology")) == 1 and on_belt(tab) == ["Priya", "Cedric", "Nigel"]
+  tab.click("Start the belt")
+  expect tab.count(css(".gap")) == 12
+}
+
+test "old days that leave nothing for the next come back with their figures, and no apology" {
+  tab = opened(all_fallen)
+  expect tab.is_visible("Tuesday evening, week 1")
+  expect tab.texts(css(".standing b, .totals dd")) == ["14", "−16", "+4", "−9"]
+  tab.click("On to Wednesday")
+  expect tab.is_visible("Start the belt") and tab.count(css(".apology")) == 0
+}
