@@ -12,6 +12,8 @@
   --wine: #7c1f2e;
   --yes: #1d6f42;
   --no: #b92a24;
+  --appeal: #1c56a8;
+  --appeal-paper: #e2eeff;
 }
 
 /* A reason has a bright color for foil, and a darker one for text. */

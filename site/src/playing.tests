@@ -58,6 +58,11 @@ pub fn on_belt(tab: BrowserTab) -> List<Text> { tab.texts(css(".rider .from b"))
 
 pub fn chosen(tab: BrowserTab) -> List<Text> { tab.texts(css(".rider[aria-pressed=true] .from b")) }
 
+// Each marked request on the belt, as in "Otto Appeal −2".
+pub fn marked_on_belt(tab: BrowserTab) -> Text {
+  tab.texts(css(".rider:has(.mark) :is(.from b, .mark)")).join(" ")
+}
+
 pub fn senders_in(tab: BrowserTab, box: Int) -> List<Text> { tab.texts(css("#box-{box} .sender")) }
 
 // `answer` is "yes" or "no".
@@ -76,6 +81,16 @@ pub fn play_monday(tab: BrowserTab) {
   wait(11s)
   pack(tab, "Greta", 2)
   stamp(tab, 2, "no", "Taste")
+  read_newsletter(tab)
+}
+
+// Box 1 refuses Otto, Yuki and Inés for safety, so all three appeal, and the whim offends the other
+// two. The rest fall off.
+pub fn refuse_three(tab: BrowserTab) {
+  pack(tab, "Otto", 1)
+  wait(16s)
+  for name in ["Yuki", "Inés"] { pack(tab, name, 1) }
+  stamp(tab, 1, "no", "Safety")
   read_newsletter(tab)
 }
 

@@ -31,7 +31,8 @@
 .rider:enabled { cursor: grab }
 .lifted .sweet { opacity: .25 }
 .in-hand { position: fixed; z-index: 5; translate: -50% -70%; rotate: -10deg; --chocolate: 6.5em; filter: drop-shadow(0 .6em .3em #0007); pointer-events: none }
-.rider > :global(.tag) { transition: translate .15s, box-shadow .15s }
+.rider :global(.marks) { position: absolute; top: -.75em; left: 50%; translate: -50%; font-size: 1.25em }
+.rider > :global(.tag) { position: relative; transition: translate .15s, box-shadow .15s }
 .rider:enabled:hover > :global(.tag) { translate: 0 -.2em }
 .rider[aria-pressed=true]:enabled > :global(.tag) { translate: 0 -.4em; box-shadow: 0 0 0 .3em var(--gold), 0 0 0 calc(.3em + 1.5px) var(--ink), 0 .7em .8em #0004 }
 
@@ -86,7 +87,7 @@
 
 /* The chosen tag waits just inside the edge for its chocolate, and passes in front of the manager. */
 @media (width >= 1000px) {
-  .rider[aria-pressed=true] > :global(.tag) { position: relative; left: max(0px, 20.5cqw + .5em - var(--progress) * .022cqw) }
+  .rider[aria-pressed=true] > :global(.tag) { left: max(0px, 20.5cqw + .5em - var(--progress) * .022cqw) }
   .lane, .closing { z-index: 2 }
 }
 
@@ -95,7 +96,14 @@
   .lane { bottom: 3.9em }
   .close-up { display: block; position: absolute; top: .5em; left: 50%; translate: -50%; width: min(94%, 25em); border-radius: .6em; box-shadow: 0 0 0 .25em var(--gold); font-size: 1.15em }
   .close-up :global(.ask) { min-height: 0 }
-  .rider :global(:is(.kind, .ask, .arguments, .small-print)) { display: none }
+  .close-up :global(.marks) { margin: 0 auto 0 .4em; font-size: 1.1em }
+  .rider :global(:is(.kind, .ask, .arguments, .temper, .resource)) { display: none }
+
+  /* A rider's marks go on the side of the belt, under its chocolate. */
+  .rider { z-index: 1 }
+  .rider :global(.small-print) { display: contents }
+  .rider :global(.marks) { top: calc(100% + 4.9em) }
+  .rider :global(.mark) { box-shadow: 0 0 0 1px var(--paper) }
   .rider > :global(.tag) { justify-self: center; padding: .2em .3em; font-size: .85em }
   .sweet { --chocolate: 4.2em }
   .boss { right: -.3em; bottom: 2.4em; height: 9em }
@@ -118,6 +126,7 @@
   .close-up :global(:is(.ask, .small-print)) { grid-column: 1 / -1 }
   .close-up :global(.small-print) { min-height: 1.6em; padding-top: .15em }
   .rider > :global(.tag) { padding-block: 0 }
+  .rider :global(.marks) { top: calc(100% + 3.3em) }
   .sweet { margin-top: 0; --chocolate: 3em }
   .rider[aria-pressed=true]:enabled > :global(.tag) { translate: none }
   .cup { width: 3em; height: .8em; left: calc(-10cqw - 1.5em) }

@@ -46,6 +46,8 @@
 .gap { background: radial-gradient(closest-side, #2a080e 78%, #0000 80%) center / 4.4em 4.4em no-repeat, #4b141e }
 
 .cell { position: relative; display: flex; align-items: center; gap: .35em; padding: .2em .3em; background: var(--paper); line-height: 1.15; animation: land .25s ease-out }
+.on-appeal { background: var(--appeal-paper) }
+.cell :global(.marks) { position: absolute; top: -.5em; right: .3em; font-size: .8em }
 .nest { flex: none; display: grid; justify-items: center; gap: .3em; width: 3.7em; --chocolate: 3.5em }
 .nest :global(.resource) { font-size: .68em; white-space: normal }
 .label { display: grid; min-width: 0; font-size: .8em }
@@ -79,6 +81,11 @@
   .nest :global(.resource) { flex-direction: column; gap: 0; padding: .1em; font-size: .62em; text-align: center }
   .sender { white-space: normal }
   .side :global(svg) { display: none }
+
+  /* There's no room for another line, so the marks run down the cell's edge. */
+  .cell :global(.marks) { position: static; flex: none; flex-direction: column-reverse; justify-content: start; align-self: stretch; gap: 0; width: 1.25em; margin-left: auto; font-size: .74em }
+  .cell :global(.mark) { padding: .2em 0 }
+  .cell :global(.mark.appeal) { flex: 1; padding: 0; writing-mode: vertical-rl; rotate: 180deg }
 }
 
 /* On a phone, a request's words get the cell's whole width, and its pictures go in the corners. */
@@ -94,6 +101,8 @@
   .label { flex: 1 }
   .label b { min-height: 1.75em; margin-right: 1.7em; font-size: 1.1em }
   .side { justify-self: start }
+  .cell :global(.marks) { order: -1; margin: -.16em 0 -.16em -.34em }
+  .cell:has(:global(.marks)) .label { letter-spacing: -.025em }
   .nest { position: absolute; right: .15em; bottom: .15em; justify-items: end; width: 3em; --chocolate: 1.5em }
   .nest :global(.resource) { padding: .1em .2em; font-size: .72em; line-height: 1 }
   .nest :global(.resource svg) { display: none }

@@ -9,6 +9,7 @@ import ../rules/shift { BoxId, box_count, box_size }
 import ../rules/stamp { Reason }
 import ../words/phrases { capitalized, listed }
 import ./chocolate { Chocolate, ReasonChip, ResourceChip }
+import ./marks { Marks }
 import ./stamping { Lid, Stamps }
 
 pub view Bench() {
@@ -90,6 +91,7 @@ view Cell(ticket: Int, box: BoxId, reason: Reason?) {
   // allow(a11y): the keyboard gets the same words from the tooltip.
   <li
     class="cell"
+    class.on-appeal={@request.is_appeal}
     id="cell-{ticket}"
     tabindex="0"
     data-tip={if @is_tapped { none } else { some(@request.ask) }}
@@ -115,6 +117,7 @@ view Cell(ticket: Int, box: BoxId, reason: Reason?) {
         "Con " <ReasonChip reason={@request.snag}/>
       </span>
     </span>
+    <Marks request={@request}/>
     if @can_unpack {
       <button
         class="plain put-back"

@@ -18,6 +18,7 @@
   line-height: 1.2;
   text-align: start;
 }
+.on-appeal { background: var(--appeal-paper) }
 
 .from, .arguments, .small-print { display: flex; align-items: center; justify-content: space-between; gap: .3em; white-space: nowrap }
 .from { --portrait: 1.9em }

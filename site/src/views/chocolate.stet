@@ -2,6 +2,7 @@
 import icons { Icon }
 import ../rules/request { Kind, Request, Resource }
 import ../rules/stamp { Reason }
+import ./marks { Marks }
 import ./portrait { Portrait }
 
 pub table reason_icon(reason: Reason) -> icons.Drawing {
@@ -57,7 +58,7 @@ pub view ResourceChip(resource: Resource, is_taken: Bool) {
 }
 
 pub view Tag(request: Request, mood: Int, acts_alone: Bool, is_contested: Bool) {
-  <span class="tag">
+  <span class="tag" class.on-appeal={request.is_appeal}>
     <span class="from">
       <Portrait worker={request.sender} mood={mood}/>
       <b>{request.sender.first_name}</b>
@@ -72,6 +73,7 @@ pub view Tag(request: Request, mood: Int, acts_alone: Bool, is_contested: Bool) 
       <span class="temper" class.headstrong={acts_alone}>
         if acts_alone { "If ignored: does it" } else { "If ignored: drops it" }
       </span>
+      <Marks request={request}/>
       if request.needs is some(resource) {
         <ResourceChip resource={resource} is_taken={is_contested}/>
       }
