@@ -1,6 +1,6 @@
 // The state of the game, and everything that the player can do to it.
 import ./rules/shift { BoxId, spacing }
-import ./rules/stamp { Stamp }
+import ./rules/stamp { Reason, Stamp }
 import ./rules/worker { Worker }
 import ./saving
 import ./sound
@@ -38,6 +38,10 @@ pub live chosen: Int? = if @riding.first_where(ticket => ticket >= @cursor) is s
 
 // How a worker feels after the days that have been in the newsletter.
 pub fn mood_of(worker: Worker) -> Int { @moods.get(worker) else panic("everyone has a mood") }
+
+pub fn appellants_if_refused(box: BoxId, reason: Reason) -> List<Worker>? {
+  @session.appellants_if_refused(box, reason)
+}
 
 pub fn start_belt() {
   @session.start_belt()

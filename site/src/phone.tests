@@ -2,7 +2,8 @@
 import json
 import random
 import test_tabs { BoundingBox, BrowserTab, css, wait }
-import ./playing { chosen, each_match, is_inside, phone, senders_in }
+import ./playing { chosen, each_match, is_inside, phone, refuse_three, senders_in }
+import ./rules/day { Day }
 import ./rules/managers
 import ./rules/play { Play }
 import ./rules/save { SavedWeek }
@@ -73,8 +74,18 @@ test "a tap on the wording puts it away, and doesn't press the Pack button benea
 
 // A week's Friday, with three requests drawn for each box, one on the floor and four on the belt.
 fn busy_friday(number: Int) -> Play {
+  busy_day_after(number, managers.play(number, managers.absent).days[..4])
+}
+
+// The same for a Thursday after three days of refusals, so that it has appeals and changed worths.
+// It needs a week in which they bring it to fourteen requests.
+fn busy_thursday(number: Int) -> Play {
+  busy_day_after(number, managers.play(number, day => managers.always(:no, day)).days[..3])
+}
+
+fn busy_day_after(number: Int, days: [Day]) -> Play {
   var week = Week(number)
-  for day in managers.play(number, managers.absent).days[..4] { expect week.finish_day(day.shift) }
+  for day in days { expect week.finish_day(day.shift) }
   var game = Play(week)
   game.turn_page()
   game.start_belt()
@@ -136,7 +147,8 @@ fn is_in_sight(tab: BrowserTab, target: Str, screen: BoundingBox) -> Bool {
   belt = tab.bounding_box(css(".conveyor"))
 
   // A request that's still coming on is partly hidden, wherever the belt begins.
-  riders = tab.bounding_boxes(css(".rider > *, .cup")).filter(part => part.x >= belt.x)
+  riders =
+    tab.bounding_boxes(css(".rider > *, .rider .mark, .cup")).filter(part => part.x >= belt.x)
   is_inside(factory, screen)
     and is_inside(tag, factory)
     and (riders + [belt]).all(part => is_inside(part, factory) and not part.overlaps(tag))
@@ -164,15 +176,17 @@ test "a full box can be stamped with the belt and the next request's tag in sigh
     == ["YES It’s safer", "Priya", "Otto", "Dot", "Yuki"]
 }
 
-// Whether each packed request's pro, con and resource are in view, with nothing laid over them.
+// Whether each packed request's pro, con, resource and marks are in view, with nothing laid over
+// them.
 fn are_requests_legible(tab: BrowserTab, box: Int) -> Bool {
   cells = tab.bounding_boxes(css("#box-{box} .cell"))
-  parts = tab.bounding_boxes(css("#box-{box} :is(.label b, .sender, .side, .resource, .put-back)"))
+  parts =
+    tab.bounding_boxes(css("#box-{box} :is(.label b, .sender, .side, .resource, .mark, .put-back)"))
   cells.all(cell => is_inside(cell, tab.bounding_box(css("#box-{box} .tray"))))
     and parts.all(part => parts.count(other => is_covering(other, part)) == 1)
-    and tab.bounding_boxes(css("#box-{box} :is(.side, .resource)"))
+    and tab.bounding_boxes(css("#box-{box} :is(.side, .resource, .mark)"))
       .all(fact => cells.any(cell => is_inside(fact, cell)))
-    and not tab.overflows_horizontally(css("#box-{box} :is(.tray, .side, .resource)"))
+    and not tab.overflows_horizontally(css("#box-{box} :is(.tray, .side, .resource, .mark)"))
 }
 
 fn is_covering(over: BoundingBox, under: BoundingBox) -> Bool {
@@ -198,7 +212,8 @@ fn clear_bench(tab: BrowserTab, holds: fn(Int) -> Bool) {
   }
 }
 
-const controls = ".factory .hurry, .tools button, .box :is(.pack, .reasons button, .rubber)"
+const controls =
+  ".factory .hurry, .tools button, .box :is(.pack, .reasons button, .rubber, .appellants)"
 
 test "whatever is in the boxes, all of their buttons and requests are in sight with the belt" {
   set_time_limit(120s)
@@ -218,6 +233,56 @@ test "whatever is in the boxes, all of their buttons and requests are in sight w
 test "the boxes' buttons are in sight with the belt on other phones, and on a tablet" {
   set_time_limit(120s)
   (width, height) = each((320, 568), (390, 844), (430, 932), (667, 375), (932, 430), (768, 1024))
-  tab = resumed_on(width, height, busy_friday(1))
+  tab = resumed_on(width, height, each(busy_friday(1), busy_thursday(1)))
   clear_bench(tab, _ => is_in_sight(tab, css(controls), window_of(width, height)))
+}
+
+// Whether a box's warnings are whole, and lie over none of its buttons or requests, nor each other.
+fn are_warnings_legible(tab: BrowserTab, box: Int) -> Bool {
+  parts =
+    tab.bounding_boxes(css("#box-{box} :is(.pack, .tray, .reasons, .rubber, .clash, .appellants)"))
+  parts.all(part => parts.count(other => is_covering(other, part)) == 1)
+    and parts.all(part => is_inside(part, tab.bounding_box(css("#box-{box}"))))
+}
+
+test "a box of three appeals and one new request fits, with who would appeal" {
+  set_time_limit(120s)
+  (width, height) = each((360, 640), (844, 390))
+  tab = at_work_on(width, height)
+  refuse_three(tab)
+  tab.tap("On to Tuesday")
+
+  // The page drops a quick second tap in one place.
+  wait(1s)
+  tab.tap("Start the belt")
+  wait(7s)
+  for name in ["Otto", "Yuki", "Inés", "Priya"] { pack_by_touch(tab, name, 1) }
+  wait(1s)
+  buttons = tab.bounding_boxes(css("#box-1 .reasons button"))
+
+  for (reason, who) in [("Taste", "Nobody"), ("Safety", "Priya")] {
+    tab.tap(css("#box-1 .reasons button", text: reason))
+    expect tab.texts(css(".appellants")) == ["{who} would appeal a NO"]
+    expect tab.texts(css("#box-1 .mark")) == ["Appeal", "−2", "Appeal", "−2", "Appeal"]
+    expect is_in_sight(tab, css(controls), window_of(width, height))
+    expect are_requests_legible(tab, 1) and are_warnings_legible(tab, 1)
+    expect tab.bounding_boxes(css("#box-1 .reasons button")) == buttons
+  }
+}
+
+test "on a day of appeals and changed worths, every box's marks and warnings are in sight" {
+  set_time_limit(120s)
+  (width, height) = each((360, 640), (844, 390))
+  tab = resumed_on(width, height, busy_thursday(each(1, 7, 35, 41, 42, 54, 57, 71)))
+  expect tab.count(css(".cell .mark")) > 0
+
+  // Each box has three requests when its reason is picked, and then gets a fourth.
+  for box in 1..=3 { tab.tap(css("#box-{box} .reasons button", text: "Safety")) }
+  clear_bench(
+    tab,
+    box => tab.is_visible(css("#box-{box} .appellants"))
+      and is_in_sight(tab, css(controls), window_of(width, height))
+      and are_requests_legible(tab, box)
+      and are_warnings_legible(tab, box),
+  )
 }

@@ -88,7 +88,7 @@ pub fn play_monday(tab: BrowserTab) {
 // two. The rest fall off.
 pub fn refuse_three(tab: BrowserTab) {
   pack(tab, "Otto", 1)
-  wait(16s)
+  wait(20s)
   for name in ["Yuki", "Inés"] { pack(tab, name, 1) }
   stamp(tab, 1, "no", "Safety")
   read_newsletter(tab)

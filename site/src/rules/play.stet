@@ -1,8 +1,10 @@
 // A game in progress: the week's record, the day that's on the screen, and how far it has got.
 import ./day { Day }
+import ./overnight { prompts_appeal }
 import ./shift { BoxId, Shift }
-import ./stamp { Stamp }
+import ./stamp { Reason, Stamp }
 import ./week { Week, Weekday }
+import ./worker { Worker }
 
 pub type Phase = briefing | working | newsletter | review
 
@@ -77,6 +79,14 @@ pub fn Play.weekday(self) -> Weekday {
   claim @day.requests == week.line_up(@week.number, result, @week.days)
 
   Weekday.all[if @phase is :briefing | :working { @week.days.size } else { @week.days.size - 1 }]
+}
+
+// Who would appeal if this box were refused for this reason. It's none on Friday, when nobody can.
+pub fn Play.appellants_if_refused(self, box: BoxId, reason: Reason) -> List<Worker>? {
+  if @weekday() == :friday { return none }
+  @day.shift.tickets_at(:boxed(box))
+    .filter(ticket => prompts_appeal(@day.requests[ticket], Stamp { answer: :no, reason }))
+    .map(ticket => @day.requests[ticket].sender)
 }
 
 pub fn Play.start_belt(edit self) {

@@ -1,4 +1,5 @@
 import ./managers { absent, play }
+import ./shift { spacing }
 
 const safe_yes = Stamp { answer: :yes, reason: :safety }
 
@@ -45,4 +46,26 @@ test "a week can be chosen on Monday's memo, and then not until the board has me
   }
 
   expect game.week.number == 7 and game.week.days.size == 5 and game.start_week(2)
+}
+
+test "those who a box says would appeal are just those who do, on every day of the week" (
+  number: u16,
+  days: [([Bool; 14], Reason); 5],
+) {
+  var game = Play(Week(number))
+  for (is_packed, reason) in days {
+    game.start_belt()
+    for ticket in 0..game.day.requests.size {
+      if is_packed[ticket] { _ = game.pack(ticket, 1) }
+      game.advance(spacing)
+    }
+
+    forecast = game.appellants_if_refused(1, reason)
+    _ = game.seal(1, Stamp { answer: :no, reason })
+    game.advance(60_000)
+    expect game.open_newsletter()
+    tomorrow = game.week.next_day()
+    expect forecast == tomorrow?.requests.filter(it => it.is_appeal).map(it => it.sender)
+    game.turn_page()
+  }
 }

@@ -96,17 +96,22 @@
   .numeral { position: absolute; top: .2em; right: .2em; font-size: 1em; line-height: 1 }
   .forecast small { line-height: 1.05 }
   .forecast b { line-height: 1.1 }
-  .tray { gap: .15em; padding: .15em }
+  .tray { gap: .15em; padding: .15em 0 }
   .cell { padding: .1em .25em; line-height: 1.1 }
   .label { flex: 1 }
   .label b { min-height: 1.75em; margin-right: 1.7em; font-size: 1.1em }
   .side { justify-self: start }
   .cell :global(.marks) { order: -1; margin: -.16em 0 -.16em -.34em }
   .cell:has(:global(.marks)) .label { letter-spacing: -.025em }
-  .nest { position: absolute; right: .15em; bottom: .15em; justify-items: end; width: 3em; --chocolate: 1.5em }
-  .nest :global(.resource) { padding: .1em .2em; font-size: .72em; line-height: 1 }
+  .nest { position: absolute; right: .1em; bottom: .15em; justify-items: end; width: 3em; --chocolate: 1.5em }
+  .nest :global(.resource) { width: min-content; padding: .1em .15em; font-size: .72em; line-height: 1 }
   .nest :global(.resource svg) { display: none }
   .put-back { inset: 0 0 auto auto; border-radius: 0 .4em }
+}
+
+/* On an upright phone, a full box has no other room to say who would appeal. */
+@media (width < 560px) and (height < 900px) {
+  .box:has(:global(.appellants)):not(:has(.gap)) .pack { height: 1.5em }
 }
 
 /* A phone on its side. */

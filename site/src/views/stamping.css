@@ -31,6 +31,10 @@
 .rubber:disabled { background: #0003; box-shadow: none; color: #e8c3b0; opacity: 1 }
 .clash { display: block; margin-top: .1em; padding: 0 .25em; border-radius: .2em; background: var(--gold); color: var(--ink); font-size: .92em }
 
+/* It hangs under the NO, over the edge of the box, so that nothing has to move for it. */
+.appellants { position: absolute; z-index: 1; top: calc(100% - .55em); right: .9em; padding: .1em .4em; border-radius: .3em; background: var(--appeal); box-shadow: 0 0 0 1px var(--paper); color: #fff; font-size: .85em; font-weight: 700; line-height: 1.2; pointer-events: none }
+.nobody { background: var(--appeal-paper); color: var(--ink) }
+
 .imprint {
   display: inline-flex;
   align-items: center;
@@ -73,6 +77,9 @@
   .clash { position: absolute; inset: auto 0 0; display: grid; align-items: center; min-height: 2.1em; margin: 0; text-align: start; pointer-events: none }
   .clash::before { content: ""; position: absolute; bottom: 100%; left: 1em; border: .5em solid #0000; border-bottom-color: var(--gold) }
 
+  /* Its room comes from above, so the reasons and the stamps stay where they are. */
+  .appellants { position: static; padding: .1em .25em; box-shadow: none; font-size: .72em; line-height: 1 }
+
   /* Either effect would pull the warning back inside the YES. */
   .rubber:enabled:is(:hover, :active) { filter: none; translate: none }
 }
@@ -88,6 +95,13 @@
   .stamps { height: 3.8em }
   .stamps:has(.clash) { padding-bottom: 1.3em }
   .clash { min-height: 1.4em }
+  .appellants { position: absolute; inset: auto .42em .42em auto; display: grid; align-items: center; min-height: 1.4em }
+  .appellants ~ .stamps { padding-bottom: 1.3em }
+
+  /* With both to show, each stamp has its own warning under it. */
+  .appellants:has(~ .stamps .clash) { left: calc(50% + .17em); min-height: 2.2em }
+  .appellants ~ .stamps:has(.clash) { padding-bottom: 1.75em }
+  .appellants ~ .stamps .clash { right: calc(50% + .17em); min-height: 2.2em }
   .lid .imprint { flex-direction: row; gap: .5em; padding-inline: .5em }
   .reply { flex-wrap: nowrap; text-align: start }
   .words { flex-basis: 0; order: 0 }

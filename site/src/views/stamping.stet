@@ -14,6 +14,7 @@ pub view Stamps(box: BoxId, edit reason: Reason?) {
   live is_empty = not game.day.shift.needs_stamp(box)
   live clashes = listed(game.day.clashes_if_approved(box).map(resource => "the {resource.label}"))
 
+  if not @is_empty and @reason is some(reason) { <AppealForecast box={box} reason={reason}/> }
   <div class="reasons" role="group" aria-label="Reason for box {box + 1}">
     for choice in Reason.all {
       <button
@@ -47,6 +48,15 @@ pub view Stamps(box: BoxId, edit reason: Reason?) {
       </button>
     }
   </div>
+}
+
+view AppealForecast(box: BoxId, reason: Reason) {
+  appellants = game.appellants_if_refused(box, reason) else return
+  names = listed(appellants.map(worker => "{worker.first_name}"))
+
+  <p class="appellants" class.nobody={appellants.is_empty()} role="status">
+    "{if appellants.is_empty() { "Nobody" } else { names }} would appeal a NO"
+  </p>
 }
 
 // The mark that a stamp leaves.

@@ -1,5 +1,5 @@
-import test_tabs { css, wait }
-import ../playing { at_work, pack, senders_in, stamp, stamp_two_boxes_alike }
+import test_tabs { BrowserTab, css, wait }
+import ../playing { at_work, pack, play_monday, senders_in, stamp, stamp_two_boxes_alike }
 
 with test_tabs
 
@@ -55,4 +55,42 @@ test "a lid lists just its own box's people, even if another box got the same st
   expect tab.texts(css(".lid .imprint")) == ["YES It’s safer", "YES It’s safer", "NO It isn’t safe"]
   expect [1, 2, 3].map(box => tab.texts(css("#box-{box} .feelings b")).join(" "))
     == ["Otto", "Priya Dot", "Yuki"]
+}
+
+// What a box says of appeals, with each reason picked in turn.
+fn forecasts(tab: BrowserTab, box: Int) -> List<Text> {
+  ["Safety", "Money", "Taste", "Tradition"].flat_map(reason => {
+    tab.click(css("#box-{box} .reasons button", text: reason))
+    tab.texts(css(".appellants"))
+  })
+}
+
+test "once a reason is picked, the box says who would appeal against a no" {
+  tab = at_work()
+  pack(tab, "Dot", 2)
+  wait(11s)
+  pack(tab, "Greta", 2)
+  expect tab.count(css(".appellants")) == 0
+  expect forecasts(tab, 2) == [
+    "Greta would appeal a NO",
+    "Dot and Greta would appeal a NO",
+    "Dot would appeal a NO",
+    "Dot and Greta would appeal a NO",
+  ]
+
+  tab.click("Put back the kippers")
+  expect tab.texts(css(".appellants")) == ["Dot would appeal a NO"]
+  tab.click("Put back the milk race")
+  expect tab.count(css(".appellants")) == 0
+}
+
+test "an appeal is never said to appeal again, and a poor reason for it costs more" {
+  set_time_limit(120s)
+  tab = at_work()
+  play_monday(tab)
+  for button in ["On to Tuesday", "Start the belt"] { tab.click(button) }
+  pack(tab, "Dot", 1)
+  expect forecasts(tab, 1) == List<Text>.filled(4, "Nobody would appeal a NO")
+  stamp(tab, 1, "no", "Tradition")
+  expect tab.texts(css(".reply .change")) == ["−5"]
 }
