@@ -13,6 +13,8 @@ pub const clash_crates = -2
 pub data Day { requests: List<Request>, fed_up: List<Worker>, shift: Shift }
   where requests.size == shift.places.size
 
+pub fn Day.appeals(self) -> List<Request> { @requests.filter(request => request.is_appeal) }
+
 // Whether a request's sender goes ahead with it if it falls.
 pub fn Day.acts_alone(self, request: Request) -> Bool {
   request.is_appeal or request.sender.is_headstrong or @fed_up.has(request.sender)

@@ -4,6 +4,7 @@ import ./day { Day }
 import ./shift { BoxId, Shift, box_count, box_size, spacing }
 import ./stamp { Answer, Reason, Stamp }
 import ./week { Week }
+import ./worker { Worker }
 
 // A manager's plan for a day: a stamp for each box, and a box or none for each request.
 pub data Plan { stamps: List<Stamp>, boxes: List<BoxId?> }
@@ -25,6 +26,17 @@ pub fn play(number: Int, manager: fn(Day) -> Plan) -> Week {
   var week = Week(number)
   while week.next_day() is some(day) { expect week.finish_day(carry_out(manager(day))) }
   week
+}
+
+// Plays the next day with these people in these boxes, and lets the rest fall.
+pub fn play_day(edit week: Week, boxes: [(List<Worker>, Answer, Reason)]) {
+  day = week.next_day() else panic("the week is over")
+  plan = Plan {
+    stamps: boxes.map(((_, answer, reason)) => Stamp { answer, reason }),
+    boxes: day.requests.map(it => BoxId.of(try boxes.find_where(box => box.0.has(it.sender)))),
+  }
+
+  expect week.finish_day(carry_out(plan))
 }
 
 pub fn absent(day: Day) -> Plan { Plan { stamps: [], boxes: day.requests.map(_ => none) } }

@@ -1,25 +1,11 @@
-import ./managers { Plan, carry_out }
-import ./shift { BoxId }
+import ./managers { Plan, carry_out, play_day }
 import ./stamp { Answer, Reason }
 import ./week { Week, deal }
 import ./worker { Worker }
 
 fn tomorrow(week: Week) -> Day { week.next_day() else panic("the week is over") }
 
-// Plays the next day with these people in these boxes, and lets the rest fall.
-fn play_day(edit week: Week, boxes: [(List<Worker>, Answer, Reason)]) {
-  plan = Plan {
-    stamps: boxes.map(((_, answer, reason)) => Stamp { answer, reason }),
-    boxes: tomorrow(week).requests
-      .map(request => BoxId.of(boxes.find_where(box => box.0.has(request.sender)) else -1)),
-  }
-
-  expect week.finish_day(carry_out(plan))
-}
-
-fn appellants(day: Day) -> List<Worker> {
-  day.requests.filter(request => request.is_appeal).map(request => request.sender)
-}
+fn appellants(day: Day) -> List<Worker> { day.appeals().map(request => request.sender) }
 
 fn after_dot_is_refused_for_taste() -> Week {
   var week = Week(1)

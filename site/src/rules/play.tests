@@ -65,7 +65,7 @@ test "those who a box says would appeal are just those who do, on every day of t
     game.advance(60_000)
     expect game.open_newsletter()
     tomorrow = game.week.next_day()
-    expect forecast == tomorrow?.requests.filter(it => it.is_appeal).map(it => it.sender)
+    expect forecast == tomorrow?.appeals().map(it => it.sender)
     game.turn_page()
   }
 }

@@ -34,6 +34,8 @@ h2 { font: 900 clamp(2.2em, 8vw, 3.8em)/1.15 var(--font-heading); text-align: ce
 .totals dt { color: inherit; font-size: .85em; white-space: nowrap }
 .totals dd { margin: 0; font-size: 2em; line-height: 1.1 }
 
+.tomorrow { margin-bottom: 1em; padding: .5em .7em; border: 2px solid var(--appeal); background: var(--appeal-paper) }
+
 .pages { display: grid; grid-template-columns: 1fr 1fr; gap: 0 2.4em }
 section h3 { display: flex; align-items: baseline; justify-content: space-between; padding: .25em 0; border-top: 3px solid; border-bottom: 1px solid; font: 900 1.25em var(--font-heading) }
 section h3:not(:first-child) { margin-top: 1em }

@@ -2,7 +2,7 @@
 import ../game
 import ../rules/day { Outcome }
 import ../rules/shift { BoxId, box_count }
-import ../words/edition { Edition, byline, might_have_been }
+import ../words/edition { Edition, appellants, byline, might_have_been, spirits_note }
 import ../words/phrases { capitalized }
 import ../words/remarks
 import ./change { Change }
@@ -12,6 +12,7 @@ import ./stamping { Imprint }
 
 pub view Newsletter() {
   live paper = edition.of(game.day)
+  live appeals = game.week.next_day()?.appeals() else []
 
   <article class="newsletter">
     <header>
@@ -23,6 +24,9 @@ pub view Newsletter() {
       </p>
     </header>
     <FrontPage paper={@paper}/>
+    if not @appeals.is_empty() {
+      <p class="tomorrow"><b>"Stop press. "</b>"{appellants(@appeals)} will appeal tomorrow."</p>
+    }
     <div class="pages">
       <Results paper={@paper}/>
       <Gossip/>
@@ -62,7 +66,11 @@ view Results(paper: Edition) {
     <h3>"What happened" <small>"Crates"</small></h3>
     for clash in paper.clashes key clash.resource {
       <div class="item clash">
-        <p><b>"Clash over the {clash.resource.label}. "</b>{clash.story()}</p>
+        <p>
+          <b>"Clash over the {clash.resource.label}. "</b>
+          {clash.story()}
+          <SpiritsNote outcomes={clash.parties}/>
+        </p>
         <Change amount={clash.crates()}/>
       </div>
     }
@@ -71,7 +79,9 @@ view Results(paper: Edition) {
         <Chocolate request={outcome.request}/>
         <p>
           <b class="kicker">{capitalized(outcome.request.topic)}</b>
-          {outcome.request.story} <small>{byline(outcome)}</small>
+          {outcome.request.story} <SpiritsNote outcomes={[outcome]}/> <small>
+            {byline(outcome)}
+          </small>
         </p>
         <Change amount={outcome.crates()}/>
       </div>
@@ -85,11 +95,16 @@ view Results(paper: Edition) {
         <span>
           <b>{capitalized(outcome.request.topic)}</b>
           " {might_have_been(game.day, outcome)}"
+          <SpiritsNote outcomes={[outcome]}/>
           <small>{byline(outcome)}</small>
         </span>
       </p>
     }
   </section>
+}
+
+view SpiritsNote(outcomes: List<Outcome>) {
+  if spirits_note(outcomes) is some(note) { " " <i class="spirits-note">{note}</i> }
 }
 
 view Gossip() {

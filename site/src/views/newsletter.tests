@@ -1,7 +1,12 @@
-import test_tabs { css, wait }
+import json
+import test_tabs { BrowserTab, css, open_tab, wait }
 import ../playing {
-  at_work, on_belt, pack, play_monday, read_newsletter, skip_to, stamp, stamp_two_boxes_alike,
+  at_work, on_belt, pack, play_monday, read_newsletter, refuse_three, skip_to, stamp,
+  stamp_two_boxes_alike,
 }
+import ../rules/managers { play_day }
+import ../rules/save { SavedWeek }
+import ../rules/week { Week }
 
 with test_tabs
 
@@ -44,6 +49,7 @@ test "the newsletter reports every request, and its figures add up" {
     "I heard a thud, and thought it was a stamp for the slicer lesson.",
   ]
   expect tab.texts(css(".totals dd")) == ["+16", "0"]
+  expect tab.texts(css(".tomorrow")) == ["Stop press. Dot (the milk race) will appeal tomorrow."]
 }
 
 test "each person is quoted once, under their own box, even if two boxes got the same stamp" {
@@ -127,4 +133,86 @@ test "a request that was turned down isn't said to have been worth crates if it 
   expect tab.texts(css(".shelved", showing: "The pretzel bar")) == [
     "The pretzel bar would have clashed over the oven, or made 3 crates on another day. Jun, refused in box 1",
   ]
+}
+
+test "a fallen appeal goes ahead, spirits are credited, and each fallen request is named" {
+  set_time_limit(120s)
+  tab = at_work()
+  play_monday(tab)
+  for button in ["On to Tuesday", "Start the belt"] { tab.click(button) }
+  read_newsletter(tab)
+  expect tab.texts(css(".totals dd")) == ["−1", "−10"] and tab.count(css(".tomorrow")) == 0
+  expect tab.texts(css(".story .change")) == ["−8", "+7", "+4", "−4", "−3", "+3"]
+  expect tab.texts(css(".story small"))[4] == "Dot, went ahead unanswered, on appeal"
+  expect tab.texts(css(".spirits-note")) == ["That includes +2 for Otto’s good spirits."]
+  expect tab.has_text(css(".story", showing: "The taped valve"), "Otto’s good spirits")
+  expect tab.texts(css(".quote .change"))[0] == "−2"
+  expect tab.texts(css(".quote q")) == [
+    "Second lap for this one. No red light for the milk race, so I put my foot down.",
+    "Hearing no objection to the turnip bar, I began the experiment.",
+    "I have written off the blinking scheme.",
+    "I waited up all day for news of the ghost’s wages.",
+    "I heard a thud, and thought it was a stamp for the website.",
+    "I wasn’t going to let the toasted almonds go cold.",
+    "Being ignored about the end of the sprout cream leaves a long, flat aftertaste.",
+    "Nobody said I couldn’t, so that was the taped valve settled.",
+    "No comment on the sign means yes, darling.",
+  ]
+}
+
+test "an appeal clashes like any request, and what would have happened uses the changed worth" {
+  set_time_limit(120s)
+  tab = at_work()
+  refuse_three(tab)
+  expect tab.texts(css(".totals dd")) == ["+6", "−15"]
+  expect tab.texts(css(".tomorrow")) == [
+    "Stop press. Otto (the pipe repair), Yuki (the rabbit mold) and Inés (the love notes) will appeal tomorrow.",
+  ]
+  for button in ["On to Tuesday", "Start the belt"] { tab.click(button) }
+  pack(tab, "Otto", 1)
+  pack(tab, "Yuki", 2)
+  stamp(tab, 2, "no", "Tradition")
+  wait(44s)
+  pack(tab, "Lola", 1)
+  stamp(tab, 1, "yes", "Safety")
+  read_newsletter(tab)
+
+  expect tab.texts(css(".clash p b, .clash .change")) == ["Clash over the ladder.", "−4"]
+  expect tab.texts(css(".shelved", showing: "The rabbit mold")) == [
+    "The rabbit mold would have made 1 crate. That includes −2 for Yuki’s bad spirits. Yuki, refused in box 2, on appeal",
+  ]
+
+  // The clash would have cost the same whatever Otto's spirits.
+  expect tab.count(css(".spirits-note")) == 1
+  expect tab.has_text(css(".story", showing: "The love notes"), "+2")
+  expect tab.has_text(css(".quote", showing: "Inés, wrapper: ignored on appeal"), "−2")
+  expect tab.texts(css(".totals dd")) == ["+5", "−9"]
+}
+
+test "on Friday nothing speaks of an appeal, and a worth of 0 would have made no difference" {
+  set_time_limit(120s)
+  tab = before_friday_with_cedric_inspired()
+  for button in ["On to Friday", "Start the belt"] { tab.click(button) }
+  wait(30s)
+  pack(tab, "Cedric", 1)
+  tab.click(css("#box-1 .reasons button", text: "Safety"))
+  expect tab.texts(css(".cell .mark")) == ["+2"] and not speaks_of_appeal(tab)
+  tab.click(css("#box-1 .rubber.no"))
+  expect not speaks_of_appeal(tab)
+  read_newsletter(tab)
+  expect tab.has_text(css(".shelved", showing: "The swan quill"), "would have made no difference.")
+  expect not speaks_of_appeal(tab) and tab.texts(css(".standing b")) == ["−11", "−57"]
+}
+
+fn speaks_of_appeal(tab: BrowserTab) -> Bool { tab.screen().lower_ascii().contains("appeal") }
+
+fn before_friday_with_cedric_inspired() -> BrowserTab {
+  var week = Week(1)
+  play_day(edit week, [([:priya, :yuki], :yes, :taste)])
+  for _ in 0..2 { play_day(edit week, []) }
+  play_day(edit week, [([:otto, :cedric], :yes, :money)])
+  tab = open_tab("/")
+  tab.set_frame_rate(5)
+  tab.store(:local, "week", json.encode(SavedWeek.of(week)))
+  tab
 }

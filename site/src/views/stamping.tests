@@ -92,5 +92,9 @@ test "an appeal is never said to appeal again, and a poor reason for it costs mo
   pack(tab, "Dot", 1)
   expect forecasts(tab, 1) == List<Text>.filled(4, "Nobody would appeal a NO")
   stamp(tab, 1, "no", "Tradition")
-  expect tab.texts(css(".reply .change")) == ["−5"]
+  expect tab.texts(css(".feelings, .reply q, .reply .change")) == [
+    "Dot backwards reason on appeal",
+    "Second lap for this one. Not done? My grandmother swore by the milk race!",
+    "−5",
+  ]
 }

@@ -1,7 +1,7 @@
 // Sorts a finished day into the newsletter's stories.
 import ../rules/day { Day, Outcome }
-import ../rules/request { Resource }
-import ./phrases { capitalized, listed }
+import ../rules/request { Request, Resource }
+import ./phrases { capitalized, listed, signed }
 
 pub data Clash { resource: Resource, parties: List<Outcome> }
 
@@ -60,13 +60,18 @@ pub fn Edition.headline(self) -> Text {
     (some(good), some(bad)) => "Joy over {good.request.topic}, inquiry into {bad.request.topic}"
     (some(good), none) => "Three cheers for {good.request.topic}"
     (none, some(bad)) => "Questions asked about {bad.request.topic}"
-    (none, none) => "Nothing happens at chocolate factory"
+    (none, none) => if @happened.first() is some(idle) {
+      "Much ado about {idle.request.topic}"
+    } else {
+      "Nothing happens at chocolate factory"
+    }
   }
 }
 
 // The requests that the headline names, for the front page's picture.
 pub fn Edition.pictured(self) -> List<Outcome> {
   if @clashes.first() is some(clash) { return clash.parties }
+  if @happened.first() is some(biggest) and biggest.crates() == 0 { return [biggest] }
   [1, -1].filter_map(sign => @happened.first_where(it => it.crates() * sign > 0))
 }
 
@@ -94,7 +99,31 @@ pub fn byline(outcome: Outcome) -> Text {
     (:fell, false) => "gave up unanswered"
   }
 
-  "{outcome.request.sender.first_name}, {how}"
+  "{outcome.request.sender.first_name}, {how}{if outcome.request.is_appeal { ", on appeal" } else { "" }}"
+}
+
+// How much of the figure that's printed for these requests is down to spirits, if any is. A clash
+// can swallow the difference.
+pub fn spirits_note(outcomes: [Outcome]) -> Text? {
+  shares = outcomes.filter_map(outcome => {
+    request = outcome.request
+    as_usual = Outcome { ..outcome, request: Request { ..request, spirits: :usual } }
+    change = if outcome.is_approved {
+      outcome.crates() - as_usual.crates()
+    } else {
+      request.spirits.crates
+    }
+
+    if change == 0 { return none }
+    some("{signed(change)} for {request.sender.first_name}’s {request.spirits.name} spirits")
+  })
+
+  if shares.is_empty() { none } else { "That includes {listed(shares)}." }
+}
+
+// Such as "Dot (the milk race) and Otto (the pipe repair)".
+pub fn appellants(appeals: [Request]) -> Text {
+  listed(appeals.map(appeal => "{appeal.sender.first_name} ({appeal.topic})"))
 }
 
 // What would have come of a shelved request, if it had gone ahead and nothing else had changed.

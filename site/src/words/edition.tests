@@ -102,3 +102,39 @@ test "what the newsletter says would have happened does happen, if the day is pl
     }
   }
 }
+
+fn all_ignored(requests: List<Request>) -> Day {
+  var today = Day { requests, fed_up: [], shift: shift.Shift(requests.size) }
+  today.shift.advance(60_000)
+  today
+}
+
+// Both senders are headstrong, and both need the van.
+const jingle = Request {
+  sender: :dot,
+  kind: :whim,
+  merit: :tradition,
+  snag: :money,
+  needs: :van,
+  crates: 2,
+  topic: "the jingle",
+}
+
+const joyride = Request { ..jingle, sender: :jun, crates: -3, topic: "the joyride" }
+
+test "a request that goes ahead and is worth nothing is still news" {
+  paper = of(all_ignored([Request { ..jingle, spirits: :bad }]))
+  expect paper.headline() == "Much ado about the jingle" and paper.pictured() == paper.happened
+}
+
+test "a clash's note names just the spirits that changed its cost" {
+  (dots, juns, crates, note) = each(
+    (Spirits.good, Spirits.usual, -7, "none"),
+    (:bad, :usual, -7, "none"),
+    (:good, :good, -5, "That includes +2 for Jun’s good spirits."),
+    (:usual, :bad, -9, "That includes −2 for Jun’s bad spirits."),
+  )
+  today = all_ignored([Request { ..jingle, spirits: dots }, Request { ..joyride, spirits: juns }])
+  clash = of(today).clashes[0]
+  expect clash.crates() == crates and (spirits_note(clash.parties) else "none") == note
+}

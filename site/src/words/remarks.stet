@@ -6,6 +6,11 @@ import ../rules/stamp { Answer, Reason }
 import ./voices
 
 pub fn about_answer(outcome: Outcome) -> Text {
+  if not outcome.request.is_appeal { return response(outcome) }
+  "{voices.asking_again(outcome.request.sender)} {response(outcome)}"
+}
+
+fn response(outcome: Outcome) -> Text {
   :answered(_, given) = outcome.fate else return shrug(outcome)
   match (reaction.judge(outcome.request, given), given.answer) {
     (:apt, :yes) => voices.delighted(outcome.request.sender)
@@ -31,6 +36,7 @@ pub fn about_company(today: Day, outcome: Outcome) -> Text? {
 
 // Whichever of the two the worker would say first.
 pub fn foremost(today: Day, outcome: Outcome) -> Text {
+  if outcome.request.is_appeal { return about_answer(outcome) }
   minds_company = outcome.reaction?.company == :offended or outcome.reaction?.fit == :apt
   if minds_company and about_company(today, outcome) is some(remark) { return remark }
   about_answer(outcome)
@@ -38,12 +44,13 @@ pub fn foremost(today: Day, outcome: Outcome) -> Text {
 
 // Everything that went into a change of mood, in a few words, as in "good reason, offended".
 pub fn feelings(outcome: Outcome) -> Text {
+  occasion = if outcome.request.is_appeal { " on appeal" } else { "" }
   var causes = List<Text>()
   if outcome.reaction is some(felt) {
-    causes.push(fit_label(felt.fit))
+    causes.push(fit_label(felt.fit) + occasion)
     if felt.company != :unmoved { causes.push(felt.company.name) }
   } else {
-    causes.push("ignored")
+    causes.push("ignored{occasion}")
   }
 
   if outcome.is_in_clash { causes.push("in a clash") }

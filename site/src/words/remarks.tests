@@ -75,3 +75,17 @@ test "each line about a fallen request is one sentence, which names it and is no
     expect line.contains("the handrail") and not line.contains(". ")
   }
 }
+
+test "each worker opens their word on an appeal with a second asking of their own" {
+  var openings = Set<Text>()
+  for sender in Worker.all {
+    var appeal = fallen(sender, true)
+    usual = about_answer(appeal)
+    appeal.request.is_appeal = true
+    opening = about_answer(appeal).strip_suffix(usual) else panic("the usual line is missing")
+    expect opening.lower_ascii().contains("second")
+    openings.add(opening)
+  }
+
+  expect openings.size == 14
+}

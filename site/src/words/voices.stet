@@ -107,3 +107,21 @@ pub table giving_up(worker: Worker) -> Str {
   :nigel  => "I waited up all day for news of %."
   :yuki   => "I suppose % will never take shape now."
 }
+
+// Before anything else that's said about an appeal.
+pub table asking_again(worker: Worker) -> Str {
+  :mabel  => "That’s the second time of asking, dear."
+  :otto   => "Second time I’ve asked, that."
+  :priya  => "This was my second submission."
+  :cedric => "I make that a second request."
+  :dot    => "Second lap for this one."
+  :femi   => "I’ve now raised this a second time."
+  :greta  => "I’d warmed it up for a second asking."
+  :hugo   => "I offered it for a second tasting."
+  :ines   => "It took courage to ask a second time."
+  :jun    => "So, I asked a second time."
+  :walter => "Let the record show a second asking."
+  :lola   => "This was my second pitch, darling."
+  :nigel  => "That’s the second night I’ve asked."
+  :yuki   => "I cast the question a second time."
+}
