@@ -25,6 +25,7 @@ test "an old day that would now have an appeal is played again, with an apology"
   tab.click("On to Tuesday")
   expect tab.count(css(".apology")) == 1 and on_belt(tab) == ["Dot", "Priya", "Cedric"]
   expect tab.texts(css(".rider .ask"))[0] == "Race the milkman, like my dad did"
+  expect tab.has_text(css(".appeals"), "Dot (the milk race)")
 }
 
 test "so is one that has the same requests, if a worth has changed" {
@@ -32,6 +33,7 @@ test "so is one that has the same requests, if a worth has changed" {
   expect tab.is_visible("Monday evening, week 1")
   tab.click("On to Tuesday")
   expect tab.count(css(".apology")) == 1 and on_belt(tab) == ["Priya", "Cedric", "Nigel"]
+  expect tab.count(css(".appeals")) == 0
   tab.click("Start the belt")
   expect tab.count(css(".gap")) == 12
 }

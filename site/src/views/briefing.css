@@ -13,6 +13,7 @@
 .message { flex: 1; display: grid; grid-template-columns: minmax(0, 1fr); align-content: start; gap: .7em }
 h2 { font: 700 2.2em/1.05 var(--font-heading) }
 .apology { color: var(--no); font-weight: 700 }
+.appeals { color: var(--appeal); font-weight: 700 }
 .advice { font-size: 1.05em }
 .postscript { font: italic 1.1em var(--font-heading) }
 

@@ -3,6 +3,7 @@ import ../game
 import ../rules/shift { box_count, box_size }
 import ../rules/week { Pace, Weekday }
 import ../saving
+import ../words/edition { appellants }
 import ../words/phrases { listed }
 import ./staff { Staff }
 import ./week_choice { WeekChoice }
@@ -61,8 +62,12 @@ view Induction() {
 
 view Update() {
   live fed_up = listed(game.day.fed_up.map(worker => "{worker.first_name}"))
+  live appeals = appellants(game.day.appeals())
 
   <p class="advice">{advice(game.weekday)}</p>
+  if not @appeals.is_empty() {
+    <p class="appeals">"Back on appeal, and first on the belt: {@appeals}."</p>
+  }
   <Staff/>
   if not @fed_up.is_empty() {
     <p class="postscript">"Fed up, and will go ahead if ignored: {@fed_up}."</p>

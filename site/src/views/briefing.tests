@@ -1,5 +1,5 @@
 import test_tabs { css, open_tab, wait }
-import ../playing { at_work, pack, play_monday, read_newsletter, stamp }
+import ../playing { at_work, pack, play_monday, read_newsletter, refuse_three, stamp }
 
 with test_tabs
 
@@ -15,6 +15,12 @@ test "the memo and the top bar give the goal and the standing" {
   play_monday(tab)
   tab.click("On to Tuesday")
   expect tab.texts(css(".standing")) == ["Crates 16 of 44", "Morale 0"]
+  expect tab.texts(css(".appeals, .orders b, .goal")) == [
+    "Back on appeal, and first on the belt: Dot (the milk race).",
+    "9 requests.",
+    "3 boxes of 4.",
+    "By Friday, make 44 crates and keep morale at 0 or better.",
+  ]
   expect (tab.attribute(css(".meter span"), "style") else "").contains("36%")
   expect tab.texts(css("[aria-current=date]")) == ["Tue"]
   expect tab.texts(css(".staff li")).filter(text => not text.ends_with(" 0"))
@@ -25,6 +31,21 @@ test "the memo and the top bar give the goal and the standing" {
   tab.click("Start the belt")
   read_newsletter(tab)
   expect tab.texts(css(".standing")) == ["Crates 15 of 44", "Morale −10"]
+}
+
+test "the memo counts a belt that appeals have lengthened, and names them for that day alone" {
+  set_time_limit(120s)
+  tab = at_work()
+  refuse_three(tab)
+  tab.click("On to Tuesday")
+  expect tab.is_visible("11 requests.") and tab.is_visible("8 more to come")
+  expect tab.texts(css(".appeals")) == [
+    "Back on appeal, and first on the belt: Otto (the pipe repair), Yuki (the rabbit mold) and Inés (the love notes).",
+  ]
+  tab.click("Start the belt")
+  read_newsletter(tab)
+  tab.click("On to Wednesday")
+  expect tab.is_visible("11 requests.") and tab.count(css(".appeals")) == 0
 }
 
 test "someone who's fed up is named in the memo, and stops waiting for an answer" {

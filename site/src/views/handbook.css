@@ -1,4 +1,4 @@
-.handbook { width: min(100% - 1rem, 62rem); max-width: none; border: 2px solid var(--ink); background: var(--paper); color: var(--ink); font-size: .92rem; line-height: 1.35 }
+.handbook { width: min(100% - 1rem, 76rem); max-width: none; border: 2px solid var(--ink); background: var(--paper); color: var(--ink); font-size: .92rem; line-height: 1.35 }
 .handbook::backdrop { background: #2b150dcc; backdrop-filter: blur(8px) }
 header { display: flex; flex-wrap: wrap; align-items: center; justify-content: space-between; gap: .6em }
 h2 { font: 700 2em var(--font-heading) }

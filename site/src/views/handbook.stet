@@ -3,8 +3,9 @@ import widgets/dialog
 import widgets/shortcuts
 import ../game
 import ../keys
-import ../rules/day { clash_crates, clash_mood, ignored_mood }
+import ../rules/day { clash_crates, clash_mood, ignored_appeal_mood, ignored_mood }
 import ../rules/reaction { Company, Fit, answer_mood }
+import ../rules/request { Spirits }
 import ../rules/week { fed_up_mood }
 import ../words/phrases { figure }
 import ./briefing { Paces }
@@ -23,6 +24,7 @@ pub view Handbook() {
     </header>
     <div class="chapters">
       <Moods/>
+      <Tomorrow/>
       <section>
         <h3>"Crates"</h3>
         <p>
@@ -89,6 +91,24 @@ view Moods() {
       <Line amount={ignored_mood}>"Falling off the belt"</Line>
       <Line amount={clash_mood}>"Being in a clash"</Line>
     </ul>
+  </section>
+}
+
+view Tomorrow() {
+  <section>
+    <h3>"Appeals"</h3>
+    <p>
+      "A request that’s refused on Monday to Thursday, for any reason but its con, comes back next day as an appeal. It rides first, in place of any new request from its sender, and never comes back again."
+    </p>
+    <ul class="tariff">
+      <Line amount={Fit.beside_the_point.mood_on_appeal}>"An irrelevant reason, on appeal"</Line>
+      <Line amount={Fit.backwards.mood_on_appeal}>"A backwards reason, on appeal"</Line>
+      <Line amount={ignored_appeal_mood}>"An appeal falling off. It always goes ahead"</Line>
+    </ul>
+    <h3>"Spirits"</h3>
+    <p>
+      "Someone who was inspired yesterday sends a request that’s worth {Spirits.good.crates} crates more, and someone who was offended, {-Spirits.bad.crates} fewer. It lasts one day, goes for appeals too, and is marked on the tag."
+    </p>
   </section>
 }
 

@@ -48,7 +48,7 @@ fn entry(weekday: Weekday, outcome: Outcome) -> Entry {
   Entry {
     day: weekday,
     sender: outcome.request.sender.first_name,
-    request: capitalized(outcome.request.topic),
+    request: capitalized(outcome.request.topic) + if outcome.request.is_appeal { " (appeal)" } else { "" },
     answer,
     feelings: capitalized(remarks.feelings(outcome)),
     crates: outcome.crates(),
@@ -58,6 +58,8 @@ fn entry(weekday: Weekday, outcome: Outcome) -> Entry {
 
 pub view Ledger() {
   live rows = entries()
+
+  // No request is dealt twice in a week or appealed twice, so its marked name tells the rows apart.
   live table = data_table.table(@rows, row => row.request, columns)
 
   <data_table.Table table={@table} label="The week’s requests">

@@ -1,10 +1,10 @@
 import json
 import test_tabs { BrowserTab, css, open_tab }
-import ../playing { at_work, on_belt, play_monday, read_newsletter, skip_to }
-import ../rules/managers { Plan, aiming, play }
+import ../playing { at_work, is_inside, on_belt, play_monday, read_newsletter, skip_to }
+import ../rules/managers { Plan, aiming, play, play_day }
 import ../rules/save { SavedWeek }
 import ../rules/stamp { Stamp }
-import ../rules/week { Week }
+import ../rules/week { Week, deal }
 
 with test_tabs
 
@@ -120,6 +120,45 @@ test "the ledger has each request's answer and result, and can be sorted" {
     "−10",
     "−3",
   ]
+}
+
+fn after_three_appeals() -> BrowserTab {
+  var week = Week(1)
+  play_day(edit week, [([:otto, :yuki, :ines], :no, :safety)])
+  play_day(edit week, [([:otto, :lola], :yes, :safety), ([:yuki], :no, :tradition)])
+  for _ in 0..3 { play_day(edit week, []) }
+  facing_board(week)
+}
+
+test "an appeal has a marked row of its own in the ledger, and counts as a request" {
+  tab = after_three_appeals()
+  expect tab.texts(css(".figures dd"))[2] == "6 of 55"
+  expect tab.texts(css("tbody td"))
+      .chunks(7)
+      .filter(row => row[0].starts_with("The pipe repair"))
+      .map(row => row.join(" | "))
+    == [
+      "The pipe repair | Monday | Otto | No. It isn’t safe | Backwards reason, offended | 0 | −5",
+      "The pipe repair (appeal) | Tuesday | Otto | Yes. It’s safer | Good reason on appeal, in a clash | −2 | +1",
+    ]
+}
+
+test "a ledger that's full of appeals still has its last column in sight" {
+  tab = facing_board(play(7, day => managers.always(:no, day)))
+  tab.resize(1280, 800)
+  expect is_inside(tab.bounding_box(css("table")), tab.bounding_box(css(".review")))
+}
+
+// Friday's box inspires Cedric and offends Lola, and would bring two appeals on any other day.
+test "no appeal or changed worth carries into another week" {
+  var week = Week(1)
+  for _ in 0..4 { play_day(edit week, []) }
+  play_day(edit week, [([:cedric, :lola], :no, :safety)])
+  tab = if each(true, false) { after_three_appeals() } else { facing_board(week) }
+  (button, number) = each(("Try this week again", 1), ("Start week 2", 2))
+  tab.click(button)
+  expect tab.is_visible("7 requests.") and tab.count(css(".mark, .appeals")) == 0
+  expect Week(number).next_day()?.requests == deal(number, :monday)
 }
 
 test "a week starts afresh, with the same requests or with the next week's" {
