@@ -83,6 +83,18 @@ pub fn Play.weekday(self) -> Weekday {
 
 // Who would appeal if this box were refused for this reason. It's none on Friday, when nobody can.
 pub fn Play.appellants_if_refused(self, box: BoxId, reason: Reason) -> List<Worker>? {
+  claim (result is none) == (@weekday() == :friday)
+  claim if result is some(workers) {
+    every worker: Worker {
+      workers.has(worker) == any ticket, request in @day.requests {
+        request.sender == worker
+          and @day.shift.places[ticket] == :boxed(box)
+          and not request.is_appeal
+          and request.snag != reason
+      }
+    }
+  }
+
   if @weekday() == :friday { return none }
   @day.shift.tickets_at(:boxed(box))
     .filter(ticket => prompts_appeal(@day.requests[ticket], Stamp { answer: :no, reason }))

@@ -69,3 +69,10 @@ pub proof fn feelings_count(felt: Reaction) {
     < Reaction { ..felt, fit: :beside_the_point }.mood()
     < Reaction { ..felt, fit: :apt }.mood()
 }
+
+// A poor reason always hurts more the second time, and a good one pleases no less.
+pub proof fn appeals_raise_the_stakes(felt: Reaction) {
+  spec first = Reaction { ..felt, is_appeal: false }.mood()
+  spec second = Reaction { ..felt, is_appeal: true }.mood()
+  claim if felt.fit == :apt { second == first } else { second < first }
+}

@@ -50,3 +50,15 @@ Request is Json
 
 // What it gains or loses today, if it goes ahead undisturbed.
 pub fn Request.worth(self) -> Int { @crates + @spirits.crates }
+
+// Nobody has sent two of these.
+pub spec fn one_each(requests: [Request]) -> Bool {
+  every sender: Worker { requests.count(request => request.sender == sender) <= 1 }
+}
+
+pub proof fn senders_differ(requests: [Request]) {
+  require one_each(requests)
+  claim every later in 0..requests.size {
+    every earlier in 0..later { requests[earlier].sender != requests[later].sender }
+  }
+}

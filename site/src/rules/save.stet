@@ -109,6 +109,9 @@ pub proof fn comes_back(game: Play) {
     resumed.week.days[i].requests == day.requests and resumed.week.days[i].shift == day.shift
   }
 
+  // The next morning brings the same appeals and worths too.
+  claim resumed.week.next_day()?.requests == game.week.next_day()?.requests
+
   claim (resumed.phase == :working) == (game.phase == :working)
   claim if game.phase == :working {
     resumed.day.requests == game.day.requests and resumed.day.shift == game.day.shift

@@ -3,7 +3,7 @@ import random
 import ../words/catalog
 import ./day { Day, Outcome }
 import ./overnight
-import ./request { Request }
+import ./request { Request, one_each }
 import ./shift { Shift }
 import ./worker { Worker }
 
@@ -34,6 +34,7 @@ pub type Week { pub readonly number: Int, pub readonly days: List<Day> }
   claim @days.size <= 5 and @days.all(day => day.shift.is_over())
   // Each has the requests that were dealt for it, as changed by the day before.
   claim every i, day in @days { day.requests == line_up(@number, Weekday.all[i], @days) }
+  claim every day in @days { one_each(day.requests) }
   // What's on the record stays there, as it was.
   claim every method { @number == old @number and @days.size >= old @days.size }
   claim every method {
@@ -61,15 +62,19 @@ pub fn read_choice(entry: Str) -> Int? {
 // A day's new requests. None is dealt twice in a week, and no worker is dealt two in a day.
 pub fn deal(number: Int, weekday: Weekday) -> List<Request> {
   claim result.size == weekday.request_count
-  claim every sender: Worker { result.count(request => request.sender == sender) <= 1 }
+  claim one_each(result)
+  claim result.all(is_new)
 
   // Every day shuffles each worker's requests in the same way, and takes a different one of them.
+  prove catalog.requests.all(is_new)
   var weekly = random.stream(number, 0)
   var requests = List<Request>()
   for at, worker in Worker.all {
     invariant every sender: Worker {
       requests.count(request => request.sender == sender) == if Int(sender) < at { 1 } else { 0 }
     }
+
+    invariant requests.all(is_new)
 
     var own = catalog.requests.filter(request => request.sender == worker)
     weekly.shuffle(edit own)
@@ -81,6 +86,8 @@ pub fn deal(number: Int, weekday: Weekday) -> List<Request> {
   requests.truncate(weekday.request_count)
   requests
 }
+
+spec fn is_new(request: Request) -> Bool { not request.is_appeal and request.spirits == :usual }
 
 // What rides the belt on a day, given the days that the week has on its record.
 pub fn line_up(number: Int, weekday: Weekday, days: [Day]) -> List<Request> {
@@ -97,6 +104,7 @@ pub fn Week.next_day(self) -> Day? {
   claim (result is none) == (@days.size == 5)
   claim if result is some(day) {
     @is_next(day)
+      and one_each(day.requests)
       and day.shift.places.all(place => place == :belt)
       and day.shift.stamps.all(given => given is none)
       and day.shift.travel == 0
@@ -137,6 +145,36 @@ pub fn Week.finish_day(edit self, shift: Shift) -> Bool {
   if shift.places.size != next.requests.size or not shift.is_over() { return false }
   @days.push(Day { ..next, shift })
   true
+}
+
+// Only a poor refusal comes back, and on the next day. So nothing comes into a new week, and
+// nothing comes a third time.
+pub proof fn only_the_wronged_appeal(week: Week, i: Int, request: Request) {
+  require 0 <= i < week.days.size and week.days[i].requests.has(request)
+  claim if i == 0 { not request.is_appeal and request.worth() == request.crates }
+  claim if request.is_appeal {
+    i > 0 and any ticket, first in week.days[i - 1].requests {
+      overnight.was_wronged(week.days[i - 1], ticket)
+        and first == Request { ..request, is_appeal: false, spirits: first.spirits }
+    }
+  }
+}
+
+// Nobody who's refused for a poor reason before Friday is denied their second asking.
+pub proof fn the_wronged_always_appeal(week: Week, ticket: Int) {
+  require 1 <= week.days.size <= 4 and overnight.was_wronged(week.days[week.days.size - 1], ticket)
+
+  spec first = week.days[week.days.size - 1].requests[ticket]
+  spec next = line_up(week.number, Weekday.all[week.days.size], week.days)
+  claim any again in next {
+    again == Request { ..first, is_appeal: true, spirits: again.spirits }
+  }
+
+  spec due = overnight.appeals_due(week.days[week.days.size - 1])
+  prove due.has(Request { ..first, is_appeal: true })
+  if due.find(Request { ..first, is_appeal: true }) is some(at) {
+    prove next[at] == Request { ..first, is_appeal: true, spirits: next[at].spirits }
+  }
 }
 
 pub fn Week.outcomes(self) -> List<Outcome> { @days.flat_map(day => day.outcomes()) }

@@ -48,7 +48,8 @@ fn entry(weekday: Weekday, outcome: Outcome) -> Entry {
   Entry {
     day: weekday,
     sender: outcome.request.sender.first_name,
-    request: capitalized(outcome.request.topic) + if outcome.request.is_appeal { " (appeal)" } else { "" },
+    request: capitalized(outcome.request.topic)
+      + if outcome.request.is_appeal { " (appeal)" } else { "" },
     answer,
     feelings: capitalized(remarks.feelings(outcome)),
     crates: outcome.crates(),
