@@ -2,7 +2,7 @@
 import json
 import random
 import test_tabs { BrowserTab, css, wait }
-import ./playing { quiet_tab }
+import ./playing { marked_on_belt, quiet_tab }
 import ./rules/managers
 import ./rules/save { SavedDay, SavedWeek }
 import ./rules/shift { BoxId, Shift }
@@ -51,7 +51,9 @@ fn make(tab: BrowserTab, move: Move) {
     :dawdle => wait(9s)
     :finish_day => {
       for box in 0..3 { stamp_if_packed(tab, box, :yes) }
-      wait(40s)
+
+      // That's long enough for a Tuesday that appeals have brought to fourteen requests.
+      wait(56s)
       tab.click("Read the newsletter")
     }
     :start_over => {
@@ -62,10 +64,11 @@ fn make(tab: BrowserTab, move: Move) {
   }
 }
 
-// The week's standing, and what's in each box and on the floor.
+// The week's standing, what's in each box and on the floor, and the appeals and worths in sight.
 fn decided(tab: BrowserTab) -> List<Text> {
   tab.texts(css(".standing b, .numeral, .cell b, .lid .imprint, .feelings b"))
-    + ["{tab.count(css(".fallen"))} fallen"]
+    + tab.texts(css(".cell .mark, .tomorrow"))
+    + [marked_on_belt(tab), "{tab.count(css(".fallen"))} fallen"]
 }
 
 test "whatever has been decided is still there after a reload" {
