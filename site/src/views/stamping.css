@@ -58,6 +58,11 @@
 .feelings b { color: var(--ink) }
 .words q { font: italic 1em/1.1 var(--font-heading) }
 
+/* Replies about appeals are longer, and mustn't push the other boxes' stamps down. */
+@media (width >= 1000px) {
+  .lid ul { flex: 1; align-content: start; contain: size; overflow: hidden auto; scrollbar-width: thin }
+}
+
 @media (width < 1000px) {
   .reasons, .stamps { display: grid; grid-template-columns: repeat(2, minmax(0, 1fr)); gap: .25em }
   .reasons button { flex-direction: column; gap: 0; height: 3.3em; padding: 0; font-size: .82em }

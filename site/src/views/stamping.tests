@@ -1,5 +1,11 @@
+import json
 import test_tabs { BrowserTab, css, wait }
-import ../playing { at_work, pack, play_monday, senders_in, stamp, stamp_two_boxes_alike }
+import ../playing {
+  at_work, pack, play_monday, quiet_tab, senders_in, stamp, stamp_two_boxes_alike,
+}
+import ../rules/managers { play_day }
+import ../rules/save { SavedWeek }
+import ../rules/week { Week }
 
 with test_tabs
 
@@ -97,4 +103,19 @@ test "an appeal is never said to appeal again, and a poor reason for it costs mo
     "Second lap for this one. Not done? My grandmother swore by the milk race!",
     "−5",
   ]
+}
+
+test "a lid with four long replies about appeals doesn't move the other boxes' stamps" {
+  var week = Week(7)
+  play_day(edit week, [([:lola, :mabel, :jun, :otto], :no, :taste)])
+  tab = quiet_tab()
+  tab.resize(1280, 720)
+  tab.store(:local, "week", json.encode(SavedWeek.of(week)))
+  for button in ["On to Tuesday", "Start the belt"] { tab.click(button) }
+  wait(1s)
+  for _ in 0..4 { tab.press("1") }
+  before = tab.bounding_boxes(css("#box-2 .rubber"))
+  stamp(tab, 1, "yes", "Taste")
+  wait(1s)
+  expect tab.count(css(".reply")) == 4 and tab.bounding_boxes(css("#box-2 .rubber")) == before
 }
