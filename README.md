@@ -10,6 +10,7 @@ It's written in Stet, whose pages are experimental. It has been tried only in Ch
 1. **Pack.** Drag a request into a box. Or choose it, by a click or the arrow keys, and then press the box's Pack button or its number. Common sense has to tell you which ideas will make crates. Tap or point at a packed request to read its full wording again.
 2. **Stamp.** Pick one of four reasons, and then YES or NO. Each tag gives its request's pro and its con. People like a yes for their pro, or a no for their con.
 3. **Read the newsletter,** which says what went ahead, what clashed and who took offense. For each request that didn't go ahead, it says what would have happened if that one alone had.
+4. **Live with it.** A no for a poor reason comes back tomorrow as an appeal, and people work better or worse for the company that you put them in.
 
 H hurries the belt. P pauses it and opens the handbook, which has all the scoring and three belt speeds. A week's number decides its requests, so friends can compare the same week: enter it beside "Go to week". Your week is saved as you play. After a reload the belt is paused within one place of where it was, and between days you're back at the latest newsletter. A saved day whose requests a later version of the game has changed is played again, along with the days after it, and that morning's memo says so. The belt waits while the tab is hidden. All of a browser's tabs show the one game, and playing in one pauses the others.
 
@@ -20,6 +21,8 @@ H hurries the belt. P pauses it and opens the handbook, which has all the scorin
 - **Yesterday's company changes a request's worth.** It's worth 2 crates more if its sender was inspired yesterday, and 2 fewer if they were offended. That goes for appeals too, and may take a worth to 0 or past 9. It lasts that one day, even if they send nothing. Clashes, and what the newsletter says would have happened, use the changed worth.
 - **Nothing carries into another week.**
 - **An appeal, and a +2 or −2, are marked** on the belt and in an open box. Once a reason is picked, the box shows who would appeal against a NO. The newsletter says who will, and where spirits changed a figure. The memo names the day's appeals, and each has a marked row in the ledger and counts as a request in the verdict.
+- **A box says nothing of appeals on Friday.** On other days it says "Nobody" if none would come. The newsletter mentions appeals only if there will be some.
+- **Spirits that a clash swallows aren't mentioned,** since they changed no figure. A day on which nothing goes ahead but a request worth 0 gets the headline "Much ado about" it.
 - **A save from before these rules** comes back up to the first day that now has an appeal or a changed worth. From there it's played again, with the memo's apology.
 
 ## Rules and limits
@@ -30,9 +33,9 @@ H hurries the belt. P pauses it and opens the handbook, which has all the scorin
 - **A save that holds no requests isn't trusted,** in any week. It keeps its week's number, and any days that it had are played again, with the memo's apology.
 - **No control changes an answer,** other than starting the week over after its question.
 - **A tapped request's wording stays** until the next tap elsewhere, or until the request is put back or stamped. The tap makes no move, and the belt goes on. A click does the same.
-- **The chosen tag is always wholly readable,** even while its request is still coming onto the belt.
-- **Each line under "Off the end of the belt" names its request,** and none of their sentences comes twice in a newsletter.
-- **On a phone, the belt, the chosen tag and all three boxes are on the screen together.** At 360×640 and at 844×390 that includes each packed request's pro, con, resource and marks, and who would appeal. On a smaller screen a box's requests scroll inside it, and so may the replies on a lid. An upright phone drops the title and the crates' meter while the boxes are out.
+- **The chosen tag is always wholly readable,** even while its request is still coming onto the belt. On a wide screen it waits inside the left edge, over the tag ahead if there is one, whose chocolate can still be clicked.
+- **Each line under "Off the end of the belt" names its request,** and none of their sentences comes twice in a newsletter. Box mates who get the same poor reason still make the same retort, each about their own request.
+- **On a phone, the belt, the chosen tag and all three boxes are on the screen together.** At 360×640 and at 844×390 that includes each packed request's pro, con, resource and marks, and who would appeal. On a smaller screen a box's requests scroll inside it, and on any screen so may the replies on a lid. An upright phone drops the title and the crates' meter while the boxes are out.
 - **Not every week has to allow a legend.**
 - **Panics may stay unproved.**
 
@@ -41,17 +44,19 @@ These are proved, in site/src/rules, for any requests and any order of moves.
 
 - **Every request is answered in exactly one box, or falls off unanswered.** That holds whenever a day is over. A request falls when it reaches the end of the belt and no sooner. Until then it can be packed into any open box that has room, and no box holds more than four.
 - **A stamp applies to everything in its box,** and to nothing else. No move changes an answer, brings back a fallen request, or adds to a stamped box. The list that a lid and the newsletter are given for a stamped box has each of its requests once, and none from another box.
-- **Workers judge the stated reason against their own request.** It's a good reason just when it's their pro with a yes, or their con with a no, and backwards just when it's the other way round. A good reason always pleases more than an irrelevant one, and that more than a backwards one.
+- **Workers judge the stated reason against their own request.** It's a good reason just when it's their pro with a yes, or their con with a no, and backwards just when it's the other way round. A good reason always pleases more than an irrelevant one, and that more than a backwards one. A poor reason always costs more on appeal, and a good one pleases just as much.
 - **Box mates compare notes.** A chore or a grand plan is offended just when there's a whim in its box. Anyone who isn't offended is inspired just when someone else's grand plan is there. Being offended always lowers their mood and being inspired raises it.
-- **Approved requests that need the same resource always clash,** and no others do. A request in a clash always loses crates, and does worse than it would have alone. One that isn't approved changes no crates.
-- **A fallen request is decided by its sender,** who goes ahead just when they're headstrong or fed up. They're fed up just when they began the day at −3 or lower. Adding up their mood is only tested.
+- **Approved requests that need the same resource always clash,** and no others do. A request in a clash always loses crates, and does worse than it would have alone. One that isn't approved changes no crates, and any other makes or loses just its worth that day.
+- **A fallen request is decided by its sender,** who goes ahead just when they're headstrong or fed up, or it's an appeal. They're fed up just when they began the day at −3 or lower. Adding up their mood is only tested.
+- **A request comes back as an appeal just when it was refused the day before, for any reason but its con, and wasn't an appeal then.** It's the same request, and comes once. Appeals ride first, in yesterday's order, followed by the new requests of everyone else, in the order dealt. A Monday has no appeal and no changed worth. The names that a box is given are just those whom its NO would send back, and on Friday there's no list.
+- **A request is worth 2 more just when its sender was inspired the day before,** 2 fewer just when they were offended, and otherwise what it usually is. That the newsletter's would-have-beens use that worth is only tested.
 - **The newsletter is given every request under the right heading:** in its resource's clash, among what happened, or among what didn't. That none is there twice is only tested.
 - **A day in play keeps its requests and its answers until it's on the record.** It changes only by moving the belt, packing, putting back and stamping. The one move that ends it sooner is to start the week over, which the page does only after a yes to its question. That a reload or a second tab takes nothing back is only tested.
-- **The record has each day as it was played,** with its requests, its fed-up workers and its boxes. A finished day is always accepted, and an unfinished one never is. It stays there until the board has met, or the week is started over.
+- **The record has each day as it was played,** with its requests, its fed-up workers and its boxes. A finished day is always accepted, and an unfinished one never is. It stays there unchanged, whatever becomes of its appeals, until the board has met or the week is started over.
 - **Choosing a week never throws away a day that the board hasn't judged.** A week is begun just when the game is at the verdict, or at Monday's memo, where nothing has been done yet. Anywhere else the choice changes nothing. Saved days that the memo has apologized for are no longer in the game, and a choice there writes over them, as starting the belt does. An entry is taken just when it reads as a whole number from 1 to 9999. That a tab which missed another's play can't choose a week over it is only tested.
-- **A save never puts a stamp on another request.** It holds each day's requests, and a day comes back only if it would be dealt the same ones now, apart from the wording of a tag or a story. No day comes back from a save that holds no requests. While the deal is unchanged, every saved day comes back with its requests and its stamps, and one that was being worked comes back as it was saved.
+- **A save never puts a stamp on another request.** It holds each day's requests, and a day comes back only if its belt would have the same ones now, with the same appeals and worths, apart from the wording of a tag or a story. No day comes back from a save that holds no requests. While the deal is unchanged, every saved day comes back with its requests and its stamps, and one that was being worked comes back as it was saved. The next morning has the same appeals and worths too.
 - **The board's verdict follows from the week's figures:** whether the quota was made, whether morale is 0 or better, and for a legend, whether both were beaten by 25.
-- **Nobody sends two requests in a day.**
+- **Nobody sends two requests in a day,** appeals included.
 
 ### Where the proofs stop
 - They're about calls that return, so they don't rule out a panic.
@@ -63,22 +68,23 @@ These are proved, in site/src/rules, for any requests and any order of moves.
 - A saved day is refused if a box is overfull, or a request has fallen too soon. A save that's edited by hand and keeps the rules is played as it stands.
 
 ## What's only tested
-- The size of each change in mood, the day's and the week's totals, and the quota. Generated weeks are scored again by a plain model of the handbook.
-- The deal: no request comes twice in a week, and weeks 1 to 20 still deal the same requests in the same order. A checksum of each week covers every request's topic, sender, kind, pro, con, resource and usual worth.
+- The size of each change in mood, the day's and the week's totals, and the quota. Generated weeks are scored again by a plain model of the handbook, which works out its own appeals and spirits.
+- The deal: no request is dealt twice in a week, and weeks 1 to 20 still deal the same requests in the same order. A checksum of each week covers every request's topic, sender, kind, pro, con, resource and usual worth.
 - The balance, for weeks 1 to 8. A search that sees each day in advance earns the best verdict, and ignoring, approving or refusing everything gets you dismissed.
-- That the newsletter reports each request once, and that what it says would have happened does when the day is replayed. A box's warnings of clashes and offense come true too.
-- Saving. In drawn games, no move is lost to a reload or to a second tab, and a spoiled save gets an apology. A tab that missed another's save doesn't write over it.
+- That the newsletter reports each request once, and that what it says would have happened does when the day is replayed. A box's warnings of clashes, offense and appeals come true too.
+- Saving. In drawn games, no move is lost to a reload or to a second tab, and a spoiled save gets an apology. A tab that missed another's save doesn't write over it. Three saves that the game wrote before it had appeals open where they should.
 - That no control changes an answer. After a stamp, a test finds each control that the day offers, in dialogs too, and each shortcut in the handbook. It uses each on a fresh stamp, and looks at the box before and after a reload. Another presses the other keys, with and without modifiers. They don't try gestures, such as a double click or a swipe.
 - The belt's timing: each day's speed, each pace, and that it waits while it's paused or the tab is hidden.
-- The phone's layout, in Chromium with a simulated touch screen. Drawn boxes are filled and stamped at 360×640 and 844×390, and the buttons are checked at six other sizes. The fit is close, so a phone with wider fonts may have to scroll a full box's requests.
-- All that the page shows and does: who's listed under each box, the five verdicts, its figures, dragging, keys, tooltips, a tapped request's wording and where a week can be entered. Nothing tests how the noises sound, or most of the stories' and voices' wording.
+- The phone's layout, in Chromium with a simulated touch screen. Drawn boxes, with and without marks, are filled and stamped at 360×640 and 844×390, and the buttons are checked at six other sizes. The fit is close, so a phone with wider fonts may have to scroll a full box's requests.
+- That the chosen tag is all on a wide screen, at three sizes. That nothing is drawn over it was only looked at.
+- All that the page shows and does: the marks, who's listed under each box, the five verdicts, its figures, dragging, keys, tooltips, a tapped request's wording and where a week can be entered. Nothing tests how the noises sound, or most of the stories' and voices' wording.
 
 To check it all, run `stet prove --thorough` and `stet test --thorough --scripts`. The tests need Chromium.
 
 ## The code
 | In site/src | What it has |
 |-|-|
-| rules/ | The belt and boxes (shift), workers' reactions, a day's outcomes and clashes, the week, the game in progress (play), and what's saved of it |
+| rules/ | The belt and boxes (shift), workers' reactions, a day's outcomes and clashes, what it leaves for the next (overnight), the week, the game in progress (play), and what's saved of it |
 | words/ | The seventy requests, what the workers say, and the newsletter's stories |
 | game.stet | The state, and what the player can do to it |
 | hand.stet, keys.stet, saving.stet, sound.stet | Dragging, shortcuts, storage and noises |
