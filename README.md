@@ -12,7 +12,7 @@ It's written in Stet, whose pages are experimental. It has been tried only in Ch
 3. **Read the newsletter,** which says what went ahead, what clashed and who took offense. For each request that didn't go ahead, it says what would have happened if that one alone had.
 4. **Live with it.** A no for a poor reason comes back tomorrow as an appeal, and people work better or worse for the company that you put them in.
 
-H hurries the belt. P pauses it and opens the handbook, which has all the scoring and three belt speeds. A week's number decides its requests, so friends can compare the same week: enter it beside "Go to week". Your week is saved as you play. After a reload the belt is paused within one place of where it was, and between days you're back at the latest newsletter. A saved day whose requests a later version of the game has changed is played again, along with the days after it, and that morning's memo says so. The belt waits while the tab is hidden. All of a browser's tabs show the one game, and playing in one pauses the others.
+H hurries the belt. P pauses it and opens the handbook, which has all the scoring and three belt speeds. A week's number decides its requests, so friends can compare the same week: send them the page's address, or have them enter the number beside "Go to week". Your week is saved as you play. After a reload the belt is paused within one place of where it was, and between days you're back at the latest newsletter. A saved day whose requests a later version of the game has changed is played again, along with the days after it, and that morning's memo says so. The belt waits while the tab is hidden. All of a browser's tabs show the one game, and playing in one pauses the others.
 
 ## Appeals and spirits
 - **A request comes back next day as an appeal** if it's refused on Monday to Thursday for any reason but its con. A fallen request doesn't, and an appeal never comes back again. The first answer and that day's figures stand.
@@ -22,13 +22,25 @@ H hurries the belt. P pauses it and opens the handbook, which has all the scorin
 - **Nothing carries into another week.**
 - **An appeal, and a +2 or −2, are marked** on the belt and in an open box. Once a reason is picked, the box shows who would appeal against a NO. The newsletter says who will, and where spirits changed a figure. The memo names the day's appeals, and each has a marked row in the ledger and counts as a request in the verdict.
 - **A box says nothing of appeals on Friday.** On other days it says "Nobody" if none would come. The newsletter mentions appeals only if there will be some.
+- **A shelved request that would have clashed** is also given what it would have made "without the clash", at that day's worth.
 - **Spirits that a clash swallows aren't mentioned,** since they changed no figure. A day on which nothing goes ahead but a request worth 0 gets the headline "Much ado about" it.
 - **A save from before these rules** comes back up to the first day that now has an appeal or a changed worth. From there it's played again, with the memo's apology.
+
+## Links
+- **The game's address with `?week=7` on the end is a link to week 7.** Following it chooses that week, as entering 7 beside "Go to week" does. The number is read in the same way, and the rest of the query is ignored. The plain address opens the saved game.
+- **A link never throws away a day that the board hasn't judged.** From the start of Monday's belt until the verdict has been seen, it opens the saved game instead. If it's to another week, a line names that week and says how to get there. The ticket for links doesn't make this exception, but the older rule outranks it.
+- **Nor does a link replace a save that can't be used.** The memo apologizes first, and the week can be entered there.
+- **Once the verdict has been seen, a link starts its week afresh,** even if that's the same week. A week that was finished before the game had links has to face the board once more.
+- **A reload isn't a link,** and nor is coming Back to the game. They open the saved game if there is one, whichever week the address names.
+- **With anything else for a number, the game opens as usual,** with a line that says the link isn't to a week and gives the range.
+- **A line about a link goes when the player starts a belt, turns a page or chooses a week.** While the handbook is open the line is in it, and setting a paused belt going counts as starting it.
+- **The address names the week that's on the screen,** however it was chosen, and has nothing else after it. Past week 9999 it names none. Keeping it current adds nothing to the browser's history.
+- **Monday's memo and the verdict say that the address is a link to this week,** up to week 9999.
 
 ## Rules and limits
 - **Going ahead unanswered counts as approval,** so it can cause a clash.
 - **A resource is booked for one day,** so Monday's van can't clash with Friday's.
-- **A week can be chosen** on Monday's memo and on the board's verdict, and nowhere else. Enter a whole number from 1 to 9999, and that week's Monday memo opens and is saved. Anything else is refused with a line that gives the range. The verdict's own buttons aren't held to that range, so week 10000 follows 9999.
+- **A week can be chosen** on Monday's memo and on the board's verdict, by its number or by a link, and nowhere else. Enter a whole number from 1 to 9999, and that week's Monday memo opens and is saved. Anything else is refused with a line that gives the range. The verdict's own buttons aren't held to that range, so week 10000 follows 9999.
 - **A finished week's ledger isn't kept.** Starting or choosing a week from the verdict discards it without asking.
 - **A save that holds no requests isn't trusted,** in any week. It keeps its week's number, and any days that it had are played again, with the memo's apology.
 - **No control changes an answer,** other than starting the week over after its question.
