@@ -131,7 +131,20 @@ test "a request that was turned down isn't said to have been worth crates if it 
   stamp(tab, 1, "no", "Tradition")
   read_newsletter(tab)
   expect tab.texts(css(".shelved", showing: "The pretzel bar")) == [
-    "The pretzel bar would have clashed over the oven, or made 3 crates on another day. Jun, refused in box 1",
+    "The pretzel bar would have clashed over the oven, or made 3 crates without the clash. Jun, refused in box 1",
+  ]
+}
+
+test "a figure that has today's spirits in it isn't promised for another day" {
+  set_time_limit(120s)
+  tab = at_work()
+  refuse_three(tab)
+  for button in ["On to Tuesday", "Start the belt"] { tab.click(button) }
+  pack(tab, "Otto", 1)
+  stamp(tab, 1, "no", "Money")
+  read_newsletter(tab)
+  expect tab.texts(css(".shelved", showing: "The pipe repair")) == [
+    "The pipe repair would have clashed over the ladder, or made 2 crates without the clash. That includes −2 for Otto’s bad spirits. Otto, refused in box 1, on appeal",
   ]
 }
 

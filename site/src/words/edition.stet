@@ -130,7 +130,7 @@ pub fn appellants(appeals: [Request]) -> Text {
 pub fn might_have_been(today: Day, outcome: Outcome) -> Text {
   worth = effect(outcome.request.worth())
   if outcome.request.needs is some(resource) and today.is_contested(outcome.ticket) {
-    "would have clashed over the {resource.label}, or {worth} on another day."
+    "would have clashed over the {resource.label}, or {worth} without the clash."
   } else {
     "would have {worth}."
   }
