@@ -1,4 +1,5 @@
 import widgets/dialog
+import ./address
 import ./game
 import ./keys
 import ./rules/play

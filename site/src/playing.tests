@@ -47,6 +47,16 @@ pub fn is_inside(inner: BoundingBox, outer: BoundingBox) -> Bool {
     and inner.y + inner.height <= outer.y + outer.height + 0.5
 }
 
+pub fn enter(tab: BrowserTab, entry: Str) {
+  tab.type("Go to week", entry)
+  tab.click("Open")
+}
+
+pub fn is_at_memo_of(tab: BrowserTab, number: Int) -> Bool {
+  tab.texts(css(".letterhead, [aria-current=date]"))
+    == ["Mon", "Pemberton’s Chocolates · Memo · Week {number}"]
+}
+
 pub fn choose(tab: BrowserTab, name: Str) { tab.click(css(".rider .from b", text: name)) }
 
 pub fn pack(tab: BrowserTab, name: Str, box: Int) {

@@ -49,6 +49,8 @@ pub fn Week.new(number: Int) -> Week {
 
 pub const last_choosable = 9999
 
+pub fn is_choosable(number: Int) -> Bool { 1 <= number <= last_choosable }
+
 // The week that a player means by what they've entered, if it's one that can be chosen.
 pub fn read_choice(entry: Str) -> Int? {
   claim every number: Int {
@@ -56,7 +58,7 @@ pub fn read_choice(entry: Str) -> Int? {
   }
 
   number = try entry.trim().to_int()
-  if 1 <= number <= last_choosable { number } else { none }
+  if is_choosable(number) { number } else { none }
 }
 
 // A day's new requests. None is dealt twice in a week, and no worker is dealt two in a day.

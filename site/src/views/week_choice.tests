@@ -1,20 +1,10 @@
 import json
 import test_tabs { BrowserTab, css, open_tab, role, wait }
-import ../playing { on_belt, play_monday, read_newsletter }
+import ../playing { enter, is_at_memo_of, on_belt, play_monday, read_newsletter }
 import ../rules/managers
 import ../rules/save { SavedWeek }
 
 with test_tabs
-
-fn enter(tab: BrowserTab, entry: Str) {
-  tab.type("Go to week", entry)
-  tab.click("Open")
-}
-
-fn is_at_memo_of(tab: BrowserTab, number: Int) -> Bool {
-  tab.texts(css(".letterhead, [aria-current=date]"))
-    == ["Mon", "Pemberton’s Chocolates · Memo · Week {number}"]
-}
 
 fn after_week_one() -> BrowserTab {
   tab = open_tab("/")
