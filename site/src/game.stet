@@ -102,6 +102,7 @@ pub fn open_newsletter() {
 pub fn turn_page() {
   @session.turn_page()
   clear_desk()
+  if @phase == :review { save() }
 }
 
 pub fn start_week(number: Int) {

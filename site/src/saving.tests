@@ -1,4 +1,4 @@
-import test_tabs { css, open_tab, role, wait }
+import test_tabs { BrowserTab, css, open_tab, role, wait }
 import ./playing {
   at_work, on_belt, pack, play_monday, read_newsletter, senders_in, skip_to, stamp,
 }
@@ -44,6 +44,24 @@ test "a day that's over is kept, even if its newsletter hasn't been opened" {
   tab.reload()
   tab.click("Read the newsletter")
   expect tab.texts(css(".imprint")) == ["NO It’s just not done"]
+}
+
+fn is_saved_as_judged(tab: BrowserTab) -> Bool {
+  json.decode<SavedWeek>(tab.stored(:local, "week") else panic("nothing was saved")).is_judged
+}
+
+test "the save says whether the verdict has been seen, and a second tab doesn't disturb it" {
+  (tab, other) = (open_tab("/"), open_tab("/"))
+  tab.store(:local, "week", json.encode(SavedWeek.of(managers.play(1, managers.absent))))
+  other.reload()
+  expect not is_saved_as_judged(tab)
+  for facing in [tab, other] { facing.click("Face the board") }
+  expect is_saved_as_judged(tab) and tab.is_visible("Dismissed") and other.is_visible("Dismissed")
+
+  tab.reload()
+  expect tab.is_visible("Friday evening, week 1") and is_saved_as_judged(tab)
+  other.click("Try this week again")
+  expect not is_saved_as_judged(tab)
 }
 
 test "a save that's damaged, or that breaks the rules, isn't played" {

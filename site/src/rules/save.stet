@@ -13,6 +13,8 @@ pub data SavedWeek {
   requests: List<List<Request>>? = none,
   // The day that was being worked, which isn't on the record yet.
   today: SavedDay? = none,
+  // Whether the verdict has been seen. A week resumes at Friday's newsletter either way.
+  is_judged: Bool = false,
 }
 
 pub data SavedDay { requests: List<Request>, shift: Shift }
@@ -39,7 +41,7 @@ pub fn SavedWeek.of(week: Week) -> SavedWeek {
 }
 
 pub fn SavedWeek.of_game(game: Play) -> SavedWeek {
-  record = SavedWeek.of(game.week)
+  record = SavedWeek { ..SavedWeek.of(game.week), is_judged: game.phase == :review }
   if game.phase != :working { return record }
   SavedWeek {
     ..record,
