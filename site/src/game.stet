@@ -1,6 +1,8 @@
 // The state of the game, and everything that the player can do to it.
+import ./rules/link
 import ./rules/shift { BoxId, spacing }
 import ./rules/stamp { Reason, Stamp }
+import ./rules/week { read_choice }
 import ./rules/worker { Worker }
 import ./saving
 import ./sound
@@ -109,6 +111,12 @@ pub fn start_week(number: Int) {
   if not @session.start_week(number) { return }
   clear_desk()
   save()
+}
+
+// This is for a page that has just opened, whose game is the saved one.
+pub fn follow_link(entry: Str) {
+  number = read_choice(entry) else return
+  if link.follow(edit @session, saving.readable_week, number) { save() }
 }
 
 pub fn start_over() {

@@ -199,6 +199,6 @@ pub fn Play.start_over(edit self) {
   self = fresh(@week.number)
 }
 
-spec fn Play.is_at_start_of(self, number: Int) -> Bool {
+pub spec fn Play.is_at_start_of(self, number: Int) -> Bool {
   @week.number == number and @week.days.is_empty() and @phase == :briefing
 }
