@@ -1,14 +1,9 @@
-import json
-import test_tabs { BrowserTab, css, open_blank_tab, open_tab, wait }
-import ./playing { enter, is_at_memo_of, on_belt, pack, quiet_tab, read_newsletter, stamp }
-import ./rules/managers
-import ./rules/save { SavedWeek }
+import test_tabs { BrowserTab, css, open_blank_tab, open_tab }
+import ./playing {
+  enter, is_at_memo_of, on_belt, pack, quiet_tab, read_newsletter, saved_after, stamp,
+}
 
 with test_tabs
-
-fn saved_after(number: Int) -> Text {
-  json.encode(SavedWeek.of(managers.play(number, managers.absent)))
-}
 
 // The quota, and the first request on the belt.
 fn opening(tab: BrowserTab) -> List<Text> {

@@ -8,6 +8,7 @@ import ./views/belt { Belt }
 import ./views/bench { Bench }
 import ./views/briefing { Briefing }
 import ./views/handbook { Handbook }
+import ./views/link_notes { UnfollowedLink }
 import ./views/newsletter { Newsletter }
 import ./views/review { Review }
 import ./views/top_bar { TopBar }
@@ -32,6 +33,7 @@ task scroll_to_top {
 view Page() {
   <main id="top" class="light" on.keydown={keys.press(event)}>
     <TopBar/>
+    if not game.is_paused { <UnfollowedLink/> }
     match game.phase {
       :briefing | :working => {
         <Belt/>

@@ -14,6 +14,11 @@ const hurried_steps_per_ms = 2.0
 var session = saving.restore()
 var cursor = 0
 
+pub type Unfollowed = not_a_week | must_wait(number: Int)
+
+// What was wrong with the link that opened the page, until the player moves on.
+pub var unfollowed: Unfollowed? = none
+
 // The belt hurries until it has traveled this far.
 var hurry_until = 0
 
@@ -97,26 +102,38 @@ pub fn seal(box: BoxId, given: Stamp) {
 }
 
 pub fn open_newsletter() {
-  if @session.open_newsletter() { save() }
+  if not @session.open_newsletter() { return }
+  @unfollowed = none
+  save()
 }
 
 // Goes on to the next morning, or after Friday to the board's verdict.
 pub fn turn_page() {
   @session.turn_page()
+  @unfollowed = none
   clear_desk()
   if @phase == :review { save() }
 }
 
 pub fn start_week(number: Int) {
   if not @session.start_week(number) { return }
+  @unfollowed = none
   clear_desk()
   save()
 }
 
 // This is for a page that has just opened, whose game is the saved one.
 pub fn follow_link(entry: Str) {
-  number = read_choice(entry) else return
-  if link.follow(edit @session, saving.readable_week, number) { save() }
+  number = read_choice(entry) else {
+    @unfollowed = :not_a_week
+    return
+  }
+
+  if link.follow(edit @session, saving.readable_week, number) {
+    save()
+  } else if number != @week.number {
+    @unfollowed = :must_wait(number)
+  }
 }
 
 pub fn start_over() {
@@ -128,7 +145,9 @@ pub fn start_over() {
 
 // Takes up the game as another tab has saved it. That tab has the belt until this one is resumed.
 pub fn catch_up() {
+  screen = (@week.number, @phase)
   @session = saving.restore()
+  if (@week.number, @phase) != screen { @unfollowed = none }
   clear_desk()
   if @is_belt_running { pause() }
 }
@@ -152,6 +171,7 @@ fn steps_per_ms() -> F64 {
 task run_belt {
   run while @is_belt_running and not @is_paused
 
+  @unfollowed = none
   var last_frame = await Window.next_frame()
   var steps_owed = 0.0
   loop {

@@ -9,7 +9,10 @@
 //   Greta  the kippers         whim   pro tradition  con taste      oven    -3  headstrong
 //   Inés   the love notes      whim   pro tradition  con money              +2
 //   Jun    the slicer lesson   chore  pro safety     con money              +3  headstrong
+import json
 import test_tabs { BoundingBox, BrowserTab, css, open_blank_tab, open_tab, wait }
+import ./rules/managers
+import ./rules/save { SavedWeek }
 
 // A tab whose belt has just been started.
 pub fn at_work() -> BrowserTab {
@@ -28,6 +31,11 @@ pub fn quiet_tab() -> BrowserTab {
   tab.visit("/")
   tab.set_frame_rate(4)
   tab
+}
+
+// The save of a week in which every request fell, as it is before the verdict.
+pub fn saved_after(number: Int) -> Text {
+  json.encode(SavedWeek.of(managers.play(number, managers.absent)))
 }
 
 // A tab with a touch screen of this size, which hasn't got a page yet.

@@ -10,6 +10,7 @@ import ../rules/week { fed_up_mood }
 import ../words/phrases { figure }
 import ./briefing { Paces }
 import ./change { Change }
+import ./link_notes { UnfollowedLink }
 
 pub view Handbook() {
   <dialog.Dialog
@@ -22,6 +23,7 @@ pub view Handbook() {
       <h2>"The manager’s handbook"</h2>
       <button class="brass" autofocus on.click={game.resume()}>"Back to work"</button>
     </header>
+    <UnfollowedLink/>
     <div class="chapters">
       <Moods/>
       <Tomorrow/>
