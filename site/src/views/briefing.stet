@@ -5,6 +5,7 @@ import ../rules/week { Pace, Weekday }
 import ../saving
 import ../words/edition { appellants }
 import ../words/phrases { listed }
+import ./link_notes { LinkHint }
 import ./staff { Staff }
 import ./week_choice { WeekChoice }
 
@@ -58,6 +59,7 @@ view Induction() {
   <p class="postscript">
     "P.S. We own one vat, one van, one oven, one ladder and one yard. Do not promise any of them twice."
   </p>
+  <LinkHint/>
 }
 
 view Update() {

@@ -1,6 +1,13 @@
 // What the page says about links.
+import ../address
 import ../game
 import ../rules/week { last_choosable }
+
+pub view LinkHint() {
+  if address.is_link {
+    <p class="link-hint">"This page’s address is a link to this week."</p>
+  }
+}
 
 // Why the link that opened the page didn't open a week.
 pub view UnfollowedLink() {

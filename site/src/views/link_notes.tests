@@ -1,5 +1,7 @@
 import test_tabs { BoundingBox, BrowserTab, css, open_blank_tab, open_tab, role, wait }
-import ../playing { enter, is_at_memo_of, is_inside, phone, quiet_tab, saved_after }
+import ../playing {
+  enter, is_at_memo_of, is_inside, phone, quiet_tab, read_newsletter, saved_after, skip_to,
+}
 
 with test_tabs
 
@@ -104,4 +106,61 @@ test "once the week has been started over, the line points to where its number g
     == ["That link is to week 7. To play it in place of this one, enter it beside “Go to week”."]
   tab.visit("/?week=7")
   expect is_at_memo_of(tab, 7) and alerts(tab).is_empty()
+}
+
+const hint = "This page’s address is a link to this week."
+
+fn speaks_of_link(tab: BrowserTab) -> Bool {
+  tab.has_text(css("main"), "a link") or tab.count(css(".link-hint")) > 0
+}
+
+// Lets every request fall, from Monday's memo to the board's verdict.
+fn ignore_week(tab: BrowserTab) {
+  tab.click("Start the belt")
+  skip_to(tab, "Friday")
+  read_newsletter(tab)
+  tab.click("Face the board")
+}
+
+fn linked_to(number: Int) -> BrowserTab {
+  tab = quiet_tab()
+  tab.visit("/?week={number}")
+  tab
+}
+
+test "the address names a week on all of its screens, and its memo and verdict say so" {
+  set_time_limit(120s)
+  tab = linked_to(7)
+  expect tab.is_visible(hint)
+  always(() => tab.address() == "/?week=7", () => ignore_week(tab))
+  expect tab.texts(css(".verdict, .figures dd"))[..3] == ["Dismissed", "−10 of 51", "−69"]
+  expect tab.is_visible(hint)
+
+  tab.click("Start week 8")
+  expect tab.address() == "/?week=8" and tab.is_visible(hint)
+  expect tab.is_visible("By Friday, make 48 crates and keep morale at 0 or better.")
+}
+
+test "past week 9999 the address names no week, and nothing speaks of a link" {
+  set_time_limit(120s)
+  tab = linked_to(9999)
+  ignore_week(tab)
+  expect speaks_of_link(tab)
+  tab.click("Start week 10000")
+  for _ in 0..2 {
+    expect is_at_memo_of(tab, 10_000) and tab.address() == "/" and not speaks_of_link(tab)
+    tab.reload()
+  }
+
+  ignore_week(tab)
+  expect tab.is_visible("Start week 10001") and tab.address() == "/" and not speaks_of_link(tab)
+}
+
+test "only Monday's memo speaks of the link" {
+  tab = quiet_tab()
+  expect speaks_of_link(tab)
+  tab.click("Start the belt")
+  read_newsletter(tab)
+  tab.click("On to Tuesday")
+  expect not speaks_of_link(tab)
 }

@@ -20,6 +20,7 @@ header { display: grid; justify-items: center; gap: 1.1em; text-align: center }
 
 .group-photo { padding: .9em .8em .6em; border: .4em solid #8a5636; background: #d7eadd }
 .again { display: flex; flex-wrap: wrap; align-items: center; justify-content: center; gap: 1em 2em }
+.review :global(.link-hint) { text-align: center }
 .review :global(:is(table, thead, tbody, tr, th, td)) { background-color: var(--paper) }
 .review :global(td) { white-space: normal }
 h3 { margin-top: .6em; font: 700 1.5em var(--font-heading) }

@@ -3,6 +3,7 @@ import ../game
 import ../rules/week { Verdict, legend_margin }
 import ../words/phrases { figure, signed }
 import ./ledger { Ledger }
+import ./link_notes { LinkHint }
 import ./staff { Staff }
 import ./week_choice { WeekChoice }
 
@@ -36,6 +37,7 @@ pub view Review() {
       </button>
     </div>
     <WeekChoice/>
+    <LinkHint/>
     <h3>"Everything you decided, or didn’t"</h3>
     <Ledger/>
   </article>
