@@ -33,7 +33,7 @@ task scroll_to_top {
 view Page() {
   <main id="top" class="light" on.keydown={keys.press(event)}>
     <TopBar/>
-    if not game.is_paused { <UnfollowedLink/> }
+    if game.phase != :working and not game.is_paused { <UnfollowedLink/> }
     match game.phase {
       :briefing | :working => {
         <Belt/>

@@ -85,6 +85,9 @@
 .closing { position: absolute; top: 2.8em; left: 50%; translate: -50%; display: grid; justify-items: center; gap: .5em; width: max-content; max-width: 92%; padding: 1em 2em 1.2em; border: 2px solid; border-radius: .7em; background: var(--paper); box-shadow: 0 .4em 0 #0003; text-align: center; animation: hang .4s }
 .closing p { font: 700 1.7em var(--font-heading) }
 
+/* The boxes have no height to spare, so at closing time a line about a link lies on the floor. */
+.factory :global(.unfollowed) { position: absolute; z-index: 2; inset: auto 0 0 }
+
 /* The chosen tag waits just inside the edge for its chocolate, and passes in front of the manager. */
 @media (width >= 1000px) {
   .rider[aria-pressed=true] > :global(.tag) { left: max(0px, 20.5cqw + .5em - var(--progress) * .022cqw) }
@@ -144,6 +147,7 @@
   .close-up, .closing { z-index: 1 }
   .close-up { display: grid; bottom: 2.55em; left: .5em; translate: none; width: 26em }
   .lane { left: 28em; clip-path: inset(-3em -5em -3em 0) }
+  .factory :global(.unfollowed) { padding: 0; border: none; font-size: 1em; line-height: 1.15 }
 }
 
 @keyframes hang { from { top: -8em } }

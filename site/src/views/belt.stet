@@ -3,6 +3,7 @@ import icons { Icon }
 import ../game
 import ../hand
 import ./chocolate { Chocolate, Tag }
+import ./link_notes { UnfollowedLink }
 import ./scenery
 
 pub view Belt() {
@@ -21,7 +22,10 @@ pub view Belt() {
     if game.chosen is some(ticket) { <div class="close-up"><RequestTag ticket={ticket}/></div> }
     <div class="boss"><scenery.Manager strain={game.riding.size}/></div>
     <Floor/>
-    if game.phase == :working and not game.is_belt_running { <ClosingTime/> }
+    if game.phase == :working and not game.is_belt_running {
+      <ClosingTime/>
+      if not game.is_paused { <UnfollowedLink/> }
+    }
   </section>
   if hand.held is some(ticket) {
     <div class="in-hand" style.left="{hand.pointer.x}px" style.top="{hand.pointer.y}px">

@@ -3,6 +3,7 @@
 header { display: flex; flex-wrap: wrap; align-items: center; justify-content: space-between; gap: .6em }
 h2 { font: 700 2em var(--font-heading) }
 h3 { border-bottom: 2px solid; font: 700 1.3em var(--font-heading) }
+.handbook :global(.unfollowed) { margin-bottom: 1em }
 .chapters { display: grid; grid-template-columns: repeat(auto-fit, minmax(15em, 1fr)); gap: 1.2em 2.2em }
 section { display: grid; align-content: start; gap: .7em }
 .tariff { margin: -.4em 0 0; padding: 0; list-style: none }

@@ -82,16 +82,18 @@ test "over a paused belt, the line is in the handbook until the belt goes on" {
   expect alerts(tab).is_empty()
 }
 
-test "at closing time the line leaves a phone's boxes in sight, and goes with the newsletter" {
+test "at closing time the line takes no room from a phone's boxes, and goes with the newsletter" {
   set_time_limit(120s)
   (width, height) = each((360, 640), (844, 390))
   tab = phone(width, height)
   tab.visit("/")
   tab.tap("Start the belt")
   wait(80s)
+  boxes = tab.bounding_boxes(css(".box"))
   tab.visit("/?week=7")
   wait(1s)
-  expect alerts(tab) == [must_wait]
+  expect alerts(tab) == [must_wait] and tab.bounding_boxes(css(".box")) == boxes
+  expect not tab.bounding_box(role(:alert)).overlaps(tab.bounding_box(css(".closing")))
   expect is_in_sight(tab, css("[role=alert], .closing, .box"), width, height)
   tab.tap("Read the newsletter")
   expect alerts(tab).is_empty()
