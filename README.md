@@ -31,9 +31,9 @@ H hurries the belt. P pauses it and opens the handbook, which has all the scorin
 - **A link never throws away a day that the board hasn't judged.** From the start of Monday's belt until the verdict has been seen, it opens the saved game instead. If it's to another week, a line names that week and says how to get there. The ticket for links doesn't make this exception, but the older rule outranks it.
 - **Nor does a link replace a save that can't be used.** The memo apologizes first, and the week can be entered there.
 - **Once the verdict has been seen, a link starts its week afresh,** even if that's the same week. A week that was finished before the game had links has to face the board once more.
-- **A reload isn't a link,** and nor is coming Back to the game. They open the saved game if there is one, whichever week the address names.
+- **A reload isn't a link,** and nor is coming Back to the game. They open the saved game if there is one, whichever week the address names. So a link whose page failed to load has to be followed again, and not reloaded.
 - **With anything else for a number, the game opens as usual,** with a line that says the link isn't to a week and gives the range.
-- **A line about a link goes when the player starts a belt, turns a page or chooses a week.** While the handbook is open the line is in it, and setting a paused belt going counts as starting it.
+- **A line about a link goes when the player starts a belt, turns a page or chooses a week,** in any tab. While the handbook is open the line is in it, and setting a paused belt going counts as starting it.
 - **The address names the week that's on the screen,** however it was chosen, and has nothing else after it. Past week 9999 it names none. Keeping it current adds nothing to the browser's history.
 - **Monday's memo and the verdict say that the address is a link to this week,** up to week 9999.
 
@@ -66,6 +66,7 @@ These are proved, in site/src/rules, for any requests and any order of moves.
 - **A day in play keeps its requests and its answers until it's on the record.** It changes only by moving the belt, packing, putting back and stamping. The one move that ends it sooner is to start the week over, which the page does only after a yes to its question. That a reload or a second tab takes nothing back is only tested.
 - **The record has each day as it was played,** with its requests, its fed-up workers and its boxes. A finished day is always accepted, and an unfinished one never is. It stays there unchanged, whatever becomes of its appeals, until the board has met or the week is started over.
 - **Choosing a week never throws away a day that the board hasn't judged.** A week is begun just when the game is at the verdict, or at Monday's memo, where nothing has been done yet. Anywhere else the choice changes nothing. Saved days that the memo has apologized for are no longer in the game, and a choice there writes over them, as starting the belt does. An entry is taken just when it reads as a whole number from 1 to 9999. That a tab which missed another's play can't choose a week over it is only tested.
+- **A link gives just the game that entering its number would have,** wherever the saved game was left: the same fresh week from Monday's memo or the verdict, and no change anywhere else. Whatever is in a save, a link replaces it only if it holds no day, or is a whole week that's marked as judged. Reading the number from the address, saving that mark when the verdict is shown, and telling a link from a reload are only tested.
 - **A save never puts a stamp on another request.** It holds each day's requests, and a day comes back only if its belt would have the same ones now, with the same appeals and worths, apart from the wording of a tag or a story. No day comes back from a save that holds no requests. While the deal is unchanged, every saved day comes back with its requests and its stamps, and one that was being worked comes back as it was saved. The next morning has the same appeals and worths too.
 - **The board's verdict follows from the week's figures:** whether the quota was made, whether morale is 0 or better, and for a legend, whether both were beaten by 25.
 - **Nobody sends two requests in a day,** appeals included.
@@ -85,6 +86,7 @@ These are proved, in site/src/rules, for any requests and any order of moves.
 - The balance, for weeks 1 to 8. A search that sees each day in advance earns the best verdict, and ignoring, approving or refusing everything gets you dismissed.
 - That the newsletter reports each request once, and that what it says would have happened does when the day is replayed. A box's warnings of clashes, offense and appeals come true too.
 - Saving. In drawn games, no move is lost to a reload or to a second tab, and a spoiled save gets an apology. A tab that missed another's save doesn't write over it. Three saves that the game wrote before it had appeals open where they should.
+- That the address names the week on the screen, in every tab and after a reload or Back, and adds nothing to the history. An earlier visit stands in for another site there, and Back to a real one was tried by hand. The lines about links are tested too, with their fit on a phone.
 - That no control changes an answer. After a stamp, a test finds each control that the day offers, in dialogs too, and each shortcut in the handbook. It uses each on a fresh stamp, and looks at the box before and after a reload. Another presses the other keys, with and without modifiers. They don't try gestures, such as a double click or a swipe.
 - The belt's timing: each day's speed, each pace, and that it waits while it's paused or the tab is hidden.
 - The phone's layout, in Chromium with a simulated touch screen. Drawn boxes, with and without marks, are filled and stamped at 360×640 and 844×390, and the buttons are checked at six other sizes. The fit is close, so a phone with wider fonts may have to scroll a full box's requests.
@@ -96,10 +98,10 @@ To check it all, run `stet prove --thorough` and `stet test --thorough --scripts
 ## The code
 | In site/src | What it has |
 |-|-|
-| rules/ | The belt and boxes (shift), workers' reactions, a day's outcomes and clashes, what it leaves for the next (overnight), the week, the game in progress (play), and what's saved of it |
+| rules/ | The belt and boxes (shift), workers' reactions, a day's outcomes and clashes, what it leaves for the next (overnight), the week, the game in progress (play), what's saved of it, and following a link |
 | words/ | The seventy requests, what the workers say, and the newsletter's stories |
 | game.stet | The state, and what the player can do to it |
-| hand.stet, keys.stet, saving.stet, sound.stet | Dragging, shortcuts, storage and noises |
+| address.stet, hand.stet, keys.stet, saving.stet, sound.stet | The page's address, dragging, shortcuts, storage and noises |
 | views/ | The screens and drawings, each with its styles beside it |
 
-It uses Stet's look, icons, dialog, shortcuts, tooltips, floating and data_table, and the dragging part of extra/sortable. It leaves out sortable's lists, since the belt moves by itself and a box has no order. It leaves out toasts, which would cover a box during play. A tapped request's wording is in a floating panel, since a tooltip hides at a press, and a popover of widgets/menus is a button, which a request that holds its own Put back button can't be.
+It uses Stet's look, icons, dialog, shortcuts, tooltips, floating and data_table, and the dragging part of extra/sortable. It leaves out sortable's lists, since the belt moves by itself and a box has no order. It leaves out toasts, which would cover a box during play, so a line about a link is part of the page. A tapped request's wording is in a floating panel, since a tooltip hides at a press, and a popover of widgets/menus is a button, which a request that holds its own Put back button can't be.
