@@ -13,7 +13,13 @@ live saved_week = storage.slot("week", SavedWeek {}, on.outside_change: game.cat
 live settings = storage.slot("settings", Settings {})
 
 pub live has_week = @saved_week.found is not none or @saved_week.is_unreadable
-pub live readable_week: SavedWeek? = if @saved_week.is_unreadable { none } else { @saved_week.value }
+
+pub live readable_week: SavedWeek? = if @saved_week.is_unreadable {
+  none
+} else {
+  @saved_week.value
+}
+
 pub live pace = @settings.value.pace
 pub live is_muted = @settings.value.is_muted
 
