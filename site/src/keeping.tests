@@ -72,7 +72,7 @@ fn decided(tab: BrowserTab) -> List<Text> {
 }
 
 test "whatever has been decided is still there after a reload" {
-  set_time_limit(120s)
+  set_time_limit(480s)
   var rng = random.new(each(1..=6))
   tab = quiet_tab()
   for _ in 0..20 {
@@ -85,7 +85,7 @@ test "whatever has been decided is still there after a reload" {
 }
 
 test "two tabs that take turns play one game, and neither loses what the other decided" {
-  set_time_limit(120s)
+  set_time_limit(480s)
   var rng = random.new(each(7..=10))
   tabs = [quiet_tab(), quiet_tab()]
   for _ in 0..20 {

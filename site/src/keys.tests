@@ -112,6 +112,7 @@ test "a key that's held down packs just one request" {
 }
 
 test "yesterday's choice and hurry don't carry over" {
+  set_time_limit(120s)
   tab = at_work()
   tab.press("left")
   tab.press("h")

@@ -176,6 +176,7 @@ test "a tab that slept through another's save doesn't write over it" {
 }
 
 test "the week can be started over, but only after a question" {
+  set_time_limit(120s)
   tab = at_work()
   play_monday(tab)
   tab.click("Rules")
