@@ -52,33 +52,33 @@ H hurries the belt. P pauses it and opens the handbook, which has all the scorin
 - **Panics may stay unproved.**
 
 ## What's proved
-These are proved, in site/src/rules, for any requests and any order of moves.
+These are proved for any requests and any order of moves. Most of the claims are in site/src/rules.
 
 - **Every request is answered in exactly one box, or falls off unanswered.** That holds whenever a day is over. A request falls when it reaches the end of the belt and no sooner. Until then it can be packed into any open box that has room, and no box holds more than four.
-- **A stamp applies to everything in its box,** and to nothing else. No move changes an answer, brings back a fallen request, or adds to a stamped box. The list that a lid and the newsletter are given for a stamped box has each of its requests once, and none from another box.
+- **A stamp applies to everything in its box,** and to nothing else. No move changes an answer, brings back a fallen request, or adds to a stamped box. A stamped box's list, for its lid and the newsletter, has each of its requests once and no others.
 - **Workers judge the stated reason against their own request.** It's a good reason just when it's their pro with a yes, or their con with a no, and backwards just when it's the other way round. A good reason always pleases more than an irrelevant one, and that more than a backwards one. A poor reason always costs more on appeal, and a good one pleases just as much.
 - **Box mates compare notes.** A chore or a grand plan is offended just when there's a whim in its box. Anyone who isn't offended is inspired just when someone else's grand plan is there. Being offended always lowers their mood and being inspired raises it.
-- **Approved requests that need the same resource always clash,** and no others do. A request in a clash always loses crates, and does worse than it would have alone. One that isn't approved changes no crates, and any other makes or loses just its worth that day.
+- **Approved requests that need the same resource on one day always clash,** and no others do. A request in a clash always loses crates, and does worse than it would have alone. One that isn't approved changes no crates, and any other makes or loses just its worth that day.
 - **A fallen request is decided by its sender,** who goes ahead just when they're headstrong or fed up, or it's an appeal. They're fed up just when they began the day at −3 or lower. Adding up their mood is only tested.
-- **A request comes back as an appeal just when it was refused the day before, for any reason but its con, and wasn't an appeal then.** It's the same request, and comes once. Appeals ride first, in yesterday's order, followed by the new requests of everyone else, in the order dealt. A Monday has no appeal and no changed worth. The names that a box is given are just those whom its NO would send back, and on Friday there's no list.
-- **A request is worth 2 more just when its sender was inspired the day before,** 2 fewer just when they were offended, and otherwise what it usually is. That the newsletter's would-have-beens use that worth is only tested.
-- **The newsletter is given every request under the right heading:** in its resource's clash, among what happened, or among what didn't. That none is there twice is only tested.
+- **A request comes back as an appeal just when it was refused the day before, for any reason but its con, and wasn't an appeal then.** It's the same request, and comes once. A Monday has no appeal and no changed worth. An open box's list of who would appeal has just those whom its NO would send back, and on Friday there's no list.
+- **Appeals ride first, and yesterday's company changes a request's worth.** The appeals come in yesterday's order, and then everyone else's new requests, in the order dealt. A request is worth 2 more just when its sender was inspired, 2 fewer just when they were offended, and otherwise what it usually is. This is proved of the step that works out a morning from the day before. It's only tested that the step is given that day's new requests, and that its order and worths reach the belt and the newsletter's would-have-beens.
+- **The newsletter sorts every request under the right heading:** in its resource's clash, among what happened, or among what didn't. That none is there twice is only tested.
 - **A day in play keeps its requests and its answers until it's on the record.** It changes only by moving the belt, packing, putting back and stamping. The one move that ends it sooner is to start the week over, which the page does only after a yes to its question. That a reload or a second tab takes nothing back is only tested.
 - **The record has each day as it was played,** with its requests, its fed-up workers and its boxes. A finished day is always accepted, and an unfinished one never is. It stays there unchanged, whatever becomes of its appeals, until the board has met or the week is started over.
-- **Choosing a week never throws away a day that the board hasn't judged.** A week is begun just when the game is at the verdict, or at Monday's memo, where nothing has been done yet. Anywhere else the choice changes nothing. Saved days that the memo has apologized for are no longer in the game, and a choice there writes over them, as starting the belt does. An entry is taken just when it reads as a whole number from 1 to 9999. That a tab which missed another's play can't choose a week over it is only tested.
-- **A link gives just the game that entering its number would have,** wherever the saved game was left: the same fresh week from Monday's memo or the verdict, and no change anywhere else. Whatever is in a save, a link replaces it only if it holds no day, or is a whole week that's marked as judged. Reading the number from the address, saving that mark when the verdict is shown, and telling a link from a reload are only tested.
+- **Choosing a week never throws away a day that the board hasn't judged.** The choice begins a week just at the verdict or at Monday's memo, and changes nothing anywhere else. An entry is taken just when it's a whole number from 1 to 9999. Saved days that can't be used aren't protected: once the memo has apologized for them, a choice writes over them. That a tab which missed another's play can't choose a week over it is only tested.
+- **With a sound save, a link does just what entering its number would.** It gives the same fresh week at Monday's memo or once the verdict has been seen, and otherwise changes nothing. A link replaces a readable save only if that holds no day, or a whole week that's marked as judged. It's only tested that an unreadable save is left alone, that the number is read from the address, that showing the verdict saves the mark, and that a reload isn't taken for a link.
 - **A save never puts a stamp on another request.** It holds each day's requests, and a day comes back only if its belt would have the same ones now, with the same appeals and worths, apart from the wording of a tag or a story. No day comes back from a save that holds no requests. While the deal is unchanged, every saved day comes back with its requests and its stamps, and one that was being worked comes back as it was saved. The next morning has the same appeals and worths too.
-- **The board's verdict follows from the week's figures:** whether the quota was made, whether morale is 0 or better, and for a legend, whether both were beaten by 25.
+- **The board's verdict follows from the week's figures:** whether the quota was made, whether morale is 0 or better, and for a legend, whether both were beaten by 25 or more. Adding up those figures is only tested.
 - **Nobody sends two requests in a day,** appeals included.
 
 ### Where the proofs stop
 - They're about calls that return, so they don't rule out a panic.
 - They don't say what's drawn, or that a control makes the move that its label names.
-- The game is one value, in a var that only game.stet can set. The compiler checks that a game is made only from the save, as the page opens or hears from another tab, and that only saving.stet writes to storage. But no claim would notice if game.stet kept an earlier copy and put it back, as an Undo would. It keeps none, and only the test of every control, below, would catch one.
+- They cover the game's moves, but not the page putting another game in its place. The compiler checks that a game is loaded only as the page opens or hears from another tab, and that only saving.stet writes to storage. That it's the saved game which is loaded is only tested. So is the lack of an Undo: no claim would notice if game.stet kept an earlier copy of the game and put it back, and only the test of every control, below, would.
 - The proof about saves leaves out JSON, the browser's storage, and when the page saves. The browser has no lock, so if two tabs save within a few milliseconds, one's move may be lost. Stet's claims about a page's handlers are experimental.
 
 ### What's checked when a save is read
-- A saved day is refused if a box is overfull, or a request has fallen too soon. A save that's edited by hand and keeps the rules is played as it stands.
+- If any day has an overfull box, or a request that has fallen too soon, the whole save is refused, and week 1 opens with the memo's apology. A save that's edited by hand and keeps the rules is played as it stands.
 
 ## What's only tested
 - The size of each change in mood, the day's and the week's totals, and the quota. Generated weeks are scored again by a plain model of the handbook, which works out its own appeals and spirits.
