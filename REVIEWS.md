@@ -39,3 +39,31 @@ Four slips were planted in a scratch copy, and `stet prove` still passed all 142
 - `line_up` follows each day's appeals with Monday's requests.
 - `catch_up` makes a fresh week 1, and not the saved game.
 - `readable_week` gives an unreadable save as an empty one, so that a link may replace it.
+
+## 2027-01-09, a second look, of e29e664
+
+Two small bugs were found, both in packing. Neither gives a wrong score or loses a stamp. The first review's findings still stand, since no code has changed.
+
+### What was tried
+All of it was on the built site, in Chromium. Phones and tablets were emulated.
+- Doing what the memo says, and playing by keys after a blank click, a disabled button or the handbook had taken the focus.
+- Drags with a key, a pause, a fall or a second finger in the middle, and a drop on a YES.
+- About 6,000 random taps, double taps, swipes, keys and turns of the screen, over 37 days at three sizes. No answer changed, and no error was logged.
+- A day with appeals at twenty sizes, from 320×568 to 3440×1300. Nothing covered the chosen tag or a box's buttons. At 568×320 the page is 11 pixels too tall, and there and at 640×360 a long Pack forecast loses its last line.
+- Dark mode, forced colors, reduced motion, and a processor slowed six times, which still drew 20 frames a second.
+- Back and Forward to a cached page after the save had changed, a frozen tab at the verdict, broken settings, and five saves edited by hand.
+
+### Bugs
+1. **Clicking a request and then a box doesn't pack it, though Monday's memo says that it does.**
+   - Input: with nothing saved, press "Start the belt". Click Priya's request, and then the middle of box 1.
+   - Right answer: the request goes into box 1, or else the memo names the Pack button, as README.md does. The memo is all that a new player is told, and it says "Drag a request to a box, or click one and then the other."
+   - What it did: nothing was packed, and nothing said why. Left like that, Priya's request fell and she went ahead unanswered. Only the Pack button takes the click, and at 1280×800 that's the top eighth of the box. Tapping the middle of a box did nothing at five phone sizes either.
+2. **After an arrow key during a drag, the box forecasts another request than the one that's dropped.**
+   - Input: on week 1's Monday, pack Priya's request in box 1. Drag Dot's over that box, press the right arrow, and let go.
+   - Right answer: while Dot's is held, the box goes on saying "Pack the milk race. Offends Priya. Inspires Dot." README.md says that a box's warnings of offense come true.
+   - What it did: it said "Pack the pipe repair. Inspires Otto." Letting go packed the milk race, and offended Priya. It can be put back.
+
+### For the owner to decide
+Each of these was seen, and may be what's wanted.
+- **On a phone, a second tap on "Face the board" can erase the verdict before it's read.** At 390×664, let all of week 1 fall, tap "Face the board", and tap the same spot half a second later. "Start week 2" is now under the finger, so week 2's memo opens, and the figures and the ledger can't be got back. It's the same at 375×667, 393×659, 360×700 and 414×715. A second tap within 0.4 seconds did nothing. README.md says that starting a week doesn't ask. Should that button be somewhere else? "On to Tuesday" and "Start the belt" share a spot too, which skips the memo.
+- **A bookmark of the game is a link to the week in which it was made.** The plain address becomes `?week=1` at once, so that's the address a player has to keep. With week 8's Monday memo saved, opening it goes to week 1 without a word, and saves that. The ticket asks for each half of this, but a player who comes back by a bookmark between weeks always loses their place.
