@@ -37,6 +37,17 @@ test "a drag that's interrupted packs nothing" {
   expect tab.count(css(".cell, .in-hand")) == 0
 }
 
+test "a drag that ends on an empty place isn't also a click there" {
+  tab = at_work()
+  carry(tab, "Otto", "#box-3 .gap:last-child")
+  tab.pointer_up()
+  expect senders_in(tab, 3) == ["Otto"]
+  carry(tab, "Dot", "#box-2 .gap:last-child")
+  tab.press("escape")
+  tab.pointer_up()
+  expect senders_in(tab, 2).is_empty() and on_belt(tab) == ["Priya", "Dot"]
+}
+
 test "a request that falls while it's held is gone, and no other is packed in its place" {
   tab = at_work()
   carry(tab, "Priya", "#box-2")

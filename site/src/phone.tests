@@ -72,6 +72,23 @@ test "a tap on the wording puts it away, and doesn't press the Pack button benea
   expect tab.count(wording) == 0 and senders_in(tab, 2) == ["Otto"]
 }
 
+test "a tap on an empty place packs the chosen request, unless it puts a wording away" {
+  set_time_limit(120s)
+  tab = at_work_on(360, 640)
+  wait(1s)
+  tab.tap(css("#box-1 .gap:last-child"))
+  expect senders_in(tab, 1) == ["Priya"]
+  wait(1s)
+  tab.tap(css("#box-1 .cell"))
+  expect tab.texts(css(".floating-panel")) == ["Launch my salted caramel. It tested superbly"]
+  expect tab.count(css(".cell")) == 1
+
+  tab.tap(css("#box-2 .gap:last-child"))
+  expect tab.count(css(".floating-panel")) == 0 and senders_in(tab, 2).is_empty()
+  tab.tap(css("#box-2 .gap:last-child"))
+  expect senders_in(tab, 2) == ["Otto"]
+}
+
 // A week's Friday, with three requests drawn for each box, one on the floor and four on the belt.
 fn busy_friday(number: Int) -> Play {
   busy_day_after(number, managers.play(number, managers.absent).days[..4])

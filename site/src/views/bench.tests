@@ -1,5 +1,5 @@
 import test_tabs { css, role, wait }
-import ../playing { at_work, choose, chosen, on_belt, pack, senders_in }
+import ../playing { at_work, choose, chosen, on_belt, pack, senders_in, stamp }
 
 with test_tabs
 
@@ -15,6 +15,21 @@ test "a box's button packs the chosen request, and the one behind it is chosen n
   tab.click("Pack into box 3")
   wait(5s)
   expect on_belt(tab) == ["Priya", "Yuki"] and chosen(tab) == ["Priya"]
+}
+
+test "a click on a request and then on a box packs it, as the memo says" {
+  set_time_limit(120s)
+  tab = at_work()
+  choose(tab, "Priya")
+  tab.click(css("#box-1"))
+  expect senders_in(tab, 1) == ["Priya"] and chosen(tab) == ["Otto"]
+  tab.click(css("#box-1 .gap:last-child"))
+  expect senders_in(tab, 1) == ["Priya", "Otto is inspired"]
+
+  stamp(tab, 1, "yes", "Safety")
+  wait(1s)
+  tab.click(css("#box-1 .lid"))
+  expect on_belt(tab) == ["Dot"] and tab.count(css(".reply")) == 2
 }
 
 test "a box says beforehand who would be inspired or offended, and is right" {
