@@ -1,0 +1,101 @@
+// Drawn gestures at the bench, after which a request has to land just as its box's forecast said.
+import random
+import test_tabs { BoundingBox, BrowserTab, css, wait }
+import ./playing { chosen, on_belt, phone, senders_in }
+import ./words/phrases { capitalized, listed }
+
+with test_tabs
+
+// A narrow screen leaves the topic out of a forecast, and shows the sender's tag in its place.
+data Forecast { senders: List<Text>, topics: List<Text>, feelings: List<Text> }
+
+fn forecast_of(tab: BrowserTab, box: Int) -> Forecast {
+  if tab.is_disabled("Pack into box {box}") {
+    return Forecast { senders: [], topics: [], feelings: [] }
+  }
+
+  Forecast {
+    senders: chosen(tab),
+    topics: tab.texts(css("#box-{box} .topic")),
+    feelings: tab.texts(css("#box-{box} .forecast small")),
+  }
+}
+
+fn name_in(line: Str) -> Text { line.cut(' ').0 }
+
+fn expect_forecast_to_come_true(tab: BrowserTab, box: Int, gesture: fn()) {
+  (said, before) = (forecast_of(tab, box), senders_in(tab, box))
+  packed_before = tab.count(css(".cell"))
+  gesture()
+
+  changed = senders_in(tab, box).filter(line => not before.has(line))
+  var feelings = List<Text>()
+  for (verb, feeling) in [("Offends", "is offended"), ("Inspires", "is inspired")] {
+    names = changed.filter(line => line.ends_with(feeling)).map(name_in)
+    if not names.is_empty() { feelings.push("{verb} {listed(names)}.") }
+  }
+
+  expect changed.map(name_in).filter(name => not before.map(name_in).has(name)) == said.senders
+  expect said.topics.all(topic => tab.texts(css("#box-{box} .label b")).has(capitalized(topic)))
+  expect feelings == said.feelings
+  expect tab.count(css(".cell")) == packed_before + said.senders.size
+}
+
+fn bench_on(width: Int, height: Int) -> BrowserTab {
+  tab = phone(width, height)
+  tab.store(:local, "settings", `{"pace":"gentle","is_muted":true}`)
+  tab.set_reduced_motion(true)
+  tab.visit("/")
+  tab.click("Start the belt")
+  tab.press("h")
+  wait(1s)
+  tab
+}
+
+fn is_under(tab: BrowserTab, selector: Str, spot: BoundingBox) -> Bool {
+  tab.count(css(selector)) > 0 and tab.bounding_boxes(css(selector)).any(it => it.overlaps(spot))
+}
+
+test "a press anywhere in a tray packs as forecast, unless it's on a request or ends a wording" {
+  set_time_limit(240s)
+  (width, height) = each((1280, 800), (360, 640), (844, 390))
+  var rng = random.new(each(1..=2) * width)
+  tab = bench_on(width, height)
+  for _ in 0..30 {
+    box = rng.below(3) + 1
+    tray = tab.bounding_box(css("#box-{box} .tray"))
+    x = tray.x + 2.0 + rng.float() * (tray.width - 4.0)
+    y = tray.y + 2.0 + rng.float() * (tray.height - 4.0)
+    spot = BoundingBox { x, y, width: 0.1, height: 0.1 }
+    is_on_wording = is_under(tab, ".wording", spot)
+    is_on_request = not is_on_wording and is_under(tab, ".cell", spot)
+    if not is_on_wording and is_under(tab, ".put-back", spot) { continue }
+
+    if is_on_request or tab.count(css(".wording")) > 0 {
+      before = (on_belt(tab), tab.texts(css(".numeral, .sender")))
+      click_at(tab, x, y)
+      expect (on_belt(tab), tab.texts(css(".numeral, .sender"))) == before
+      expect tab.count(css(".wording")) == if is_on_request { 1 } else { 0 }
+    } else {
+      expect_forecast_to_come_true(tab, box, () => click_at(tab, x, y))
+    }
+
+    // The page drops a quick second press in one place.
+    wait(600ms)
+    if on_belt(tab).is_empty() or rng.chance(0.2) { put_one_back(tab) }
+  }
+}
+
+fn click_at(tab: BrowserTab, x: F64, y: F64) {
+  tab.point_at(css("main"), x, y)
+  tab.pointer_down()
+  tab.pointer_up()
+}
+
+// By the keyboard, whose click comes up through the tray with no press before it.
+fn put_one_back(tab: BrowserTab) {
+  button = playing.each_match(tab, ".put-back", within: ".bench").first() else return
+  packed = tab.count(css(".cell"))
+  tab.press_in(css(button), "enter")
+  expect tab.count(css(".cell")) == packed - 1
+}
