@@ -7,7 +7,7 @@ A game for the browser. You're the new manager of a chocolate factory, and the s
 It's written in Stet, whose pages are experimental. It has been tried only in Chromium.
 
 ## How to play
-1. **Pack.** Drag a request into a box. Or choose it, by a click or the arrow keys, and then press the box's Pack button or its number. Common sense has to tell you which ideas will make crates. Tap or point at a packed request to read its full wording again.
+1. **Pack.** Drag a request into a box. Or choose it, by a click or the arrow keys, and then click an empty place in the box, or press its Pack button or its number. Common sense has to tell you which ideas will make crates. Tap or point at a packed request to read its full wording again.
 2. **Stamp.** Pick one of four reasons, and then YES or NO. Each tag gives its request's pro and its con. People like a yes for their pro, or a no for their con.
 3. **Read the newsletter,** which says what went ahead, what clashed and who took offense. For each request that didn't go ahead, it says what would have happened if that one alone had.
 4. **Live with it.** A no for a poor reason comes back tomorrow as an appeal, and people work better or worse for the company that you put them in.
@@ -45,6 +45,7 @@ H hurries the belt. P pauses it and opens the handbook, which has all the scorin
 - **A save that holds no requests isn't trusted,** in any week. It keeps its week's number, and any days that it had are played again, with the memo's apology.
 - **No control changes an answer,** other than starting the week over after its question.
 - **A tapped request's wording stays** until the next tap elsewhere, or until the request is put back or stamped. The tap makes no move, and the belt goes on. A click does the same.
+- **A click or tap on the empty part of an open box's tray does what its Pack button does.** While a wording is showing, in any box, it only puts that away. A press that begins on a packed request packs nothing, wherever it ends.
 - **The chosen tag is always wholly readable,** even while its request is still coming onto the belt. On a wide screen it waits inside the left edge, over the tag ahead if there is one, whose chocolate can still be clicked.
 - **Each line under "Off the end of the belt" names its request,** and none of their sentences comes twice in a newsletter. Box mates who get the same poor reason still make the same retort, each about their own request.
 - **On a phone, the belt, the chosen tag and all three boxes are on the screen together.** At 360×640 and at 844×390 that includes each packed request's pro, con, resource and marks, and who would appeal. On a smaller screen a box's requests scroll inside it, and on any screen so may the replies on a lid. An upright phone drops the title and the crates' meter while the boxes are out.

@@ -1,7 +1,7 @@
 // Drawn gestures at the bench, after which a request has to land just as its box's forecast said.
 import random
 import test_tabs { BoundingBox, BrowserTab, css, wait }
-import ./playing { chosen, on_belt, phone, senders_in }
+import ./playing { chosen, is_inside, on_belt, phone, senders_in }
 import ./words/phrases { capitalized, listed }
 
 with test_tabs
@@ -52,8 +52,9 @@ fn bench_on(width: Int, height: Int) -> BrowserTab {
   tab
 }
 
-fn is_under(tab: BrowserTab, selector: Str, spot: BoundingBox) -> Bool {
-  tab.count(css(selector)) > 0 and tab.bounding_boxes(css(selector)).any(it => it.overlaps(spot))
+fn touching(tab: BrowserTab, selector: Str, spot: BoundingBox) -> List<BoundingBox> {
+  if tab.count(css(selector)) == 0 { return [] }
+  tab.bounding_boxes(css(selector)).filter(part => part.overlaps(spot))
 }
 
 test "a press anywhere in a tray packs as forecast, unless it's on a request or ends a wording" {
@@ -66,11 +67,14 @@ test "a press anywhere in a tray packs as forecast, unless it's on a request or 
     tray = tab.bounding_box(css("#box-{box} .tray"))
     x = tray.x + 2.0 + rng.float() * (tray.width - 4.0)
     y = tray.y + 2.0 + rng.float() * (tray.height - 4.0)
-    spot = BoundingBox { x, y, width: 0.1, height: 0.1 }
-    is_on_wording = is_under(tab, ".wording", spot)
-    is_on_request = not is_on_wording and is_under(tab, ".cell", spot)
-    if not is_on_wording and is_under(tab, ".put-back", spot) { continue }
+    spot = BoundingBox { x: x - 2.0, y: y - 2.0, width: 4.0, height: 4.0 }
+    (wordings, cells) = (touching(tab, ".wording", spot), touching(tab, ".cell", spot))
 
+    // Edges and corners are rounded, so a point that's on one may count as on either side.
+    if not (wordings + cells).all(part => is_inside(spot, part)) { continue }
+    if wordings.is_empty() and not touching(tab, ".put-back", spot).is_empty() { continue }
+
+    is_on_request = wordings.is_empty() and not cells.is_empty()
     if is_on_request or tab.count(css(".wording")) > 0 {
       before = (on_belt(tab), tab.texts(css(".numeral, .sender")))
       click_at(tab, x, y)
@@ -82,7 +86,7 @@ test "a press anywhere in a tray packs as forecast, unless it's on a request or 
 
     // The page drops a quick second press in one place.
     wait(600ms)
-    if on_belt(tab).is_empty() or rng.chance(0.2) { put_one_back(tab) }
+    if on_belt(tab).is_empty() or rng.chance(0.2) { put_one_back(tab, box) }
   }
 }
 
@@ -93,9 +97,10 @@ fn click_at(tab: BrowserTab, x: F64, y: F64) {
 }
 
 // By the keyboard, whose click comes up through the tray with no press before it.
-fn put_one_back(tab: BrowserTab) {
-  button = playing.each_match(tab, ".put-back", within: ".bench").first() else return
+fn put_one_back(tab: BrowserTab, box: Int) {
+  button = css("#box-{box} .cell:first-child .put-back")
+  if tab.count(button) == 0 { return }
   packed = tab.count(css(".cell"))
-  tab.press_in(css(button), "enter")
+  tab.press_in(button, "enter")
   expect tab.count(css(".cell")) == packed - 1
 }

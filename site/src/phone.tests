@@ -44,6 +44,17 @@ test "a tap on a packed request shows its wording, until a tap elsewhere" {
   expect not tab.is_visible(pipe_wording)
 }
 
+test "the wording goes as soon as a finger is on the belt" {
+  set_time_limit(120s)
+  tab = at_work_on(360, 640)
+  pack_by_touch(tab, "Otto", 1)
+  wait(1s)
+  tab.tap(css("#box-1 .cell"))
+  expect tab.is_visible(pipe_wording)
+  tab.finger_down(css(".rider[aria-pressed=true] .sweet"), 15.0, 15.0)
+  expect not tab.is_visible(pipe_wording)
+}
+
 test "the wording goes when its request is put back or stamped, and doesn't come back with it" {
   set_time_limit(120s)
   tab = at_work_on(360, 640)

@@ -1,5 +1,7 @@
 // The manager's bench, with the day's boxes on it.
+import browser
 import icons { Icon }
+import page
 import widgets/floating
 import widgets/tooltips
 import ../game
@@ -37,14 +39,36 @@ pub view Bench() {
 
 view OpenBox(box: BoxId) {
   var reason: Reason? = none
-  live packed = game.day.shift.tickets_at(:boxed(box))
 
   <PackButton box={box}/>
-  <ul class="tray">
-    for ticket in @packed { <Cell ticket={ticket} box={box} reason={@reason}/> }
+  <Tray box={box} reason={@reason}/>
+  <Stamps box={box} reason={edit @reason}/>
+}
+
+// Its empty part does what the Pack button does.
+view Tray(box: BoxId, reason: Reason?) {
+  // This is settled as a press begins. By its click, a wording has gone, and a press that has slid
+  // off a request looks like one on the tray.
+  var is_press_to_pack = false
+  live packed = game.day.shift.tickets_at(:boxed(box))
+
+  // allow(a11y): the keyboard has the Pack button.
+  <ul
+    class="tray"
+    on.pointerdown={@is_press_to_pack = not is_on_request(event) and page.rect(".wording") is none}
+    on.click={if @is_press_to_pack and not is_on_request(event) { game.pack_chosen(box) }}
+  >
+    for ticket in @packed { <Cell ticket={ticket} box={box} reason={reason}/> }
     for gap in @packed.size..box_size { <li class="gap" aria-hidden="true"></li> }
   </ul>
-  <Stamps box={box} reason={edit @reason}/>
+}
+
+fn is_on_request(event: PointerEvent) -> Bool {
+  browser.event_of(event.handle) is some(press) and is_within(press, ".cell")
+}
+
+fn is_within(event: Event, selector: Str) -> Bool {
+  event.target?.as<Element>()?.closest(selector) is not none
 }
 
 view PackButton(box: BoxId) {
@@ -138,7 +162,9 @@ view Cell(ticket: Int, box: BoxId, reason: Reason?) {
 // which would otherwise press the button beneath.
 view Wording(ticket: Int, on.dismiss) {
   task dismiss_at_press_elsewhere {
-    await Window.wait_for_press_outside("#cell-{ticket}")
+    // A tray has to see that a wording was showing, so a press there waits to reach the window.
+    window.on_pointerdown(press => if not is_within(press, "#cell-{ticket}") { on.dismiss() })
+    await Window.wait_for_press_outside("#cell-{ticket}, .tray")
     await on.dismiss()
   }
 

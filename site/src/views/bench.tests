@@ -29,7 +29,18 @@ test "a click on a request and then on a box packs it, as the memo says" {
   stamp(tab, 1, "yes", "Safety")
   wait(1s)
   tab.click(css("#box-1 .lid"))
-  expect on_belt(tab) == ["Dot"] and tab.count(css(".reply")) == 2
+  expect on_belt(tab) == ["Dot", "Yuki"] and tab.count(css(".reply")) == 2
+}
+
+test "a press that slides off a packed request packs nothing" {
+  tab = at_work()
+  pack(tab, "Priya", 1)
+  wait(1s)
+  tab.hover(css("#box-1 .cell"))
+  tab.pointer_down()
+  tab.point_at(css("#box-1 .gap:last-child"), 20.0, 20.0)
+  tab.pointer_up()
+  expect senders_in(tab, 1) == ["Priya"]
 }
 
 test "a box says beforehand who would be inspired or offended, and is right" {
