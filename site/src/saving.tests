@@ -118,6 +118,28 @@ test "with two tabs in sight, the belt runs only in the one that saved last" {
   }
 }
 
+test "going back to work in one window pauses the other at once, and opening one doesn't" {
+  set_time_limit(120s)
+  first = at_work()
+  wait(2s)
+  second = open_tab("/")
+  second.set_frame_rate(5)
+  paused = [first, second].map(tab => tab.is_visible("Back to work"))
+  expect paused == [false, true]
+
+  second.click("Back to work")
+  expect first.is_visible("Back to work")
+  wait(5s)
+  expect not second.is_visible("Back to work") and second.count(css(".cell")) == 0
+  second.click("Pause")
+  wait(30s)
+  expect first.count(css(".fallen")) == 0 and second.count(css(".fallen")) == 0
+
+  for tab in [second, first] { tab.click("Back to work") }
+  wait(5s)
+  expect second.is_visible("Back to work") and not first.is_visible("Back to work")
+}
+
 test "the game goes on while storage is full, and is saved once there's room" {
   tab = at_work()
   tab.set_storage_full(true)
