@@ -12,7 +12,7 @@ It's written in Stet, whose pages are experimental. It has been tried only in Ch
 3. **Read the newsletter,** which says what went ahead, what clashed and who took offense. For each request that didn't go ahead, it says what would have happened if that one alone had.
 4. **Live with it.** A no for a poor reason comes back tomorrow as an appeal, and people work better or worse for the company that you put them in.
 
-H hurries the belt. P pauses it and opens the handbook, which has all the scoring and three belt speeds. A week's number decides its requests, so friends can compare the same week: send them the page's address, or have them enter the number beside "Go to week". Your week is saved as you play. After a reload the belt is paused within one place of where it was, and between days you're back at the latest newsletter. A saved day whose requests a later version of the game has changed is played again, along with the days after it, and that morning's memo says so. The belt waits while the tab is hidden. All of a browser's tabs show the one game, and playing in one pauses the others.
+H hurries the belt. P pauses it and opens the handbook, which has all the scoring and three belt speeds. A week's number decides its requests, so friends can compare the same week: send them the page's address, or have them enter the number beside "Go to week". Your week is saved as you play. After a reload the belt is paused within one place of where it was, and between days you're back at the latest newsletter. A saved day whose requests a later version of the game has changed is played again, along with the days after it, and that morning's memo says so. The belt waits while the tab is hidden. All of a browser's tabs and windows show the one game. Setting the belt going in one pauses the others at once, and just opening one pauses no other.
 
 ## Appeals and spirits
 - **A request comes back next day as an appeal** if it's refused on Monday to Thursday for any reason but its con. A fallen request doesn't, and an appeal never comes back again. The first answer and that day's figures stand.
@@ -102,7 +102,7 @@ To check it all, run `stet prove --thorough` and `stet test --thorough --scripts
 | rules/ | The belt and boxes (shift), workers' reactions, a day's outcomes and clashes, what it leaves for the next (overnight), the week, the game in progress (play), what's saved of it, and following a link |
 | words/ | The seventy requests, what the workers say, and the newsletter's stories |
 | game.stet | The state, and what the player can do to it |
-| address.stet, hand.stet, keys.stet, saving.stet, sound.stet | The page's address, dragging, shortcuts, storage and noises |
+| address.stet, hand.stet, keys.stet, saving.stet, sound.stet, windows.stet | The page's address, dragging, shortcuts, storage, noises, and pausing other windows |
 | views/ | The screens and drawings, each with its styles beside it |
 
 It uses Stet's look, icons, dialog, shortcuts, tooltips, floating and data_table, and the dragging part of extra/sortable. It leaves out sortable's lists, since the belt moves by itself and a box has no order. It leaves out toasts, which would cover a box during play, so a line about a link is part of the page. A tapped request's wording is in a floating panel, since a tooltip hides at a press, and a popover of widgets/menus is a button, which a request that holds its own Put back button can't be.

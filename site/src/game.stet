@@ -6,6 +6,7 @@ import ./rules/week { read_choice }
 import ./rules/worker { Worker }
 import ./saving
 import ./sound
+import ./windows
 
 const hurried_steps_per_ms = 2.0
 
@@ -171,6 +172,7 @@ fn steps_per_ms() -> F64 {
 task run_belt {
   run while @is_belt_running and not @is_paused
 
+  windows.pause_others()
   @unfollowed = none
   var last_frame = await Window.next_frame()
   var steps_owed = 0.0

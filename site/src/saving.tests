@@ -105,7 +105,7 @@ test "a save that holds no requests opens at its week's Monday, with an apology 
   expect tab.count(css(".apology")) == apologies
 }
 
-test "with two tabs in sight, the belt runs only in the one that saved last" {
+test "with two tabs in sight, the belt runs only in the one that's being played" {
   first = at_work()
   second = open_tab("/")
   second.set_frame_rate(5)
