@@ -1,14 +1,27 @@
 // A second tap on the spot where a button has just been.
+import json
+import random
 import test_tabs { BoundingBox, BrowserTab, css, wait }
 import ./playing { is_at_memo_of, phone, read_newsletter, saved_after }
+import ./rules/managers
+import ./rules/save { SavedWeek }
+import ./rules/week { Week }
 
 with test_tabs
 
-// Whatever is at this point of the window.
-fn tap_at(tab: BrowserTab, x: F64, y: F64) {
-  page = tab.bounding_box(css("main"))
-  tab.finger_down(css("main"), x - page.x, y - page.y)
-  tab.finger_up()
+// Presses whatever is at this point of the window.
+fn tap_at(tab: BrowserTab, x: F64, y: F64, is_mouse: Bool = false, held: Duration = 0s) {
+  surface = css(if tab.count(css(".handbook")) > 0 { ".handbook" } else { "html" })
+  corner = tab.bounding_box(surface)
+  if is_mouse {
+    tab.point_at(surface, x - corner.x, y - corner.y)
+    tab.pointer_down()
+  } else {
+    tab.finger_down(surface, x - corner.x, y - corner.y)
+  }
+
+  wait(held)
+  if is_mouse { tab.pointer_up() } else { tab.finger_up() }
 }
 
 // Scrolls to the end of the newsletter, and gives the place of its button.
@@ -48,4 +61,98 @@ test "a second tap on On to Tuesday leaves the memo, and starts no belt" {
   tap_at(tab, button.x + button.width / 2.0, button.y + button.height - 3.0)
   expect tab.texts(css("[aria-current=date]")) == ["Tue"] and tab.count(css(".bench")) == 0
   expect tab.is_visible("Start the belt")
+}
+
+fn open_at_newsletter(tab: BrowserTab, days_played: Int) {
+  var week = Week(1)
+  for _ in 0..days_played { managers.play_day(edit week, []) }
+  tab.store(:local, "week", json.encode(SavedWeek.of(week)), is_heard: false)
+  tab.visit("/")
+}
+
+// Which screen this is, and what has been saved. Starting a week or a belt changes both.
+fn progress(tab: BrowserTab) -> (List<Text>, Text?) {
+  (tab.texts(css(".letterhead, [aria-current=date]")), tab.stored(:local, "week"))
+}
+
+fn point_in(area: BoundingBox, edit rng: random.Rng) -> (F64, F64) {
+  across = 0.1 + 0.8 * rng.float()
+  down = 0.1 + 0.8 * rng.float()
+  (area.x + across * area.width, area.y + down * area.height)
+}
+
+fn shared_part(one: BoundingBox, other: BoundingBox) -> BoundingBox {
+  (x, y) = (max(one.x, other.x), max(one.y, other.y))
+  right = min(one.x + one.width, other.x + other.width)
+  bottom = min(one.y + one.height, other.y + other.height)
+  BoundingBox { x, y, width: right - x, height: bottom - y }
+}
+
+test "no button that comes up under a finger starts a week or a belt within a second" {
+  set_time_limit(240s)
+  (width, height) = each((360, 700), (375, 667), (390, 715), (414, 896), (768, 900), (1280, 500))
+  var rng = random.new(width)
+  tab = phone(width, height)
+  var slips = 0
+  for days_played in [rng.below(4) + 1, 5, rng.below(4) + 1, 5, 5] {
+    open_at_newsletter(tab, days_played)
+    spot = read_to_the_end(tab)
+    is_mouse = rng.chance(0.5)
+    (x, y) = point_in(spot, edit rng)
+    tap_at(tab, x, y, is_mouse: is_mouse)
+    before = progress(tab)
+
+    // The second press may land anywhere on the spot, and may not end until after the second.
+    wait(Duration.from_ms(400 + rng.below(580)))
+    var beneath = tab.bounding_boxes(css("button")).filter(button => button.overlaps(spot))
+    rng.shuffle(edit beneath)
+    (next_x, next_y) = point_in(shared_part(spot, beneath.first() else continue), edit rng)
+    tap_at(tab, next_x, next_y, is_mouse: is_mouse, held: Duration.from_ms(rng.below(400)))
+    expect progress(tab) == before
+    slips += 1
+  }
+
+  expect slips > 0
+}
+
+test "nor does a second tap where the handbook was closed" {
+  set_time_limit(120s)
+  tab = phone(1080, 1920)
+  open_at_newsletter(tab, 5)
+  wait(1s)
+  tab.tap("Face the board")
+  wait(2s)
+  before = progress(tab)
+  button = tab.bounding_box(each("Start week 2", "Try this week again"))
+  tab.tap("Rules")
+  for _ in 0..2 {
+    wait(600ms)
+    tap_at(tab, button.x + 20.0, button.y + 5.0)
+    expect tab.count(css(".handbook")) == 0 and progress(tab) == before
+  }
+}
+
+test "a press works at once on another spot or by a key, and on the same spot after a second" {
+  set_time_limit(120s)
+  way = each("elsewhere", "key", "later")
+  tab = phone(390, if way == "elsewhere" { 844 } else { 715 })
+  open_at_newsletter(tab, 5)
+  spot = read_to_the_end(tab)
+  tap_at(tab, spot.x + 40.0, spot.y + 20.0)
+  match way {
+    "elsewhere" => tab.tap("Start week 2")
+    "key" => {
+      wait(600ms)
+      tap_at(tab, spot.x + 40.0, spot.y + 20.0)
+      tab.press_in("Start week 2", "enter")
+    }
+    else => {
+      wait(600ms)
+      tap_at(tab, spot.x + 40.0, spot.y + 20.0)
+      wait(450ms)
+      tap_at(tab, spot.x + 40.0, spot.y + 20.0)
+    }
+  }
+
+  expect is_at_memo_of(tab, 2)
 }
