@@ -42,6 +42,7 @@ H hurries the belt. P pauses it and opens the handbook, which has all the scorin
 - **A resource is booked for one day,** so Monday's van can't clash with Friday's.
 - **A week can be chosen** on Monday's memo and on the board's verdict, by its number or by a link, and nowhere else. Enter a whole number from 1 to 9999, and that week's Monday memo opens and is saved. Anything else is refused with a line that gives the range. The verdict's own buttons aren't held to that range, so week 10000 follows 9999.
 - **A finished week's ledger isn't kept.** Starting or choosing a week from the verdict discards it without asking.
+- **For one second, a tap or click where a newsletter's button was starts no week and no belt.** Nor does one where the handbook was pressed to close it. The spot is 24 pixels wider all round, and a press counts from when it begins. A key, a press elsewhere or a later press works at once.
 - **A save that holds no requests isn't trusted,** in any week. It keeps its week's number, and any days that it had are played again, with the memo's apology.
 - **No control changes an answer,** other than starting the week over after its question.
 - **A tapped request's wording stays** until the next tap elsewhere, or until the request is put back or stamped. The tap makes no move, and the belt goes on. A click does the same.
@@ -102,7 +103,7 @@ To check it all, run `stet prove --thorough` and `stet test --thorough --scripts
 | rules/ | The belt and boxes (shift), workers' reactions, a day's outcomes and clashes, what it leaves for the next (overnight), the week, the game in progress (play), what's saved of it, and following a link |
 | words/ | The seventy requests, what the workers say, and the newsletter's stories |
 | game.stet | The state, and what the player can do to it |
-| address.stet, hand.stet, keys.stet, saving.stet, sound.stet, windows.stet | The page's address, dragging, shortcuts, storage, noises, and pausing other windows |
+| address.stet, hand.stet, keys.stet, saving.stet, slips.stet, sound.stet, windows.stet | The page's address, dragging, shortcuts, storage, second taps, noises, and pausing other windows |
 | views/ | The screens and drawings, each with its styles beside it |
 
 It uses Stet's look, icons, dialog, shortcuts, tooltips, floating and data_table, and the dragging part of extra/sortable. It leaves out sortable's lists, since the belt moves by itself and a box has no order. It leaves out toasts, which would cover a box during play, so a line about a link is part of the page. A tapped request's wording is in a floating panel, since a tooltip hides at a press, and a popover of widgets/menus is a button, which a request that holds its own Put back button can't be.

@@ -4,6 +4,7 @@ import ./game
 import ./keys
 import ./rules/play
 import ./saving
+import ./slips
 import ./views/belt { Belt }
 import ./views/bench { Bench }
 import ./views/briefing { Briefing }
@@ -31,7 +32,12 @@ task scroll_to_top {
 }
 
 view Page() {
-  <main id="top" class="light" on.keydown={keys.press(event)}>
+  <main
+    id="top"
+    class="light"
+    on.keydown={keys.press(event)}
+    on.pointerdown={slips.begin_press(event)}
+  >
     <TopBar/>
     if game.phase != :working and not game.is_paused { <UnfollowedLink/> }
     match game.phase {

@@ -3,6 +3,7 @@ import ../game
 import ../rules/shift { box_count, box_size }
 import ../rules/week { Pace, Weekday }
 import ../saving
+import ../slips
 import ../words/edition { appellants }
 import ../words/phrases { listed }
 import ./link_notes { LinkHint }
@@ -25,7 +26,9 @@ pub view Briefing() {
       <p><b>"{game.day.requests.size} requests."</b><b>"{box_count} boxes of {box_size}."</b></p>
       <p class="goal">"By Friday, make {game.quota} crates and keep morale at 0 or better."</p>
       <Paces/>
-      <button class="brass" autofocus on.click={game.start_belt()}>"Start the belt"</button>
+      <button class="brass" autofocus on.click={if not slips.is_slip(event) { game.start_belt() }}>
+        "Start the belt"
+      </button>
       if game.weekday == :monday { <WeekChoice/> }
     </div>
   </section>

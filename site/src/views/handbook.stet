@@ -7,6 +7,7 @@ import ../rules/day { clash_crates, clash_mood, ignored_appeal_mood, ignored_moo
 import ../rules/reaction { Company, Fit, answer_mood }
 import ../rules/request { Spirits }
 import ../rules/week { fed_up_mood }
+import ../slips
 import ../words/phrases { figure }
 import ./briefing { Paces }
 import ./change { Change }
@@ -17,6 +18,7 @@ pub view Handbook() {
     class="handbook"
     aria-label="The manager’s handbook"
     on.close={game.resume()}
+    on.click={slips.watch_point(event)}
     on.keydown={keys.press_while_paused(event)}
   >
     <header>

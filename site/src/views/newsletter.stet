@@ -2,6 +2,7 @@
 import ../game
 import ../rules/day { Outcome }
 import ../rules/shift { BoxId, box_count }
+import ../slips
 import ../words/edition { Edition, appellants, byline, might_have_been, spirits_note }
 import ../words/phrases { capitalized }
 import ../words/remarks
@@ -32,7 +33,13 @@ pub view Newsletter() {
       <Gossip/>
     </div>
     <footer>
-      <button class="brass" on.click={game.turn_page()}>
+      <button
+        class="brass"
+        on.click={
+          slips.watch_button(event)
+          game.turn_page()
+        }
+      >
         if game.week.weekday() is some(next) { "On to {next.label}" } else { "Face the board" }
       </button>
     </footer>

@@ -1,6 +1,7 @@
 // Friday night: the board's verdict, and the record of the week.
 import ../game
 import ../rules/week { Verdict, legend_margin }
+import ../slips
 import ../words/phrases { figure, signed }
 import ./ledger { Ledger }
 import ./link_notes { LinkHint }
@@ -30,9 +31,9 @@ pub view Review() {
     <div class="group-photo"><Staff/></div>
     <div class="again">
       if game.week.number.checked_add(1) is some(next) {
-        <button class="brass" on.click={game.start_week(next)}>"Start week {next}"</button>
+        <button class="brass" on.click={start_week(next, event)}>"Start week {next}"</button>
       }
-      <button class="link" on.click={game.start_week(game.week.number)}>
+      <button class="link" on.click={start_week(game.week.number, event)}>
         "Try this week again"
       </button>
     </div>
@@ -41,6 +42,10 @@ pub view Review() {
     <h3>"Everything you decided, or didn’t"</h3>
     <Ledger/>
   </article>
+}
+
+fn start_week(number: Int, click: PointerEvent) {
+  if not slips.is_slip(click) { game.start_week(number) }
 }
 
 table title(verdict: Verdict) -> Str {
