@@ -50,6 +50,7 @@ H hurries the belt. P pauses it and opens the handbook, which has all the scorin
 - **The chosen tag is always wholly readable,** even while its request is still coming onto the belt. On a wide screen it waits inside the left edge, over the tag ahead if there is one, whose chocolate can still be clicked.
 - **Each line under "Off the end of the belt" names its request,** and none of their sentences comes twice in a newsletter. Box mates who get the same poor reason still make the same retort, each about their own request.
 - **On a phone, the belt, the chosen tag and all three boxes are on the screen together.** At 360×640 and at 844×390 that includes each packed request's pro, con, resource and marks, and who would appeal. On a smaller screen a box's requests scroll inside it, and on any screen so may the replies on a lid. An upright phone drops the title and the crates' meter while the boxes are out.
+- **The page is never wider than the screen.** Whatever flies in from beyond its edges is cut off there.
 - **Not every week has to allow a legend.**
 - **Panics may stay unproved.**
 

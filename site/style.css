@@ -35,6 +35,9 @@ main {
   background: repeating-linear-gradient(#0000 0 5.4em, #0003 0 5.5em), linear-gradient(#5d3521, #3f2114);
   color: var(--ink);
   font-size: clamp(12px, min(1.17vw, 2.05vh), 22px);
+
+  /* Stamps and newsletters fly in from beyond the edges, and mustn't widen the page. */
+  overflow-x: clip;
 }
 
 .letterhead { color: var(--wine); font-size: .8em; font-weight: 700; letter-spacing: .14em; text-transform: uppercase }

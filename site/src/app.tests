@@ -6,7 +6,8 @@ import ./rules/save { SavedWeek }
 
 with test_tabs
 
-fn fits(tab: BrowserTab) -> Bool { not tab.overflows_horizontally(css("html")) }
+// What's too wide for main is cut off there, and doesn't show in the page's width.
+fn fits(tab: BrowserTab) -> Bool { not tab.overflows_horizontally(css("html, main")) }
 
 fn is_at_top(tab: BrowserTab) -> Bool { tab.bounding_box(css("main")).y == 0.0 }
 

@@ -97,6 +97,16 @@ test "with both missed, the manager is dismissed" {
   ]
 }
 
+test "none of the five verdicts is cut off on a phone" {
+  set_time_limit(120s)
+  (crates, mood) = each((10, -5), (0, 5), (10, 1), (99, 99), (0, -5))
+  tab = after_week(crates, mood)
+  for (width, height) in [(360, 640), (390, 844), (844, 390)] {
+    tab.resize(width, height)
+    expect not tab.overflows_horizontally(css("html, main, .review"))
+  }
+}
+
 test "the top bar marks whichever of the two goals is being missed" {
   (crates, mood, missed) = each((10, -5, "Morale −25"), (0, 5, "Crates 1 of 44"))
   expect after_week(crates, mood).texts(css(".standing.short")) == [missed]

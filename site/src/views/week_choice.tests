@@ -104,5 +104,5 @@ test "on a phone, the chosen week's memo is shown from the top" {
   enter(tab, "7")
   wait(1s)
   expect is_at_memo_of(tab, 7) and tab.bounding_box(css("main")).y == 0.0
-  expect not tab.overflows_horizontally(css("html"))
+  expect not tab.overflows_horizontally(css("html, main"))
 }
