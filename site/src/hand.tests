@@ -48,6 +48,17 @@ test "a drag that ends on an empty place isn't also a click there" {
   expect senders_in(tab, 2).is_empty() and on_belt(tab) == ["Priya", "Dot"]
 }
 
+test "an arrow key during a drag doesn't change what the box forecasts" {
+  tab = at_work()
+  pack(tab, "Priya", 1)
+  carry(tab, "Dot", "#box-1")
+  tab.press("right")
+  expect tab.texts(css("#box-1 .forecast > *"))
+    == ["Pack the milk race", "Offends Priya.", "Inspires Dot."]
+  tab.pointer_up()
+  expect senders_in(tab, 1) == ["Priya is offended", "Dot is inspired"] and on_belt(tab) == ["Otto"]
+}
+
 test "a request that falls while it's held is gone, and no other is packed in its place" {
   tab = at_work()
   carry(tab, "Priya", "#box-2")
