@@ -104,3 +104,62 @@ fn put_one_back(tab: BrowserTab, box: Int) {
   tab.press_in(button, "enter")
   expect tab.count(css(".cell")) == packed - 1
 }
+
+fn rider(name: Str) -> Text { css(".rider .from b", text: name) }
+
+// Something that a player's other hand might do in the middle of a drag.
+fn interfere(tab: BrowserTab, edit rng: random.Rng) {
+  riders = on_belt(tab)
+  other = riders[rng.below(riders.size)]
+  match rng.below(8) {
+    0 | 1 => tab.press("left")
+    2 | 3 => tab.press("right")
+    4 => tab.press_in(css(".rider", showing: other), "enter")
+    5 => {
+      tab.finger_down(rider(other), 3.0, 3.0, finger: 2)
+      tab.finger_up(finger: 2)
+    }
+    6 => put_one_back(tab, rng.below(3) + 1)
+    else => {
+      // Another tab's save pauses this one, which then takes up the game afresh.
+      saved = tab.stored(:local, "week") else panic("nothing was saved")
+      tab.store(:local, "week", saved + " ")
+      expect tab.is_visible("Back to work")
+      tab.press("p")
+    }
+  }
+}
+
+test "a held request stays the chosen one whatever else is done, and lands as forecast" {
+  set_time_limit(240s)
+  is_by_finger = each(false, true)
+  var rng = random.new(each(1..=3))
+  tab = bench_on(1280, 800)
+  for _ in 0..4 {
+    // The last request is still coming on, and may be out of reach.
+    riders = on_belt(tab)
+    name = riders[rng.below(max(riders.size - 1, 1))]
+    box = rng.below(3) + 1
+    if is_by_finger {
+      tab.finger_down(rider(name), 3.0, 3.0)
+      tab.finger_move(css("#box-{box}"), 100.0, 150.0)
+    } else {
+      tab.point_at(rider(name), 3.0, 3.0)
+      tab.pointer_down()
+      tab.point_at(css("#box-{box}"), 100.0, 150.0)
+    }
+
+    for _ in 0..5 {
+      interfere(tab, edit rng)
+      expect tab.texts(css(".rider.lifted .from b")) == [name] and chosen(tab) == [name]
+    }
+
+    expect_forecast_to_come_true(tab, box, () => if is_by_finger {
+      tab.finger_up()
+    } else {
+      tab.pointer_up()
+    })
+
+    wait(600ms)
+  }
+}
