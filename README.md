@@ -47,6 +47,7 @@ H hurries the belt. P pauses it and opens the handbook, which has all the scorin
 - **No control changes an answer,** other than starting the week over after its question.
 - **A tapped request's wording stays** until the next tap elsewhere, or until the request is put back or stamped. The tap makes no move, and the belt goes on. A click does the same.
 - **A click or tap on the empty part of an open box's tray does what its Pack button does.** While a wording is showing, in any box, it only puts that away. A press that begins on a packed request packs nothing, wherever it ends.
+- **A request that's held stays the chosen one** until the drag ends or it leaves the belt, whatever key is pressed or other request is touched. So it's the one that the boxes forecast.
 - **The chosen tag is always wholly readable,** even while its request is still coming onto the belt. On a wide screen it waits inside the left edge, over the tag ahead if there is one, whose chocolate can still be clicked.
 - **Each line under "Off the end of the belt" names its request,** and none of their sentences comes twice in a newsletter. Box mates who get the same poor reason still make the same retort, each about their own request.
 - **On a phone, the belt, the chosen tag and all three boxes are on the screen together.** At 360×640 and at 844×390 that includes each packed request's pro, con, resource and marks, and who would appeal. On a smaller screen a box's requests scroll inside it, and on any screen so may the replies on a lid. An upright phone drops the title and the crates' meter while the boxes are out.

@@ -1,4 +1,5 @@
 // The state of the game, and everything that the player can do to it.
+import ./hand
 import ./rules/link
 import ./rules/shift { BoxId, spacing }
 import ./rules/stamp { Reason, Stamp }
@@ -37,8 +38,11 @@ pub live is_belt_running = @phase == :working and @day.shift.places.has(:belt)
 // A belt that was running when the page was closed waits for the player.
 pub var is_paused = @is_belt_running
 
-// The request that a box's button would pack. If it falls, the one behind it is chosen.
-pub live chosen: Int? = if @riding.first_where(ticket => ticket >= @cursor) is some(ticket) {
+// The request that the boxes forecast, and the only one that can be packed. If it falls, the one
+// behind it is chosen.
+pub live chosen: Int? = if hand.held is some(ticket) {
+  ticket
+} else if @riding.first_where(ticket => ticket >= @cursor) is some(ticket) {
   ticket
 } else {
   @riding.first()
@@ -65,7 +69,8 @@ pub fn hurry() {
   if @is_belt_running { @hurry_until = @day.shift.travel + spacing }
 }
 
-pub fn choose(ticket: Int) { @cursor = ticket }
+// A choice that's made during a drag is dropped, and not kept for when the drag is canceled.
+pub fn choose(ticket: Int) { @cursor = hand.held else ticket }
 
 pub fn choose_behind() {
   current = @chosen else return
@@ -77,7 +82,8 @@ pub fn choose_ahead() {
   choose(@riding.last_where(ticket => ticket < current) else current)
 }
 
-pub fn pack(ticket: Int, box: BoxId) {
+pub fn pack_chosen(box: BoxId) {
+  ticket = @chosen else return
   if not @session.pack(ticket, box) { return }
   sound.play(:packed)
 
@@ -86,8 +92,6 @@ pub fn pack(ticket: Int, box: BoxId) {
   @cursor = @riding.first_where(other => other > ticket) else (@riding.first() else 0)
   save()
 }
-
-pub fn pack_chosen(box: BoxId) { pack(@chosen else return, box) }
 
 pub fn unpack(ticket: Int) {
   if not @session.unpack(ticket) { return }

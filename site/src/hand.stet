@@ -58,6 +58,6 @@ fn aim() {
 }
 
 fn let_go() {
-  if @held is some(ticket) and @target is some(box) { game.pack(ticket, box) }
+  if @target is some(box) { game.pack_chosen(box) }
   @lifted = none
 }

@@ -1,5 +1,5 @@
 import test_tabs { BrowserTab, css, wait }
-import ./playing { at_work, on_belt, pack, senders_in, stamp }
+import ./playing { at_work, chosen, on_belt, pack, senders_in, stamp }
 
 with test_tabs
 
@@ -57,6 +57,19 @@ test "an arrow key during a drag doesn't change what the box forecasts" {
     == ["Pack the milk race", "Offends Priya.", "Inspires Dot."]
   tab.pointer_up()
   expect senders_in(tab, 1) == ["Priya is offended", "Dot is inspired"] and on_belt(tab) == ["Otto"]
+}
+
+test "the arrows work again once a drag has ended, or its request has left the belt" {
+  tab = at_work()
+  carry(tab, "Otto", "#box-1")
+  tab.press("right")
+  (key, next) = each(("escape", "Otto"), ("2", "Dot"))
+  tab.press(key)
+  expect chosen(tab) == [next]
+  tab.press("right")
+  expect chosen(tab) == ["Priya"]
+  tab.pointer_up()
+  expect senders_in(tab, 1).is_empty()
 }
 
 test "a request that falls while it's held is gone, and no other is packed in its place" {

@@ -107,10 +107,15 @@ fn put_one_back(tab: BrowserTab, box: Int) {
 
 fn rider(name: Str) -> Text { css(".rider .from b", text: name) }
 
+// The last request is still coming on, and may be off the screen.
+fn draw_rider(tab: BrowserTab, edit rng: random.Rng) -> Text {
+  riders = on_belt(tab)
+  riders[rng.below(riders.size - 1)]
+}
+
 // Something that a player's other hand might do in the middle of a drag.
 fn interfere(tab: BrowserTab, edit rng: random.Rng) {
-  riders = on_belt(tab)
-  other = riders[rng.below(riders.size)]
+  other = draw_rider(tab, edit rng)
   match rng.below(8) {
     0 | 1 => tab.press("left")
     2 | 3 => tab.press("right")
@@ -136,9 +141,7 @@ test "a held request stays the chosen one whatever else is done, and lands as fo
   var rng = random.new(each(1..=3))
   tab = bench_on(1280, 800)
   for _ in 0..4 {
-    // The last request is still coming on, and may be out of reach.
-    riders = on_belt(tab)
-    name = riders[rng.below(max(riders.size - 1, 1))]
+    name = draw_rider(tab, edit rng)
     box = rng.below(3) + 1
     if is_by_finger {
       tab.finger_down(rider(name), 3.0, 3.0)
