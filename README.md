@@ -30,10 +30,10 @@ H hurries the belt. P pauses it and opens the handbook, which has all the scorin
 - **The game's address with `?week=7` on the end is a link to week 7.** Following it chooses that week, as entering 7 beside "Go to week" does. The number is read in the same way, and the rest of the query is ignored. The plain address opens the saved game.
 - **A link never throws away a day that the board hasn't judged.** From the start of Monday's belt until the verdict has been seen, it opens the saved game instead. If it's to another week, a line names that week and says how to get there. The ticket for links doesn't make this exception, but the older rule outranks it.
 - **Nor does a link replace a save that can't be used.** The memo apologizes first, and the week can be entered there.
-- **Once the verdict has been seen, a link starts its week afresh,** even if that's the same week. A week that was finished before the game had links has to face the board once more.
-- **A reload isn't a link,** and nor is coming Back to the game. They open the saved game if there is one, whichever week the address names. So a link whose page failed to load has to be followed again, and not reloaded.
+- **Once the verdict has been seen, a link starts its week afresh,** even if that's the same week. That goes for opening your own link, and a bookmark is a link like any other. A week that was finished before the game had links has to face the board once more.
+- **A reload isn't a link,** and nor is coming Back to the game. They open the saved game if there is one, whichever week the address names. So reloading a link that failed to load opens the saved week, and the link has to be followed again.
 - **With anything else for a number, the game opens as usual,** with a line that says the link isn't to a week and gives the range.
-- **A line about a link goes when the player starts a belt, turns a page or chooses a week,** in any tab. While the handbook is open the line is in it, and setting a paused belt going counts as starting it.
+- **A line about a link goes when the player starts a belt, turns a page or chooses a week.** It may stay in one tab while the player moves on in another. While the handbook is open the line is in it, and setting a paused belt going counts as starting it.
 - **The address names the week that's on the screen,** however it was chosen, and has nothing else after it. Past week 9999 it names none. Keeping it current adds nothing to the browser's history.
 - **Monday's memo and the verdict say that the address is a link to this week,** up to week 9999.
 
@@ -45,6 +45,7 @@ H hurries the belt. P pauses it and opens the handbook, which has all the scorin
 - **For one second, a tap or click where a newsletter's button was starts no week and no belt.** Nor does one where the handbook was pressed to close it. The spot is 24 pixels wider all round, and a press counts from when it begins. A key, a press elsewhere or a later press works at once.
 - **A save that holds no requests isn't trusted,** in any week. It keeps its week's number, and any days that it had are played again, with the memo's apology.
 - **No control changes an answer,** other than starting the week over after its question.
+- **"Start over" applies to the week that's on the screen when it's pressed,** even if another tab has changed the week since the question was asked.
 - **A tapped request's wording stays** until the next tap elsewhere, or until the request is put back or stamped. The tap makes no move, and the belt goes on. A click does the same.
 - **A click or tap on the empty part of an open box's tray does what its Pack button does.** While a wording is showing, in any box, it only puts that away. A press that begins on a packed request packs nothing, wherever it ends.
 - **A request that's held stays the chosen one** until the drag ends or it leaves the belt, whatever key is pressed or other request is touched. So it's the one that the boxes forecast.
@@ -82,7 +83,7 @@ These are proved for any requests and any order of moves. Most of the claims are
 - The proof about saves leaves out JSON, the browser's storage, and when the page saves. The browser has no lock, so if two tabs save within a few milliseconds, one's move may be lost. Stet's claims about a page's handlers are experimental.
 
 ### What's checked when a save is read
-- If any day has an overfull box, or a request that has fallen too soon, the whole save is refused, and week 1 opens with the memo's apology. A save that's edited by hand and keeps the rules is played as it stands.
+- A save with a broken day is refused whole. If any day has an overfull box, or a request that has fallen too soon, week 1 opens with the memo's apology. A save that's edited by hand and keeps the rules is played as it stands.
 
 ## What's only tested
 - The size of each change in mood, the day's and the week's totals, and the quota. Generated weeks are scored again by a plain model of the handbook, which works out its own appeals and spirits.
@@ -92,12 +93,16 @@ These are proved for any requests and any order of moves. Most of the claims are
 - Saving. In drawn games, no move is lost to a reload or to a second tab, and a spoiled save gets an apology. A tab that missed another's save doesn't write over it. Three saves that the game wrote before it had appeals open where they should.
 - That the address names the week on the screen, in every tab and after a reload or Back, and adds nothing to the history. An earlier visit stands in for another site there, and Back to a real one was tried by hand. The lines about links are tested too, with their fit on a phone.
 - That no control changes an answer. After a stamp, a test finds each control that the day offers, in dialogs too, and each shortcut in the handbook. It uses each on a fresh stamp, and looks at the box before and after a reload. Another presses the other keys, with and without modifiers. They don't try gestures, such as a double click or a swipe.
+- That a request lands as its box forecast. Drawn points of the trays are pressed in three layouts, and drawn drags are met with keys, a second finger and another tab's save.
+- That only the belt that was last set going runs. Three windows take drawn turns, with storage full too. If two act within a few milliseconds, both may be paused.
+- That a second tap starts no week and no belt, at drawn times and places, at six sizes.
+- That no animation widens the page, on each screen of a week and with each verdict's title, at six sizes. Page tests skip animations, so the scripts in test/ drive Chromium themselves.
 - The belt's timing: each day's speed, each pace, and that it waits while it's paused or the tab is hidden.
 - The phone's layout, in Chromium with a simulated touch screen. Drawn boxes, with and without marks, are filled and stamped at 360×640 and 844×390, and the buttons are checked at six other sizes. The fit is close, so a phone with wider fonts may have to scroll a full box's requests.
 - That the chosen tag is all on a wide screen, at three sizes. That nothing is drawn over it was only looked at.
 - All that the page shows and does: the marks, who's listed under each box, the five verdicts, its figures, dragging, keys, tooltips, a tapped request's wording and where a week can be entered. Nothing tests how the noises sound, or most of the stories' and voices' wording.
 
-To check it all, run `stet prove --thorough` and `stet test --thorough --scripts`. The tests need Chromium.
+To check it all, run `stet prove --thorough` and `stet test --thorough --scripts`. The tests need Chromium, and the scripts need Node too.
 
 ## The code
 | In site/src | What it has |
