@@ -1,8 +1,6 @@
-import json
-import test_tabs { BrowserTab, css, open_blank_tab, open_tab, wait }
-import ./playing { play_monday, read_newsletter, senders_in, stamp }
-import ./rules/managers
-import ./rules/save { SavedWeek }
+import test_tabs { BrowserTab, css, wait }
+import ./support/opening { open_game, saved_after }
+import ./support/playing { play_monday, read_newsletter, senders_in, stamp }
 
 with test_tabs
 
@@ -12,11 +10,7 @@ fn fits(tab: BrowserTab) -> Bool { not tab.overflows_horizontally(css("html, mai
 fn is_at_top(tab: BrowserTab) -> Bool { tab.bounding_box(css("main")).y == 0.0 }
 
 test "on a phone, a tapped request is shown close up, and a day can be played without scrolling sideways" {
-  tab = open_blank_tab()
-  tab.add_touch_screen()
-  tab.resize(360, 740)
-  tab.visit("/")
-  tab.set_frame_rate(5)
+  tab = open_game(touch_screen: (360, 740))
   expect fits(tab) and is_at_top(tab)
   tab.tap("Start the belt")
   tab.tap(css(".rider .from b", text: "Otto"))
@@ -31,8 +25,7 @@ test "on a phone, a tapped request is shown close up, and a day can be played wi
 
 test "nothing that's clicked or typed at random breaks the page" {
   set_time_limit(120s)
-  tab = open_tab("/")
-  tab.set_frame_rate(5)
+  tab = open_game()
   for _ in 0..6 {
     tab.run_random_steps(25)
     wait(10s)
@@ -47,19 +40,14 @@ fn needs_no_mouse(tab: BrowserTab) -> Bool {
 
 test "no screen tells a mouse anything that it doesn't tell a keyboard" {
   set_time_limit(120s)
-  tab = open_tab("/")
-  tab.set_frame_rate(5)
+  tab = open_game()
   always(
     () => needs_no_mouse(tab),
     () => {
       for button in ["Rules", "Back to work", "Start the belt"] { tab.click(button) }
       play_monday(tab)
-      skip_to_verdict(tab)
+      tab.store(:local, "week", saved_after(1))
+      tab.click("Face the board")
     },
   )
-}
-
-fn skip_to_verdict(tab: BrowserTab) {
-  tab.store(:local, "week", json.encode(SavedWeek.of(managers.play(1, managers.absent))))
-  tab.click("Face the board")
 }

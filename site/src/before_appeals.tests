@@ -1,6 +1,7 @@
 // Saves of week 1, just as the game wrote them before it had appeals and spirits.
-import test_tabs { BrowserTab, css }
-import ./playing { on_belt, quiet_tab }
+import test_tabs { css }
+import ./support/opening { open_game }
+import ./support/playing { on_belt }
 
 with test_tabs
 
@@ -12,15 +13,8 @@ const otto_inspired: Str = embed "before_appeals/otto_inspired.json"
 
 const all_fallen: Str = embed "before_appeals/all_fallen.json"
 
-fn opened(saved: Str) -> BrowserTab {
-  tab = quiet_tab()
-  tab.store(:local, "week", saved)
-  tab.reload()
-  tab
-}
-
 test "an old day that would now have an appeal is played again, with an apology" {
-  tab = opened(dot_refused)
+  tab = open_game(saved: dot_refused)
   expect tab.is_visible("Monday evening, week 1") and tab.texts(css(".standing b")) == ["16", "0"]
   tab.click("On to Tuesday")
   expect tab.count(css(".apology")) == 1 and on_belt(tab) == ["Dot", "Priya", "Cedric"]
@@ -29,7 +23,7 @@ test "an old day that would now have an appeal is played again, with an apology"
 }
 
 test "so is one that has the same requests, if a worth has changed" {
-  tab = opened(otto_inspired)
+  tab = open_game(saved: otto_inspired)
   expect tab.is_visible("Monday evening, week 1")
   tab.click("On to Tuesday")
   expect tab.count(css(".apology")) == 1 and on_belt(tab) == ["Priya", "Cedric", "Nigel"]
@@ -39,7 +33,7 @@ test "so is one that has the same requests, if a worth has changed" {
 }
 
 test "old days that leave nothing for the next come back with their figures, and no apology" {
-  tab = opened(all_fallen)
+  tab = open_game(saved: all_fallen)
   expect tab.is_visible("Tuesday evening, week 1")
   expect tab.texts(css(".standing b, .totals dd")) == ["14", "−16", "+4", "−9"]
   tab.click("On to Wednesday")

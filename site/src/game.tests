@@ -1,6 +1,7 @@
 // How the belt keeps time, and what can't disturb a day.
-import test_tabs { BrowserTab, css, open_tab, wait }
-import ./playing { at_work, on_belt, skip_to, stamp }
+import test_tabs { BrowserTab, css, wait }
+import ./support/opening { at_work }
+import ./support/playing { on_belt, skip_to, stamp }
 
 with test_tabs
 
@@ -40,10 +41,7 @@ test "a belt that's hurrying waits too" {
 // At this rate the gentle belt moves less than one step in a frame.
 test "the belt is no slower on a fast screen" {
   set_time_limit(120s)
-  tab = open_tab("/")
-  tab.set_frame_rate(5)
-  tab.click("Gentle")
-  tab.click("Start the belt")
+  tab = at_work(pace: :gentle)
   wait(26s)
   tab.set_frame_rate(120)
   expect first_falls_in(tab, 2700ms)

@@ -1,5 +1,6 @@
 import test_tabs { BrowserTab, css, wait }
-import ./playing { at_work, chosen, on_belt, pack, senders_in, stamp }
+import ./support/opening { at_work }
+import ./support/playing { chosen, on_belt, pack, senders_in, stamp }
 
 with test_tabs
 

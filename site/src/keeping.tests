@@ -2,11 +2,12 @@
 import json
 import random
 import test_tabs { BrowserTab, css, wait }
-import ./playing { marked_on_belt, quiet_tab }
 import ./rules/managers
 import ./rules/save { SavedDay, SavedWeek }
 import ./rules/shift { BoxId, Shift }
 import ./rules/stamp { Answer }
+import ./support/opening { open_game }
+import ./support/playing { marked_on_belt }
 
 with test_tabs
 
@@ -74,7 +75,7 @@ fn decided(tab: BrowserTab) -> List<Text> {
 test "whatever has been decided is still there after a reload" {
   set_time_limit(480s)
   var rng = random.new(each(1..=6))
-  tab = quiet_tab()
+  tab = open_game(pace: :frantic)
   for _ in 0..20 {
     make(tab, draw_move(edit rng))
     if rng.chance(0.3) { continue }
@@ -87,7 +88,7 @@ test "whatever has been decided is still there after a reload" {
 test "two tabs that take turns play one game, and neither loses what the other decided" {
   set_time_limit(480s)
   var rng = random.new(each(7..=10))
-  tabs = [quiet_tab(), quiet_tab()]
+  tabs = [open_game(pace: :frantic), open_game(pace: :frantic)]
   for _ in 0..20 {
     turn = rng.below(2)
     (playing_now, waiting) = (tabs[turn], tabs[1 - turn])
@@ -115,15 +116,6 @@ fn midweek() -> SavedWeek {
   }
 }
 
-// Opens a save, and goes on to the first day that there is to play.
-fn resumed_from(text: Str) -> BrowserTab {
-  tab = quiet_tab()
-  tab.store(:local, "week", text)
-  tab.reload()
-  click_if_there(tab, css(".newsletter footer button"))
-  tab
-}
-
 // The one damage that can't be noticed is to the key "today", since a sound save may have none.
 test "if a save is spoiled, the player gets all of it back or is told before it's replaced" {
   set_time_limit(120s)
@@ -132,15 +124,17 @@ test "if a save is spoiled, the player gets all of it back or is told before it'
   at = sound.bytes[..rng.below(sound.size)].find_last('"') else 0
   spoiled = sound[..at] + (if rng.chance(0.5) { `"x` } else { `x"` }) + sound[at + 1..]
 
-  tab = resumed_from(spoiled)
+  tab = open_game(saved: spoiled)
+  click_if_there(tab, css(".newsletter footer button"))
   has_it_all = tab.texts(css("[aria-current=date]")) == ["Wed"] and tab.count(css(".bench")) == 1
   expect tab.count(css(".apology")) == if has_it_all { 0 } else { 1 }
   expect tab.stored(:local, "week") == spoiled
 }
 
 test "there's no apology on a first visit, or for a save that's sound" {
-  expect quiet_tab().count(css(".apology")) == 0
-  tab = resumed_from(json.encode(SavedWeek { ..midweek(), today: none }))
+  expect open_game().count(css(".apology")) == 0
+  tab = open_game(saved: json.encode(SavedWeek { ..midweek(), today: none }))
+  tab.click("On to Wednesday")
   expect tab.is_visible("Start the belt") and tab.count(css(".apology")) == 0
 }
 
@@ -157,7 +151,7 @@ test "a save with any week number, and a belt that has gone any distance, can be
   }
 
   travel = each(18_000, Int.max_value())
-  tab = resumed_from(json.encode(friday).replace("{whole.shifts[4].travel}", "{travel}"))
+  tab = open_game(saved: json.encode(friday).replace("{whole.shifts[4].travel}", "{travel}"))
   for key in ["h", "1", "left", "right"] { tab.press(key) }
   for button in ["Read the newsletter", "Face the board", "Try this week again"] {
     tab.click(button)

@@ -1,5 +1,6 @@
-import test_tabs { css, open_tab, wait }
-import ./playing { at_work, chosen, on_belt, pack, read_newsletter, senders_in, stamp }
+import test_tabs { css, wait }
+import ./support/opening { at_work, open_game }
+import ./support/playing { chosen, on_belt, pack, read_newsletter, senders_in, stamp }
 
 with test_tabs
 
@@ -18,7 +19,7 @@ test "the arrows choose a request, and the digits pack it" {
 }
 
 test "keys do nothing before the belt starts, or to a stamped box" {
-  tab = open_tab("/")
+  tab = open_game()
   tab.press("1")
   tab.press("h")
   tab.click("Start the belt")
@@ -58,7 +59,7 @@ test "with Caps Lock on, P both pauses and carries on" {
 }
 
 test "the handbook's figures are the ones that the game uses" {
-  tab = open_tab("/")
+  tab = open_game()
   tab.click("Rules")
   expect tab.texts(css(".tariff .change"))
     == ["+1", "−1", "+2", "−1", "−2", "−2", "+1", "−1", "−2", "−2", "−4", "−2"]

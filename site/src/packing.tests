@@ -1,7 +1,8 @@
 // Drawn gestures at the bench, after which a request has to land just as its box's forecast said.
 import random
 import test_tabs { BoundingBox, BrowserTab, css, wait }
-import ./playing { chosen, is_inside, on_belt, phone, senders_in }
+import ./support/opening { at_work }
+import ./support/playing { chosen, hurry, is_inside, on_belt, senders_in }
 import ./words/phrases { capitalized, listed }
 
 with test_tabs
@@ -41,17 +42,6 @@ fn expect_forecast_to_come_true(tab: BrowserTab, box: Int, gesture: fn()) {
   expect tab.count(css(".cell")) == packed_before + said.senders.size
 }
 
-fn bench_on(width: Int, height: Int) -> BrowserTab {
-  tab = phone(width, height)
-  tab.store(:local, "settings", `{"pace":"gentle","is_muted":true}`)
-  tab.set_reduced_motion(true)
-  tab.visit("/")
-  tab.click("Start the belt")
-  tab.press("h")
-  wait(1s)
-  tab
-}
-
 fn touching(tab: BrowserTab, selector: Str, spot: BoundingBox) -> List<BoundingBox> {
   if tab.count(css(selector)) == 0 { return [] }
   tab.bounding_boxes(css(selector)).filter(part => part.overlaps(spot))
@@ -61,7 +51,8 @@ test "a press anywhere in a tray packs as forecast, unless it's on a request or 
   set_time_limit(240s)
   (width, height) = each((1280, 800), (360, 640), (844, 390))
   var rng = random.new(each(1..=2) * width)
-  tab = bench_on(width, height)
+  tab = at_work(pace: :gentle, touch_screen: (width, height), is_still: true)
+  hurry(tab)
   for _ in 0..30 {
     box = rng.below(3) + 1
     tray = tab.bounding_box(css("#box-{box} .tray"))
@@ -139,7 +130,8 @@ test "a held request stays the chosen one whatever else is done, and lands as fo
   set_time_limit(240s)
   is_by_finger = each(false, true)
   var rng = random.new(each(1..=3))
-  tab = bench_on(1280, 800)
+  tab = at_work(pace: :gentle, touch_screen: (1280, 800), is_still: true)
+  hurry(tab)
   for _ in 0..4 {
     name = draw_rider(tab, edit rng)
     box = rng.below(3) + 1

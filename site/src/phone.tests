@@ -1,25 +1,17 @@
 // Playing by touch, on a small screen.
-import json
 import random
 import test_tabs { BoundingBox, BrowserTab, css, wait }
-import ./playing { chosen, each_match, is_inside, phone, refuse_three, senders_in }
 import ./rules/day { Day }
 import ./rules/managers
 import ./rules/play { Play }
-import ./rules/save { SavedWeek }
 import ./rules/shift { BoxId, spacing }
 import ./rules/week { Week }
+import ./support/opening { at_work, saved_in_play }
+import ./support/playing { chosen, each_match, is_inside, refuse_three, senders_in }
 
 with test_tabs
 
 const pipe_wording = "Fix the steam pipe that screams"
-
-fn at_work_on(width: Int, height: Int) -> BrowserTab {
-  tab = phone(width, height)
-  tab.visit("/")
-  tab.tap("Start the belt")
-  tab
-}
 
 fn pack_by_touch(tab: BrowserTab, name: Str, box: Int) {
   tab.tap(css(".rider .from b", text: name))
@@ -28,7 +20,7 @@ fn pack_by_touch(tab: BrowserTab, name: Str, box: Int) {
 
 test "a tap on a packed request shows its wording, until a tap elsewhere" {
   set_time_limit(120s)
-  tab = at_work_on(360, 640)
+  tab = at_work(touch_screen: (360, 640))
   pack_by_touch(tab, "Otto", 1)
   wait(23s)
   expect tab.count(css(".put-back")) == 0 and not tab.is_visible(pipe_wording)
@@ -46,7 +38,7 @@ test "a tap on a packed request shows its wording, until a tap elsewhere" {
 
 test "the wording goes as soon as a finger is on the belt" {
   set_time_limit(120s)
-  tab = at_work_on(360, 640)
+  tab = at_work(touch_screen: (360, 640))
   pack_by_touch(tab, "Otto", 1)
   wait(1s)
   tab.tap(css("#box-1 .cell"))
@@ -57,7 +49,7 @@ test "the wording goes as soon as a finger is on the belt" {
 
 test "the wording goes when its request is put back or stamped, and doesn't come back with it" {
   set_time_limit(120s)
-  tab = at_work_on(360, 640)
+  tab = at_work(touch_screen: (360, 640))
   pack_by_touch(tab, "Otto", 1)
   tab.tap(css("#box-1 .reasons button", text: "Safety"))
   wait(1s)
@@ -73,7 +65,7 @@ test "the wording goes when its request is put back or stamped, and doesn't come
 
 test "a tap on the wording puts it away, and doesn't press the Pack button beneath" {
   set_time_limit(120s)
-  tab = at_work_on(360, 640)
+  tab = at_work(touch_screen: (360, 640))
   pack_by_touch(tab, "Otto", 2)
   wait(1s)
   tab.tap(css("#box-2 .cell"))
@@ -85,7 +77,7 @@ test "a tap on the wording puts it away, and doesn't press the Pack button benea
 
 test "a tap on an empty place packs the chosen request, unless it puts a wording away" {
   set_time_limit(120s)
-  tab = at_work_on(360, 640)
+  tab = at_work(touch_screen: (360, 640))
   wait(1s)
   tab.tap(css("#box-1 .gap:last-child"))
   expect senders_in(tab, 1) == ["Priya"]
@@ -130,17 +122,8 @@ fn busy_day_after(number: Int, days: [Day]) -> Play {
   game
 }
 
-fn resumed_on(width: Int, height: Int, game: Play) -> BrowserTab {
-  tab = phone(width, height)
-  tab.store(:local, "settings", `{"pace":"gentle","is_muted":true}`)
-  tab.store(:local, "week", json.encode(SavedWeek.of_game(game)))
-  tab.set_reduced_motion(true)
-  tab.visit("/")
-  tab.tap("Back to work")
-  tab
-}
-
-fn window_of(width: Int, height: Int) -> BoundingBox {
+fn window_of(size: (Int, Int)) -> BoundingBox {
+  (width, height) = size
   BoundingBox { x: 0.0, y: 0.0, width: F64(width), height: F64(height) }
 }
 
@@ -151,8 +134,9 @@ fn box_sizes(tab: BrowserTab) -> List<(F64, F64)> {
 // A button's tip only names it, and a tap there is meant to make its move.
 test "whatever a tooltip tells a mouse, a tap tells a finger, and changes nothing else" {
   set_time_limit(120s)
-  (width, height) = each((360, 640), (844, 390))
-  tab = resumed_on(width, height, busy_friday(each(1..=2)))
+  size = each((360, 640), (844, 390))
+  game = busy_friday(each(1..=2))
+  tab = at_work(saved: saved_in_play(game), pace: :gentle, touch_screen: size, is_still: true)
   whereabouts = css(".rider .from b, .numeral, .sender")
   (before, sizes) = (tab.texts(whereabouts), box_sizes(tab))
   tipped = each_match(tab, "[data-tip]:not(button)")
@@ -162,7 +146,7 @@ test "whatever a tooltip tells a mouse, a tap tells a finger, and changes nothin
     tip = tab.attribute(css(selector), "data-tip") else panic("it was found by its tip")
     tab.tap(css(selector))
     expect tab.texts(css(".floating-panel")) == [tip]
-    expect is_inside(tab.bounding_box(css(".floating-panel")), window_of(width, height))
+    expect is_inside(tab.bounding_box(css(".floating-panel")), window_of(size))
     expect not tab.overflows_horizontally(css(".floating-panel"))
     expect tab.texts(whereabouts) == before and box_sizes(tab) == sizes
     wait(1s)
@@ -185,18 +169,18 @@ fn is_in_sight(tab: BrowserTab, target: Str, screen: BoundingBox) -> Bool {
 
 test "a full box can be stamped with the belt and the next request's tag in sight" {
   set_time_limit(120s)
-  (width, height) = each((360, 640), (844, 390))
-  tab = at_work_on(width, height)
+  size = each((360, 640), (844, 390))
+  tab = at_work(touch_screen: size)
   wait(4s)
   for _ in 0..4 {
-    expect is_in_sight(tab, "Pack into box 1", window_of(width, height))
+    expect is_in_sight(tab, "Pack into box 1", window_of(size))
     tab.tap("Pack into box 1")
   }
 
   wait(7s)
   expect chosen(tab) == ["Greta"]
   for button in [css("#box-1 .reasons button", text: "Safety"), css("#box-1 .rubber.yes")] {
-    expect is_in_sight(tab, button, window_of(width, height))
+    expect is_in_sight(tab, button, window_of(size))
     tab.tap(button)
   }
 
@@ -245,24 +229,24 @@ const controls =
 
 test "whatever is in the boxes, all of their buttons and requests are in sight with the belt" {
   set_time_limit(120s)
-  (width, height) = each((360, 640), (844, 390))
+  size = each((360, 640), (844, 390))
   game = busy_friday(each(1..=8))
-  tab = resumed_on(width, height, game)
+  tab = at_work(saved: saved_in_play(game), pace: :gentle, touch_screen: size, is_still: true)
   needing = game.day.requests[1..10].count(request => request.needs is not none)
   expect tab.texts(css(".cell .side")).size == 18
     and tab.texts(css(".cell .resource")).size == needing
   clear_bench(
     tab,
-    box => is_in_sight(tab, css(controls), window_of(width, height))
-      and are_requests_legible(tab, box),
+    box => is_in_sight(tab, css(controls), window_of(size)) and are_requests_legible(tab, box),
   )
 }
 
 test "the boxes' buttons are in sight with the belt on other phones, and on a tablet" {
   set_time_limit(120s)
-  (width, height) = each((320, 568), (390, 844), (430, 932), (667, 375), (932, 430), (768, 1024))
-  tab = resumed_on(width, height, each(busy_friday(1), busy_thursday(1)))
-  clear_bench(tab, _ => is_in_sight(tab, css(controls), window_of(width, height)))
+  size = each((320, 568), (390, 844), (430, 932), (667, 375), (932, 430), (768, 1024))
+  game = each(busy_friday(1), busy_thursday(1))
+  tab = at_work(saved: saved_in_play(game), pace: :gentle, touch_screen: size, is_still: true)
+  clear_bench(tab, _ => is_in_sight(tab, css(controls), window_of(size)))
 }
 
 // Whether a box's warnings are whole, and lie over none of its buttons or requests, nor each other.
@@ -275,8 +259,8 @@ fn are_warnings_legible(tab: BrowserTab, box: Int) -> Bool {
 
 test "a box of three appeals and one new request fits, with who would appeal" {
   set_time_limit(120s)
-  (width, height) = each((360, 640), (844, 390))
-  tab = at_work_on(width, height)
+  size = each((360, 640), (844, 390))
+  tab = at_work(touch_screen: size)
   refuse_three(tab)
   tab.tap("On to Tuesday")
 
@@ -292,7 +276,7 @@ test "a box of three appeals and one new request fits, with who would appeal" {
     tab.tap(css("#box-1 .reasons button", text: reason))
     expect tab.texts(css(".appellants")) == ["{who} would appeal a NO"]
     expect tab.texts(css("#box-1 .mark")) == ["Appeal", "−2", "Appeal", "−2", "Appeal"]
-    expect is_in_sight(tab, css(controls), window_of(width, height))
+    expect is_in_sight(tab, css(controls), window_of(size))
     expect are_requests_legible(tab, 1) and are_warnings_legible(tab, 1)
     expect tab.bounding_boxes(css("#box-1 .reasons button")) == buttons
   }
@@ -300,8 +284,9 @@ test "a box of three appeals and one new request fits, with who would appeal" {
 
 test "on a day of appeals and changed worths, every box's marks and warnings are in sight" {
   set_time_limit(120s)
-  (width, height) = each((360, 640), (844, 390))
-  tab = resumed_on(width, height, busy_thursday(each(1, 7, 35, 41, 42, 54, 57, 71)))
+  size = each((360, 640), (844, 390))
+  game = busy_thursday(each(1, 7, 35, 41, 42, 54, 57, 71))
+  tab = at_work(saved: saved_in_play(game), pace: :gentle, touch_screen: size, is_still: true)
   expect tab.count(css(".cell .mark")) > 0
 
   // Each box has three requests when its reason is picked, and then gets a fourth.
@@ -309,7 +294,7 @@ test "on a day of appeals and changed worths, every box's marks and warnings are
   clear_bench(
     tab,
     box => tab.is_visible(css("#box-{box} .appellants"))
-      and is_in_sight(tab, css(controls), window_of(width, height))
+      and is_in_sight(tab, css(controls), window_of(size))
       and are_requests_legible(tab, box)
       and are_warnings_legible(tab, box),
   )

@@ -1,8 +1,8 @@
-import test_tabs { BrowserTab, css, open_tab, role, wait }
-import ./playing {
-  at_work, on_belt, pack, play_monday, read_newsletter, senders_in, skip_to, stamp,
-}
-import ./rules/managers
+import json
+import test_tabs { BrowserTab, css, role, wait }
+import ./rules/save { SavedWeek }
+import ./support/opening { at_work, open_game, saved_after }
+import ./support/playing { on_belt, pack, play_monday, senders_in, skip_to, stamp }
 
 with test_tabs
 
@@ -51,9 +51,7 @@ fn is_saved_as_judged(tab: BrowserTab) -> Bool {
 }
 
 test "the save says whether the verdict has been seen, and a second tab doesn't disturb it" {
-  (tab, other) = (open_tab("/"), open_tab("/"))
-  tab.store(:local, "week", json.encode(SavedWeek.of(managers.play(1, managers.absent))))
-  other.reload()
+  (tab, other) = (open_game(saved: saved_after(1)), open_game())
   expect not is_saved_as_judged(tab)
   for facing in [tab, other] { facing.click("Face the board") }
   expect is_saved_as_judged(tab) and tab.is_visible("Dismissed") and other.is_visible("Dismissed")
@@ -66,20 +64,19 @@ test "the save says whether the verdict has been seen, and a second tab doesn't 
 
 test "a save that's damaged, or that breaks the rules, isn't played" {
   five_in_a_box = `{"boxed":0},`.repeat(5)
-  tab = open_tab("/")
-  tab.store(
-    :local,
-    "week",
-    each(
+  tab = open_game(
+    saved: each(
       "not JSON",
       `{"shifts":[{"places":["floor"],"stamps":[null,null,null],"travel":99000}]}`,
       `{"shifts":[{"places":[`
         + five_in_a_box
         + `"floor","floor"],"stamps":[{"answer":"yes","reason":"money"},null,null],"travel":99000}]}`,
-    ),
+    )
   )
-  tab.reload()
-  expect tab.is_visible("Start the belt") and on_belt(tab) == ["Priya", "Otto", "Dot"]
+  for _ in 0..2 {
+    expect tab.is_visible("Start the belt") and on_belt(tab) == ["Priya", "Otto", "Dot"]
+    tab.reload()
+  }
 }
 
 test "stamps that were given to other requests aren't put on today's" {
@@ -97,9 +94,7 @@ test "a save that holds no requests opens at its week's Monday, with an apology 
   monday = `{"places":[{"boxed":0},"floor","floor","floor","floor","floor","floor"],`
     + `"stamps":[{"answer":"yes","reason":"money"},null,null],"travel":11000}`
   (saved, apologies) = each((`{"number":7,"shifts":[` + monday + "]}", 1), (`{"number":7}`, 0))
-  tab = open_tab("/")
-  tab.store(:local, "week", saved)
-  tab.reload()
+  tab = open_game(saved: saved)
   expect tab.texts(css(".letterhead")) == ["Pemberton’s Chocolates · Memo · Week 7"]
   expect tab.texts(css("[aria-current=date], .standing")) == ["Mon", "Crates 0 of 51", "Morale 0"]
   expect tab.count(css(".apology")) == apologies
@@ -107,8 +102,7 @@ test "a save that holds no requests opens at its week's Monday, with an apology 
 
 test "with two tabs in sight, the belt runs only in the one that's being played" {
   first = at_work()
-  second = open_tab("/")
-  second.set_frame_rate(5)
+  second = open_game()
   second.click("Back to work")
   second.press("1")
   wait(22s)
@@ -122,8 +116,7 @@ test "going back to work in one window pauses the other at once, and opening one
   set_time_limit(120s)
   first = at_work()
   wait(2s)
-  second = open_tab("/")
-  second.set_frame_rate(5)
+  second = open_game()
   paused = [first, second].map(tab => tab.is_visible("Back to work"))
   expect paused == [false, true]
 
@@ -171,8 +164,7 @@ test "a tab that was left open goes on from what has been played in another" {
   set_time_limit(120s)
   left_open = at_work()
   left_open.hide()
-  other = open_tab("/")
-  other.set_frame_rate(5)
+  other = open_game()
   other.click("Back to work")
   play_monday(other)
   other.close()
@@ -186,7 +178,7 @@ test "a tab that was left open goes on from what has been played in another" {
 
 test "a tab that slept through another's save doesn't write over it" {
   tab = at_work()
-  later = json.encode(SavedWeek.of(managers.play(9, managers.absent)))
+  later = saved_after(9)
   tab.store(:local, "week", later, is_heard: false)
   match each("pack", "wait", "start over") {
     "pack" => tab.press("1")
@@ -213,12 +205,14 @@ test "the week can be started over, but only after a question" {
   expect tab.texts(css(".standing b")) == ["0", "0"] and tab.is_visible("Start the belt")
 }
 
-test "the sound stays off once it's been turned off" {
-  tab = open_tab("/")
+test "the sound stays off once it's been turned off, and the game goes on without it" {
+  tab = open_game()
   expect tab.attribute("Sound", "aria-pressed") == "true"
   tab.click("Sound")
   tab.reload()
-  expect tab.attribute("Sound", "aria-pressed") == "false"
+  tab.click("Start the belt")
+  pack(tab, "Otto", 1)
+  expect tab.attribute("Sound", "aria-pressed") == "false" and senders_in(tab, 1) == ["Otto"]
 }
 
 test "starting over in the middle of a longer day leaves nothing of it behind" {

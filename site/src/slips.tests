@@ -1,11 +1,8 @@
 // A second tap on the spot where a button has just been.
-import json
 import random
 import test_tabs { BoundingBox, BrowserTab, css, wait }
-import ./playing { is_at_memo_of, phone, read_newsletter, saved_after }
-import ./rules/managers
-import ./rules/save { SavedWeek }
-import ./rules/week { Week }
+import ./support/opening { at_work, open_game, saved_after }
+import ./support/playing { is_at_memo_of, read_newsletter }
 
 with test_tabs
 
@@ -34,9 +31,7 @@ fn read_to_the_end(tab: BrowserTab) -> BoundingBox {
 
 test "a second tap on Face the board leaves the verdict, and a later one starts the next week" {
   set_time_limit(120s)
-  tab = phone(390, 715)
-  tab.store(:local, "week", saved_after(1))
-  tab.visit("/")
+  tab = open_game(saved: saved_after(1), touch_screen: (390, 715))
   button = read_to_the_end(tab)
   tap_at(tab, button.x + 40.0, button.y + button.height / 2.0)
   wait(500ms)
@@ -51,9 +46,7 @@ test "a second tap on Face the board leaves the verdict, and a later one starts 
 
 test "a second tap on On to Tuesday leaves the memo, and starts no belt" {
   set_time_limit(120s)
-  tab = phone(390, 844)
-  tab.visit("/")
-  tab.tap("Start the belt")
+  tab = at_work(touch_screen: (390, 844))
   read_newsletter(tab)
   button = read_to_the_end(tab)
   tap_at(tab, button.x + button.width / 2.0, button.y + button.height - 3.0)
@@ -61,13 +54,6 @@ test "a second tap on On to Tuesday leaves the memo, and starts no belt" {
   tap_at(tab, button.x + button.width / 2.0, button.y + button.height - 3.0)
   expect tab.texts(css("[aria-current=date]")) == ["Tue"] and tab.count(css(".bench")) == 0
   expect tab.is_visible("Start the belt")
-}
-
-fn open_at_newsletter(tab: BrowserTab, days_played: Int) {
-  var week = Week(1)
-  for _ in 0..days_played { managers.play_day(edit week, []) }
-  tab.store(:local, "week", json.encode(SavedWeek.of(week)), is_heard: false)
-  tab.visit("/")
 }
 
 // Which screen this is, and what has been saved. Starting a week or a belt changes both.
@@ -92,10 +78,9 @@ test "no button that comes up under a finger starts a week or a belt within a se
   set_time_limit(240s)
   (width, height) = each((360, 700), (375, 667), (390, 715), (414, 896), (768, 900), (1280, 500))
   var rng = random.new(width)
-  tab = phone(width, height)
   var slips = 0
   for days_played in [rng.below(4) + 1, 5, rng.below(4) + 1, 5, 5] {
-    open_at_newsletter(tab, days_played)
+    tab = open_game(saved: saved_after(1, days: days_played), touch_screen: (width, height))
     spot = read_to_the_end(tab)
     is_mouse = rng.chance(0.5)
     (x, y) = point_in(spot, edit rng)
@@ -117,8 +102,7 @@ test "no button that comes up under a finger starts a week or a belt within a se
 
 test "nor does a second tap where the handbook was closed" {
   set_time_limit(120s)
-  tab = phone(1080, 1920)
-  open_at_newsletter(tab, 5)
+  tab = open_game(saved: saved_after(1), touch_screen: (1080, 1920))
   wait(1s)
   tab.tap("Face the board")
   wait(2s)
@@ -135,8 +119,8 @@ test "nor does a second tap where the handbook was closed" {
 test "a press works at once on another spot or by a key, and on the same spot after a second" {
   set_time_limit(120s)
   way = each("elsewhere", "key", "later")
-  tab = phone(390, if way == "elsewhere" { 844 } else { 715 })
-  open_at_newsletter(tab, 5)
+  height = if way == "elsewhere" { 844 } else { 715 }
+  tab = open_game(saved: saved_after(1), touch_screen: (390, height))
   spot = read_to_the_end(tab)
   tap_at(tab, spot.x + 40.0, spot.y + 20.0)
   match way {

@@ -1,7 +1,8 @@
 // No control changes an answer. These tests find the controls on the page and the shortcuts in the
 // handbook, so they cover one that's added later, whatever it's called.
 import test_tabs { BrowserTab, css, wait }
-import ./playing { each_match, pack, quiet_tab, stamp }
+import ./support/opening { open_game, settings_with }
+import ./support/playing { each_match, pack, stamp }
 
 with test_tabs
 
@@ -13,7 +14,7 @@ type Step = click(selector: Text, name: Text) | press(keys: Text) | let_belt_run
 // A reload would lose whatever the page remembers from before the stamp, so each try begins anew.
 fn stamp_afresh(tab: BrowserTab) {
   tab.store(:local, "week", none, is_heard: false)
-  tab.store(:local, "settings", playing.quiet_settings, is_heard: false)
+  tab.store(:local, "settings", settings_with(:frantic), is_heard: false)
   tab.reload()
   tab.click("Start the belt")
   pack(tab, "Otto", 1)
@@ -84,7 +85,7 @@ fn key_named(cap: Text) -> Text {
 
 test "no control or listed shortcut changes an answer, before a reload or after" {
   set_time_limit(10m)
-  tab = quiet_tab()
+  tab = open_game()
   stamp_afresh(tab)
   shortcuts = listed_shortcuts(tab)
   expect shortcuts.has(:press("p")) and shortcuts.has(:press("left"))
@@ -134,7 +135,7 @@ test "no key changes an answer, with any modifier" {
   modifier = each("", "shift+", "ctrl+", "meta+", "alt+", "ctrl+shift+")
   is_paused = each(false, true)
 
-  tab = quiet_tab()
+  tab = open_game()
   stamp_afresh(tab)
   for key in keys {
     if tab.is_visible("Back to work") != is_paused {

@@ -1,7 +1,7 @@
 // Drawn turns at three windows that are all in sight, of which only one may have a belt running.
 import random
 import test_tabs { BrowserTab, css, wait }
-import ./playing { quiet_tab }
+import ./support/opening { open_game }
 
 with test_tabs
 
@@ -25,7 +25,7 @@ fn set_going(tab: BrowserTab, edit rng: random.Rng) {
 test "the only belt that runs is the one that was last set going, even if nothing can be saved" {
   set_time_limit(240s)
   var rng = random.new(each(1..=3))
-  tabs = [quiet_tab(), quiet_tab(), quiet_tab()]
+  tabs = [open_game(pace: :frantic), open_game(pace: :frantic), open_game(pace: :frantic)]
   set_going(tabs[0], edit rng)
   is_storage_full = each(false, true)
   for tab in tabs { tab.set_storage_full(is_storage_full) }

@@ -1,10 +1,11 @@
-import test_tabs { BrowserTab, becomes_true, css, open_tab, wait }
-import ../playing { at_work, chosen, is_inside }
+import test_tabs { BrowserTab, becomes_true, css, wait }
+import ../support/opening { at_work, open_game }
+import ../support/playing { chosen, is_inside }
 
 with test_tabs
 
 test "the first requests wait on the belt until it's started, and their tags say what they are" {
-  tab = open_tab("/")
+  tab = open_game()
   wait(1m)
   expect tab.texts(css(".rider .from b")) == ["Priya", "Otto", "Dot"]
   expect tab.texts(css(".rider .kind")) == ["Grand plan", "Chore", "Whim"]
@@ -16,9 +17,8 @@ test "the first requests wait on the belt until it's started, and their tags say
 
 test "a request falls off the end, and its sender does as the tag said" {
   set_time_limit(120s)
-  tab = open_tab("/")
+  tab = at_work()
   tab.set_frame_rate(10)
-  tab.click("Start the belt")
   wait(13s)
   expect tab.count(css(".fallen")) == 0
   expect tab.texts(css(".rider .from b")) == ["Priya", "Otto", "Dot", "Yuki", "Greta"]
@@ -33,10 +33,9 @@ test "a request falls off the end, and its sender does as the tag said" {
 }
 
 test "a chocolate is drawn at the end of the belt when it's about to fall" {
-  tab = open_tab("/")
+  tab = at_work()
   tab.resize(1280, 720)
   tab.set_frame_rate(10)
-  tab.click("Start the belt")
   wait(14s)
   lane = tab.bounding_box(css(".lane"))
   sweet = tab.bounding_box(css(".teetering .chocolate"))
@@ -44,7 +43,7 @@ test "a chocolate is drawn at the end of the belt when it's about to fall" {
 }
 
 test "a chocolate's foil shows its pro, and only a grand plan wears gold" {
-  tab = open_tab("/")
+  tab = open_game()
   expect tab.count(css(".rider .chocolate.reason-taste .gold")) == 2
   expect tab.count(css(".rider .chocolate.reason-safety .cocoa")) == 1
   expect tab.count(css(".rider .chocolate.reason-tradition .stripe")) == 1

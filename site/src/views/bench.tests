@@ -1,5 +1,6 @@
 import test_tabs { css, role, wait }
-import ../playing { at_work, choose, chosen, on_belt, pack, senders_in, stamp }
+import ../support/opening { at_work }
+import ../support/playing { choose, chosen, on_belt, pack, senders_in, stamp }
 
 with test_tabs
 

@@ -1,13 +1,13 @@
-import test_tabs { css, open_tab, wait }
-import ../playing { at_work, pack, play_monday, read_newsletter, refuse_three, stamp }
+import test_tabs { css, wait }
+import ../support/opening { at_work, open_game }
+import ../support/playing { pack, play_monday, read_newsletter, refuse_three, stamp }
 
 with test_tabs
 
 // Week 1's good requests add up to 110 crates, of which the board wants 40%.
 test "the memo and the top bar give the goal and the standing" {
   set_time_limit(120s)
-  tab = open_tab("/")
-  tab.set_frame_rate(5)
+  tab = open_game()
   expect tab.texts(css(".orders b")) == ["7 requests.", "3 boxes of 4."]
   expect tab.is_visible("By Friday, make 44 crates and keep morale at 0 or better.")
   expect tab.texts(css(".standing")) == ["Crates 0 of 44", "Morale 0"]
@@ -75,7 +75,7 @@ test "someone who's fed up is named in the memo, and stops waiting for an answer
 
 test "the pace sets how soon the first request falls" {
   (pace, time) = each(("Gentle", 28_700ms), ("Brisk", 14_350ms), ("Frantic", 8610ms))
-  tab = open_tab("/")
+  tab = open_game()
   tab.set_frame_rate(10)
   tab.click(pace)
   tab.click("Start the belt")

@@ -1,7 +1,6 @@
-import test_tabs { BoundingBox, BrowserTab, css, open_blank_tab, open_tab, role, wait }
-import ../playing {
-  enter, is_at_memo_of, is_inside, phone, quiet_tab, read_newsletter, saved_after, skip_to,
-}
+import test_tabs { BoundingBox, BrowserTab, css, role, wait }
+import ../support/opening { at_work, open_game, saved_after }
+import ../support/playing { enter, is_at_memo_of, is_inside, read_newsletter, skip_to }
 
 with test_tabs
 
@@ -19,8 +18,7 @@ fn is_in_sight(tab: BrowserTab, target: Str, width: Int, height: Int) -> Bool {
 
 test "a link that isn't to a week opens the saved game, with a line in sight until the belt starts" {
   set_time_limit(120s)
-  tab = phone(360, 640)
-  tab.visit("/?week=2")
+  tab = open_game(address: "/?week=2", touch_screen: (360, 640))
   expect alerts(tab).is_empty()
   for entry in ["0", "10000", "2.5", "seven", "", "-3", "%FF%", "9".repeat(2000)] {
     tab.visit("/?week={entry}")
@@ -34,14 +32,12 @@ test "a link that isn't to a week opens the saved game, with a line in sight unt
 }
 
 test "there's no line for the plain address, another query, or a link to the week in play" {
-  tab = open_blank_tab()
-  tab.store(:local, "week", saved_after(1))
-  tab.visit(each("/", "/?from=chat", "/?weeks=7", "/?week=1"))
+  tab = open_game(address: each("/", "/?from=chat", "/?weeks=7", "/?week=1"), saved: saved_after(1))
   expect tab.is_visible("Friday evening, week 1") and alerts(tab).is_empty()
 }
 
 test "the line goes when a week is chosen, even the same one, and not for a look at the rules" {
-  tab = open_tab("/?week=seven")
+  tab = open_game(address: "/?week=seven")
   for button in ["Gentle", "Rules", "Back to work"] {
     tab.click(button)
     expect alerts(tab) == [not_a_week]
@@ -52,7 +48,7 @@ test "the line goes when a week is chosen, even the same one, and not for a look
 }
 
 test "the line goes when the player moves on in another tab" {
-  (tab, other) = (open_tab("/?week=seven"), quiet_tab())
+  (tab, other) = (open_game(address: "/?week=seven"), open_game())
   expect alerts(tab) == [not_a_week]
   if each(false, true) { enter(other, "7") } else { other.click("Start the belt") }
   expect alerts(tab).is_empty()
@@ -60,9 +56,7 @@ test "the line goes when the player moves on in another tab" {
 
 test "on a newsletter, the line goes when the page is turned" {
   (link, line) = each(("/?week=seven", not_a_week), ("/?week=7", must_wait))
-  tab = open_blank_tab()
-  tab.store(:local, "week", saved_after(1))
-  tab.visit(link)
+  tab = open_game(address: link, saved: saved_after(1))
   expect tab.is_visible("Friday evening, week 1") and alerts(tab) == [line]
   tab.click("Face the board")
   expect alerts(tab).is_empty()
@@ -71,9 +65,7 @@ test "on a newsletter, the line goes when the page is turned" {
 test "over a paused belt, the line is in the handbook until the belt goes on" {
   set_time_limit(120s)
   (link, line) = each(("/?week=seven", not_a_week), ("/?week=7", must_wait))
-  tab = phone(360, 640)
-  tab.visit("/")
-  tab.tap("Start the belt")
+  tab = at_work(touch_screen: (360, 640))
   tab.visit(link)
   wait(1s)
   expect alerts(tab) == [line] and tab.texts(css("dialog [role=alert]")) == [line]
@@ -85,9 +77,7 @@ test "over a paused belt, the line is in the handbook until the belt goes on" {
 test "at closing time the line takes no room from a phone's boxes, and goes with the newsletter" {
   set_time_limit(120s)
   (width, height) = each((360, 640), (844, 390))
-  tab = phone(width, height)
-  tab.visit("/")
-  tab.tap("Start the belt")
+  tab = at_work(touch_screen: (width, height))
   wait(80s)
   boxes = tab.bounding_boxes(css(".box"))
   tab.visit("/?week=7")
@@ -100,9 +90,7 @@ test "at closing time the line takes no room from a phone's boxes, and goes with
 }
 
 test "once the week has been started over, the line points to where its number goes" {
-  tab = open_blank_tab()
-  tab.store(:local, "week", saved_after(1))
-  tab.visit("/?week=7")
+  tab = open_game(address: "/?week=7", saved: saved_after(1))
   for button in ["Rules", "Start the week over", "Start over"] { tab.click(button) }
   expect alerts(tab)
     == ["That link is to week 7. To play it in place of this one, enter it beside “Go to week”."]
@@ -124,15 +112,9 @@ fn ignore_week(tab: BrowserTab) {
   tab.click("Face the board")
 }
 
-fn linked_to(number: Int) -> BrowserTab {
-  tab = quiet_tab()
-  tab.visit("/?week={number}")
-  tab
-}
-
 test "the address names a week on all of its screens, and its memo and verdict say so" {
   set_time_limit(120s)
-  tab = linked_to(7)
+  tab = open_game(address: "/?week=7", pace: :frantic)
   expect tab.is_visible(hint)
   always(() => tab.address() == "/?week=7", () => ignore_week(tab))
   expect tab.texts(css(".verdict, .figures dd"))[..3] == ["Dismissed", "−10 of 51", "−69"]
@@ -145,7 +127,7 @@ test "the address names a week on all of its screens, and its memo and verdict s
 
 test "past week 9999 the address names no week, and nothing speaks of a link" {
   set_time_limit(120s)
-  tab = linked_to(9999)
+  tab = open_game(address: "/?week=9999", pace: :frantic)
   ignore_week(tab)
   expect speaks_of_link(tab)
   tab.click("Start week 10000")
@@ -159,7 +141,7 @@ test "past week 9999 the address names no week, and nothing speaks of a link" {
 }
 
 test "only Monday's memo speaks of the link" {
-  tab = quiet_tab()
+  tab = open_game(pace: :frantic)
   expect speaks_of_link(tab)
   tab.click("Start the belt")
   read_newsletter(tab)

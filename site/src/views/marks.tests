@@ -1,5 +1,6 @@
-import test_tabs { BrowserTab, css, open_tab, wait }
-import ../playing { at_work, marked_on_belt, pack, play_monday, refuse_three }
+import test_tabs { BrowserTab, css, wait }
+import ../support/opening { at_work, open_game }
+import ../support/playing { marked_on_belt, pack, play_monday, refuse_three }
 
 with test_tabs
 
@@ -21,8 +22,7 @@ test "the belt marks just the appeals and the changed worths, after a reload and
   play_monday(tab)
   how = each("straight on", "reload", "second tab")
   if how == "reload" { tab.reload() }
-  shown = if how == "second tab" { open_tab("/") } else { tab }
-  shown.set_frame_rate(5)
+  shown = if how == "second tab" { open_game() } else { tab }
   for button in ["On to Tuesday", "Frantic", "Start the belt"] { shown.click(button) }
   expect shown.texts(css(".rider .ask"))[0] == "Race the milkman, like my dad did"
   expect whole_belt(shown)

@@ -1,12 +1,10 @@
-import json
-import test_tabs { BrowserTab, css, open_tab, wait }
-import ../playing {
-  at_work, on_belt, pack, play_monday, read_newsletter, refuse_three, skip_to, stamp,
-  stamp_two_boxes_alike,
-}
+import test_tabs { BrowserTab, css, wait }
 import ../rules/managers { play_day }
-import ../rules/save { SavedWeek }
 import ../rules/week { Week }
+import ../support/opening { at_work, open_game, saved_at_newsletter }
+import ../support/playing {
+  on_belt, pack, play_monday, read_newsletter, refuse_three, skip_to, stamp, stamp_two_boxes_alike,
+}
 
 with test_tabs
 
@@ -204,7 +202,13 @@ test "an appeal clashes like any request, and what would have happened uses the 
 
 test "on Friday nothing speaks of an appeal, and a worth of 0 would have made no difference" {
   set_time_limit(120s)
-  tab = before_friday_with_cedric_inspired()
+  var week = Week(1)
+  play_day(edit week, [([:priya, :yuki], :yes, :taste)])
+  for _ in 0..2 { play_day(edit week, []) }
+
+  // Thursday's box inspires Cedric.
+  play_day(edit week, [([:otto, :cedric], :yes, :money)])
+  tab = open_game(saved: saved_at_newsletter(week))
   for button in ["On to Friday", "Start the belt"] { tab.click(button) }
   wait(30s)
   pack(tab, "Cedric", 1)
@@ -218,14 +222,3 @@ test "on Friday nothing speaks of an appeal, and a worth of 0 would have made no
 }
 
 fn speaks_of_appeal(tab: BrowserTab) -> Bool { tab.screen().lower_ascii().contains("appeal") }
-
-fn before_friday_with_cedric_inspired() -> BrowserTab {
-  var week = Week(1)
-  play_day(edit week, [([:priya, :yuki], :yes, :taste)])
-  for _ in 0..2 { play_day(edit week, []) }
-  play_day(edit week, [([:otto, :cedric], :yes, :money)])
-  tab = open_tab("/")
-  tab.set_frame_rate(5)
-  tab.store(:local, "week", json.encode(SavedWeek.of(week)))
-  tab
-}

@@ -1,29 +1,21 @@
-import json
-import test_tabs { BrowserTab, css, open_tab }
-import ../playing { at_work, is_inside, on_belt, play_monday, read_newsletter, skip_to }
+import test_tabs { css }
 import ../rules/managers { Plan, aiming, play, play_day }
-import ../rules/save { SavedWeek }
 import ../rules/stamp { Stamp }
 import ../rules/week { Week, deal }
+import ../support/opening { at_verdict, at_work, saved_after, saved_at_newsletter }
+import ../support/playing { is_inside, on_belt, play_monday, read_newsletter, skip_to }
 
 with test_tabs
 
-// Opens a saved week in which Monday went as in `play_monday`, and the other days were ignored.
-fn before_the_board() -> BrowserTab {
+// The save of a week in which Monday went as in `play_monday`, and the other days were ignored.
+fn one_day_answered() -> Text {
   monday = Plan {
     stamps: [Stamp { answer: :yes, reason: :safety }, Stamp { answer: :no, reason: :taste }],
     boxes: [0, 0, 1, none, 1, none, none],
   }
 
-  facing_board(play(1, day => if day.requests.size == 7 { monday } else { managers.absent(day) }))
-}
-
-fn facing_board(finished: Week) -> BrowserTab {
-  tab = open_tab("/")
-  tab.store(:local, "week", json.encode(SavedWeek.of(finished)))
-  tab.reload()
-  tab.click("Face the board")
-  tab
+  week = play(1, day => if day.requests.size == 7 { monday } else { managers.absent(day) })
+  saved_at_newsletter(week)
 }
 
 test "after a whole week, the board gives its verdict and the week's figures" {
@@ -41,14 +33,14 @@ test "after a whole week, the board gives its verdict and the week's figures" {
   expect tab.texts(css(".figures dd")) == ["−17 of 44", "−65", "4 of 53", "9"]
 }
 
-// Faces the board after a week of aiming for these crates and this morale each day.
-fn after_week(crates: Int, mood: Int) -> BrowserTab {
-  facing_board(play(1, day => aiming(day, crates, mood)))
+// The save of a week of aiming for these crates and this morale each day.
+fn aimed_at(crates: Int, mood: Int) -> Text {
+  saved_at_newsletter(play(1, day => aiming(day, crates, mood)))
 }
 
 // The week's crates and morale, and what the board says of them.
 fn hearing(crates: Int, mood: Int) -> List<Text> {
-  tab = after_week(crates, mood)
+  tab = at_verdict(aimed_at(crates, mood))
   tab.texts(css(".figures dd"))[..2] + tab.texts(css(".verdict, .finding"))
 }
 
@@ -100,7 +92,7 @@ test "with both missed, the manager is dismissed" {
 test "none of the five verdicts is cut off on a phone" {
   set_time_limit(120s)
   (crates, mood) = each((10, -5), (0, 5), (10, 1), (99, 99), (0, -5))
-  tab = after_week(crates, mood)
+  tab = at_verdict(aimed_at(crates, mood))
   for (width, height) in [(360, 640), (390, 844), (844, 390)] {
     tab.resize(width, height)
     expect not tab.overflows_horizontally(css("html, main, .review"))
@@ -109,11 +101,11 @@ test "none of the five verdicts is cut off on a phone" {
 
 test "the top bar marks whichever of the two goals is being missed" {
   (crates, mood, missed) = each((10, -5, "Morale −25"), (0, 5, "Crates 1 of 44"))
-  expect after_week(crates, mood).texts(css(".standing.short")) == [missed]
+  expect at_verdict(aimed_at(crates, mood)).texts(css(".standing.short")) == [missed]
 }
 
 test "the ledger has each request's answer and result, and can be sorted" {
-  tab = before_the_board()
+  tab = at_verdict(one_day_answered())
   expect tab.texts(css("tbody td"))[7..14]
     == ["The pipe repair", "Monday", "Otto", "Yes. It’s safer", "Good reason, inspired", "+4", "+4"]
   expect tab.texts(css("tbody td"))[14..28] == [
@@ -132,16 +124,17 @@ test "the ledger has each request's answer and result, and can be sorted" {
   ]
 }
 
-fn after_three_appeals() -> BrowserTab {
+// The save of a week in which three of Monday's requests came back.
+fn three_appeals() -> Text {
   var week = Week(1)
   play_day(edit week, [([:otto, :yuki, :ines], :no, :safety)])
   play_day(edit week, [([:otto, :lola], :yes, :safety), ([:yuki], :no, :tradition)])
   for _ in 0..3 { play_day(edit week, []) }
-  facing_board(week)
+  saved_at_newsletter(week)
 }
 
 test "an appeal has a marked row of its own in the ledger, and counts as a request" {
-  tab = after_three_appeals()
+  tab = at_verdict(three_appeals())
   expect tab.texts(css(".figures dd"))[2] == "6 of 55"
   expect tab.texts(css("tbody td"))
       .chunks(7)
@@ -154,7 +147,7 @@ test "an appeal has a marked row of its own in the ledger, and counts as a reque
 }
 
 test "a ledger that's full of appeals still has its last column in sight" {
-  tab = facing_board(play(7, day => managers.always(:no, day)))
+  tab = at_verdict(saved_at_newsletter(play(7, day => managers.always(:no, day))))
   tab.resize(1280, 800)
   expect is_inside(tab.bounding_box(css("table")), tab.bounding_box(css(".review")))
 }
@@ -164,7 +157,7 @@ test "no appeal or changed worth carries into another week" {
   var week = Week(1)
   for _ in 0..4 { play_day(edit week, []) }
   play_day(edit week, [([:cedric, :lola], :no, :safety)])
-  tab = if each(true, false) { after_three_appeals() } else { facing_board(week) }
+  tab = at_verdict(each(three_appeals(), saved_at_newsletter(week)))
   (button, number) = each(("Try this week again", 1), ("Start week 2", 2))
   tab.click(button)
   expect tab.is_visible("7 requests.") and tab.count(css(".mark, .appeals")) == 0
@@ -174,7 +167,7 @@ test "no appeal or changed worth carries into another week" {
 test "a week starts afresh, with the same requests or with the next week's" {
   (button, number, senders) =
     each(("Try this week again", 1, "Priya Otto Dot"), ("Start week 2", 2, "Dot Jun Priya"))
-  tab = before_the_board()
+  tab = at_verdict(one_day_answered())
   tab.click(button)
   expect tab.has_text(css(".letterhead"), "Week {number}")
   expect on_belt(tab).join(" ") == senders and tab.texts(css(".standing b")) == ["0", "0"]
@@ -184,8 +177,6 @@ test "a week starts afresh, with the same requests or with the next week's" {
 }
 
 test "the board meets after the last week that there is, and offers only to try it again" {
-  tab = open_tab("/")
-  tab.store(:local, "week", json.encode(SavedWeek.of(play(Int.max_value(), managers.absent))))
-  tab.click("Face the board")
+  tab = at_verdict(saved_after(Int.max_value()))
   expect tab.texts(css(".again button")) == ["Try this week again"]
 }

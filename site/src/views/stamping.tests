@@ -1,11 +1,8 @@
-import json
 import test_tabs { BrowserTab, css, wait }
-import ../playing {
-  at_work, pack, play_monday, quiet_tab, senders_in, stamp, stamp_two_boxes_alike,
-}
 import ../rules/managers { play_day }
-import ../rules/save { SavedWeek }
 import ../rules/week { Week }
+import ../support/opening { at_work, open_game, saved_at_newsletter }
+import ../support/playing { pack, play_monday, senders_in, stamp, stamp_two_boxes_alike }
 
 with test_tabs
 
@@ -108,9 +105,8 @@ test "an appeal is never said to appeal again, and a poor reason for it costs mo
 test "a lid with four long replies about appeals doesn't move the other boxes' stamps" {
   var week = Week(7)
   play_day(edit week, [([:lola, :mabel, :jun, :otto], :no, :taste)])
-  tab = quiet_tab()
+  tab = open_game(saved: saved_at_newsletter(week), pace: :frantic)
   tab.resize(1280, 720)
-  tab.store(:local, "week", json.encode(SavedWeek.of(week)))
   for button in ["On to Tuesday", "Start the belt"] { tab.click(button) }
   wait(1s)
   for _ in 0..4 { tab.press("1") }

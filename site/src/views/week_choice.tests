@@ -1,20 +1,11 @@
-import json
-import test_tabs { BrowserTab, css, open_tab, role, wait }
-import ../playing { enter, is_at_memo_of, on_belt, play_monday, read_newsletter }
-import ../rules/managers
-import ../rules/save { SavedWeek }
+import test_tabs { css, role, wait }
+import ../support/opening { at_verdict, open_game, saved_after }
+import ../support/playing { enter, is_at_memo_of, on_belt, play_monday, read_newsletter }
 
 with test_tabs
 
-fn after_week_one() -> BrowserTab {
-  tab = open_tab("/")
-  tab.store(:local, "week", json.encode(SavedWeek.of(managers.play(1, managers.absent))))
-  tab.click("Face the board")
-  tab
-}
-
 test "a week that's chosen on a first visit has its own requests and quota, in every tab" {
-  (already_open, tab) = (open_tab("/"), open_tab("/"))
+  (already_open, tab) = (open_game(), open_game())
   enter(tab, "7")
   expect is_at_memo_of(tab, 7) and tab.is_focused("Start the belt")
   tab.reload()
@@ -31,8 +22,7 @@ test "a week that's chosen on a first visit has its own requests and quota, in e
 
 test "no week can be entered once the belt has started, nor on Tuesday's memo" {
   set_time_limit(120s)
-  tab = open_tab("/")
-  tab.set_frame_rate(5)
+  tab = open_game()
   enter(tab, "7")
   expect tab.count(role(:field)) == 1
   tab.click("Start the belt")
@@ -49,7 +39,7 @@ test "no week can be entered once the belt has started, nor on Tuesday's memo" {
 test "an entry that isn't a week is refused with the range, and changes nothing" {
   set_time_limit(120s)
   is_on_verdict = each(true, false)
-  tab = if is_on_verdict { after_week_one() } else { open_tab("/") }
+  tab = if is_on_verdict { at_verdict(saved_after(1)) } else { open_game() }
   shown = css(".letterhead, .verdict, tbody td, .rider")
   (before, saved) = (tab.texts(shown), tab.stored(:local, "week"))
   expect tab.count(role(:alert)) == 0
@@ -63,7 +53,7 @@ test "an entry that isn't a week is refused with the range, and changes nothing"
 }
 
 test "a week that's chosen on the verdict begins afresh" {
-  tab = after_week_one()
+  tab = at_verdict(saved_after(1))
   enter(tab, "10000")
   tab.type("Go to week", "9999")
   tab.press("enter")
@@ -74,7 +64,7 @@ test "a week that's chosen on the verdict begins afresh" {
 }
 
 test "a refusal goes once a week is opened, even the one that was showing" {
-  tab = open_tab("/")
+  tab = open_game()
   enter(tab, "seven")
   number = each(1, 7)
   enter(tab, "{number}")
@@ -85,21 +75,20 @@ test "a refusal goes once a week is opened, even the one that was showing" {
 
 test "a tab that slept through another's play can't choose a week over it" {
   set_time_limit(120s)
-  playing_now = open_tab("/", browser: "elsewhere")
-  playing_now.set_frame_rate(5)
+  playing_now = open_game(browser: "elsewhere")
   playing_now.click("Start the belt")
   if each(false, true) { play_monday(playing_now) }
   played = playing_now.stored(:local, "week")
   playing_now.close()
 
-  asleep = if each(false, true) { after_week_one() } else { open_tab("/") }
+  asleep = if each(false, true) { at_verdict(saved_after(1)) } else { open_game() }
   asleep.store(:local, "week", played, is_heard: false)
   enter(asleep, "7")
   expect asleep.stored(:local, "week") == played and asleep.count(role(:field)) == 0
 }
 
 test "on a phone, the chosen week's memo is shown from the top" {
-  tab = open_tab("/")
+  tab = open_game()
   tab.resize(360, 640)
   enter(tab, "7")
   wait(1s)

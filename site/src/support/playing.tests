@@ -9,43 +9,7 @@
 //   Greta  the kippers         whim   pro tradition  con taste      oven    -3  headstrong
 //   Inés   the love notes      whim   pro tradition  con money              +2
 //   Jun    the slicer lesson   chore  pro safety     con money              +3  headstrong
-import json
-import test_tabs { BoundingBox, BrowserTab, css, open_blank_tab, open_tab, wait }
-import ./rules/managers
-import ./rules/save { SavedWeek }
-
-// A tab whose belt has just been started.
-pub fn at_work() -> BrowserTab {
-  tab = open_tab("/")
-  tab.set_frame_rate(5)
-  tab.click("Start the belt")
-  tab
-}
-
-pub const quiet_settings = `{"pace":"frantic","is_muted":true}`
-
-// With the sound off, a test needs no real browser.
-pub fn quiet_tab() -> BrowserTab {
-  tab = open_blank_tab()
-  tab.store(:local, "settings", quiet_settings)
-  tab.visit("/")
-  tab.set_frame_rate(4)
-  tab
-}
-
-// The save of a week in which every request fell, as it is before the verdict.
-pub fn saved_after(number: Int) -> Text {
-  json.encode(SavedWeek.of(managers.play(number, managers.absent)))
-}
-
-// A tab with a touch screen of this size, which hasn't got a page yet.
-pub fn phone(width: Int, height: Int) -> BrowserTab {
-  tab = open_blank_tab()
-  tab.add_touch_screen()
-  tab.resize(width, height)
-  tab.set_frame_rate(5)
-  tab
-}
+import test_tabs { BoundingBox, BrowserTab, css, wait }
 
 // Layout is in fractions of a pixel, so half of one may stick out.
 pub fn is_inside(inner: BoundingBox, outer: BoundingBox) -> Bool {
@@ -70,6 +34,12 @@ pub fn choose(tab: BrowserTab, name: Str) { tab.click(css(".rider .from b", text
 pub fn pack(tab: BrowserTab, name: Str, box: Int) {
   choose(tab, name)
   tab.click("Pack into box {box}")
+}
+
+// Moves the belt up a place, which brings more requests into sight.
+pub fn hurry(tab: BrowserTab) {
+  tab.press("h")
+  wait(1s)
 }
 
 pub fn on_belt(tab: BrowserTab) -> List<Text> { tab.texts(css(".rider .from b")) }
