@@ -2,7 +2,8 @@
 import random
 import test_tabs { BoundingBox, BrowserTab, css, wait }
 import ./support/opening { at_work }
-import ./support/playing { chosen, hurry, is_inside, on_belt, senders_in }
+import ./support/playing { chosen, hurry, on_belt, senders_in }
+import ./support/screen { is_inside, press_at }
 import ./words/phrases { capitalized, listed }
 
 with test_tabs
@@ -68,23 +69,17 @@ test "a press anywhere in a tray packs as forecast, unless it's on a request or 
     is_on_request = wordings.is_empty() and not cells.is_empty()
     if is_on_request or tab.count(css(".wording")) > 0 {
       before = (on_belt(tab), tab.texts(css(".numeral, .sender")))
-      click_at(tab, x, y)
+      press_at(tab, x, y, is_mouse: true)
       expect (on_belt(tab), tab.texts(css(".numeral, .sender"))) == before
       expect tab.count(css(".wording")) == if is_on_request { 1 } else { 0 }
     } else {
-      expect_forecast_to_come_true(tab, box, () => click_at(tab, x, y))
+      expect_forecast_to_come_true(tab, box, () => press_at(tab, x, y, is_mouse: true))
     }
 
     // The page drops a quick second press in one place.
     wait(600ms)
     if on_belt(tab).is_empty() or rng.chance(0.2) { put_one_back(tab, box) }
   }
-}
-
-fn click_at(tab: BrowserTab, x: F64, y: F64) {
-  tab.point_at(css("main"), x, y)
-  tab.pointer_down()
-  tab.pointer_up()
 }
 
 // By the keyboard, whose click comes up through the tray with no press before it.

@@ -7,7 +7,8 @@ import ./rules/play { Play }
 import ./rules/shift { BoxId, spacing }
 import ./rules/week { Week }
 import ./support/opening { at_work, saved_in_play }
-import ./support/playing { chosen, each_match, is_inside, refuse_three, senders_in }
+import ./support/playing { chosen, refuse_three, senders_in }
+import ./support/screen { each_match, is_inside, is_on_screen }
 
 with test_tabs
 
@@ -122,11 +123,6 @@ fn busy_day_after(number: Int, days: [Day]) -> Play {
   game
 }
 
-fn window_of(size: (Int, Int)) -> BoundingBox {
-  (width, height) = size
-  BoundingBox { x: 0.0, y: 0.0, width: F64(width), height: F64(height) }
-}
-
 fn box_sizes(tab: BrowserTab) -> List<(F64, F64)> {
   tab.bounding_boxes(css(".box")).map(box => (box.width, box.height))
 }
@@ -146,7 +142,7 @@ test "whatever a tooltip tells a mouse, a tap tells a finger, and changes nothin
     tip = tab.attribute(css(selector), "data-tip") else panic("it was found by its tip")
     tab.tap(css(selector))
     expect tab.texts(css(".floating-panel")) == [tip]
-    expect is_inside(tab.bounding_box(css(".floating-panel")), window_of(size))
+    expect is_on_screen(tab, css(".floating-panel"), size)
     expect not tab.overflows_horizontally(css(".floating-panel"))
     expect tab.texts(whereabouts) == before and box_sizes(tab) == sizes
     wait(1s)
@@ -154,17 +150,17 @@ test "whatever a tooltip tells a mouse, a tap tells a finger, and changes nothin
 }
 
 // Whether the belt, the chosen request's whole tag and these are all on the screen at once.
-fn is_in_sight(tab: BrowserTab, target: Str, screen: BoundingBox) -> Bool {
+fn shows_with_belt(tab: BrowserTab, target: Str, size: (Int, Int)) -> Bool {
   (tag, factory) = (tab.bounding_box(css(".close-up")), tab.bounding_box(css(".factory")))
   belt = tab.bounding_box(css(".conveyor"))
 
   // A request that's still coming on is partly hidden, wherever the belt begins.
   riders =
     tab.bounding_boxes(css(".rider > *, .rider .mark, .cup")).filter(part => part.x >= belt.x)
-  is_inside(factory, screen)
+  is_on_screen(tab, css(".factory"), size)
     and is_inside(tag, factory)
     and (riders + [belt]).all(part => is_inside(part, factory) and not part.overlaps(tag))
-    and tab.bounding_boxes(target).all(part => is_inside(part, screen))
+    and is_on_screen(tab, target, size)
 }
 
 test "a full box can be stamped with the belt and the next request's tag in sight" {
@@ -173,14 +169,14 @@ test "a full box can be stamped with the belt and the next request's tag in sigh
   tab = at_work(touch_screen: size)
   wait(4s)
   for _ in 0..4 {
-    expect is_in_sight(tab, "Pack into box 1", window_of(size))
+    expect shows_with_belt(tab, "Pack into box 1", size)
     tab.tap("Pack into box 1")
   }
 
   wait(7s)
   expect chosen(tab) == ["Greta"]
   for button in [css("#box-1 .reasons button", text: "Safety"), css("#box-1 .rubber.yes")] {
-    expect is_in_sight(tab, button, window_of(size))
+    expect shows_with_belt(tab, button, size)
     tab.tap(button)
   }
 
@@ -237,7 +233,7 @@ test "whatever is in the boxes, all of their buttons and requests are in sight w
     and tab.texts(css(".cell .resource")).size == needing
   clear_bench(
     tab,
-    box => is_in_sight(tab, css(controls), window_of(size)) and are_requests_legible(tab, box),
+    box => shows_with_belt(tab, css(controls), size) and are_requests_legible(tab, box),
   )
 }
 
@@ -246,7 +242,7 @@ test "the boxes' buttons are in sight with the belt on other phones, and on a ta
   size = each((320, 568), (390, 844), (430, 932), (667, 375), (932, 430), (768, 1024))
   game = each(busy_friday(1), busy_thursday(1))
   tab = at_work(saved: saved_in_play(game), pace: :gentle, touch_screen: size, is_still: true)
-  clear_bench(tab, _ => is_in_sight(tab, css(controls), window_of(size)))
+  clear_bench(tab, _ => shows_with_belt(tab, css(controls), size))
 }
 
 // Whether a box's warnings are whole, and lie over none of its buttons or requests, nor each other.
@@ -276,7 +272,7 @@ test "a box of three appeals and one new request fits, with who would appeal" {
     tab.tap(css("#box-1 .reasons button", text: reason))
     expect tab.texts(css(".appellants")) == ["{who} would appeal a NO"]
     expect tab.texts(css("#box-1 .mark")) == ["Appeal", "−2", "Appeal", "−2", "Appeal"]
-    expect is_in_sight(tab, css(controls), window_of(size))
+    expect shows_with_belt(tab, css(controls), size)
     expect are_requests_legible(tab, 1) and are_warnings_legible(tab, 1)
     expect tab.bounding_boxes(css("#box-1 .reasons button")) == buttons
   }
@@ -294,7 +290,7 @@ test "on a day of appeals and changed worths, every box's marks and warnings are
   clear_bench(
     tab,
     box => tab.is_visible(css("#box-{box} .appellants"))
-      and is_in_sight(tab, css(controls), window_of(size))
+      and shows_with_belt(tab, css(controls), size)
       and are_requests_legible(tab, box)
       and are_warnings_legible(tab, box),
   )

@@ -3,23 +3,9 @@ import random
 import test_tabs { BoundingBox, BrowserTab, css, wait }
 import ./support/opening { at_work, open_game, saved_after }
 import ./support/playing { is_at_memo_of, read_newsletter }
+import ./support/screen { press_at }
 
 with test_tabs
-
-// Presses whatever is at this point of the window.
-fn tap_at(tab: BrowserTab, x: F64, y: F64, is_mouse: Bool = false, held: Duration = 0s) {
-  surface = css(if tab.count(css(".handbook")) > 0 { ".handbook" } else { "html" })
-  corner = tab.bounding_box(surface)
-  if is_mouse {
-    tab.point_at(surface, x - corner.x, y - corner.y)
-    tab.pointer_down()
-  } else {
-    tab.finger_down(surface, x - corner.x, y - corner.y)
-  }
-
-  wait(held)
-  if is_mouse { tab.pointer_up() } else { tab.finger_up() }
-}
 
 // Scrolls to the end of the newsletter, and gives the place of its button.
 fn read_to_the_end(tab: BrowserTab) -> BoundingBox {
@@ -33,9 +19,9 @@ test "a second tap on Face the board leaves the verdict, and a later one starts 
   set_time_limit(120s)
   tab = open_game(saved: saved_after(1), touch_screen: (390, 715))
   button = read_to_the_end(tab)
-  tap_at(tab, button.x + 40.0, button.y + button.height / 2.0)
+  press_at(tab, button.x + 40.0, button.y + button.height / 2.0)
   wait(500ms)
-  tap_at(tab, button.x + 40.0, button.y + button.height / 2.0)
+  press_at(tab, button.x + 40.0, button.y + button.height / 2.0)
   expect tab.texts(css(".verdict, .figures dd")).starts_with(["Dismissed", "−18 of 44", "−71"])
 
   wait(2s)
@@ -49,9 +35,9 @@ test "a second tap on On to Tuesday leaves the memo, and starts no belt" {
   tab = at_work(touch_screen: (390, 844))
   read_newsletter(tab)
   button = read_to_the_end(tab)
-  tap_at(tab, button.x + button.width / 2.0, button.y + button.height - 3.0)
+  press_at(tab, button.x + button.width / 2.0, button.y + button.height - 3.0)
   wait(500ms)
-  tap_at(tab, button.x + button.width / 2.0, button.y + button.height - 3.0)
+  press_at(tab, button.x + button.width / 2.0, button.y + button.height - 3.0)
   expect tab.texts(css("[aria-current=date]")) == ["Tue"] and tab.count(css(".bench")) == 0
   expect tab.is_visible("Start the belt")
 }
@@ -84,7 +70,7 @@ test "no button that comes up under a finger starts a week or a belt within a se
     spot = read_to_the_end(tab)
     is_mouse = rng.chance(0.5)
     (x, y) = point_in(spot, edit rng)
-    tap_at(tab, x, y, is_mouse: is_mouse)
+    press_at(tab, x, y, is_mouse: is_mouse)
     before = progress(tab)
 
     // The second press may land anywhere on the spot, and may not end until after the second.
@@ -92,7 +78,7 @@ test "no button that comes up under a finger starts a week or a belt within a se
     var beneath = tab.bounding_boxes(css("button")).filter(button => button.overlaps(spot))
     rng.shuffle(edit beneath)
     (next_x, next_y) = point_in(shared_part(spot, beneath.first() else continue), edit rng)
-    tap_at(tab, next_x, next_y, is_mouse: is_mouse, held: Duration.from_ms(rng.below(400)))
+    press_at(tab, next_x, next_y, is_mouse: is_mouse, held: Duration.from_ms(rng.below(400)))
     expect progress(tab) == before
     slips += 1
   }
@@ -111,7 +97,7 @@ test "nor does a second tap where the handbook was closed" {
   tab.tap("Rules")
   for _ in 0..2 {
     wait(600ms)
-    tap_at(tab, button.x + 20.0, button.y + 5.0)
+    press_at(tab, button.x + 20.0, button.y + 5.0)
     expect tab.count(css(".handbook")) == 0 and progress(tab) == before
   }
 }
@@ -122,19 +108,19 @@ test "a press works at once on another spot or by a key, and on the same spot af
   height = if way == "elsewhere" { 844 } else { 715 }
   tab = open_game(saved: saved_after(1), touch_screen: (390, height))
   spot = read_to_the_end(tab)
-  tap_at(tab, spot.x + 40.0, spot.y + 20.0)
+  press_at(tab, spot.x + 40.0, spot.y + 20.0)
   match way {
     "elsewhere" => tab.tap("Start week 2")
     "key" => {
       wait(600ms)
-      tap_at(tab, spot.x + 40.0, spot.y + 20.0)
+      press_at(tab, spot.x + 40.0, spot.y + 20.0)
       tab.press_in("Start week 2", "enter")
     }
     else => {
       wait(600ms)
-      tap_at(tab, spot.x + 40.0, spot.y + 20.0)
+      press_at(tab, spot.x + 40.0, spot.y + 20.0)
       wait(450ms)
-      tap_at(tab, spot.x + 40.0, spot.y + 20.0)
+      press_at(tab, spot.x + 40.0, spot.y + 20.0)
     }
   }
 

@@ -2,7 +2,8 @@
 // handbook, so they cover one that's added later, whatever it's called.
 import test_tabs { BrowserTab, css, wait }
 import ./support/opening { open_game, settings_with }
-import ./support/playing { each_match, pack, stamp }
+import ./support/playing { pack, stamp }
+import ./support/screen { each_match }
 
 with test_tabs
 

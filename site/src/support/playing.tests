@@ -9,15 +9,7 @@
 //   Greta  the kippers         whim   pro tradition  con taste      oven    -3  headstrong
 //   Inés   the love notes      whim   pro tradition  con money              +2
 //   Jun    the slicer lesson   chore  pro safety     con money              +3  headstrong
-import test_tabs { BoundingBox, BrowserTab, css, wait }
-
-// Layout is in fractions of a pixel, so half of one may stick out.
-pub fn is_inside(inner: BoundingBox, outer: BoundingBox) -> Bool {
-  inner.x >= outer.x - 0.5
-    and inner.y >= outer.y - 0.5
-    and inner.x + inner.width <= outer.x + outer.width + 0.5
-    and inner.y + inner.height <= outer.y + outer.height + 0.5
-}
+import test_tabs { BrowserTab, css, wait }
 
 pub fn enter(tab: BrowserTab, entry: Str) {
   tab.type("Go to week", entry)
@@ -108,19 +100,3 @@ pub fn skip_to(tab: BrowserTab, weekday: Str) {
     if has_arrived { return }
   }
 }
-
-// A selector of its own for each visible element inside `within` that matches, so that a test can
-// go through them without knowing their names.
-pub fn each_match(tab: BrowserTab, selector: Str, within: Str = "body") -> List<Text> {
-  var found = List<Text>()
-  if tab.count(css("{within} :is({selector})")) == 0 { return found }
-  for place in 1..=child_count(tab, within) {
-    child = "{within} > :nth-child({place})"
-    if tab.is_visible(css("{child}:is({selector})")) { found.push(child) }
-    found.append(each_match(tab, selector, within: child))
-  }
-
-  found
-}
-
-fn child_count(tab: BrowserTab, parent: Str) -> Int { tab.count(css("{parent} > *")) }

@@ -1,6 +1,7 @@
 import test_tabs { BrowserTab, becomes_true, css, wait }
 import ../support/opening { at_work, open_game }
-import ../support/playing { chosen, is_inside }
+import ../support/playing { chosen }
+import ../support/screen { is_inside }
 
 with test_tabs
 

@@ -1,6 +1,7 @@
-import test_tabs { BoundingBox, BrowserTab, css, role, wait }
+import test_tabs { BrowserTab, css, role, wait }
 import ../support/opening { at_work, open_game, saved_after }
-import ../support/playing { enter, is_at_memo_of, is_inside, read_newsletter, skip_to }
+import ../support/playing { enter, is_at_memo_of, read_newsletter, skip_to }
+import ../support/screen { is_on_screen }
 
 with test_tabs
 
@@ -11,11 +12,6 @@ const must_wait =
 
 fn alerts(tab: BrowserTab) -> List<Text> { tab.texts(role(:alert)) }
 
-fn is_in_sight(tab: BrowserTab, target: Str, width: Int, height: Int) -> Bool {
-  screen = BoundingBox { x: 0.0, y: 0.0, width: F64(width), height: F64(height) }
-  tab.bounding_boxes(target).all(box => is_inside(box, screen))
-}
-
 test "a link that isn't to a week opens the saved game, with a line in sight until the belt starts" {
   set_time_limit(120s)
   tab = open_game(address: "/?week=2", touch_screen: (360, 640))
@@ -24,7 +20,7 @@ test "a link that isn't to a week opens the saved game, with a line in sight unt
     tab.visit("/?week={entry}")
     wait(1s)
     expect is_at_memo_of(tab, 2) and tab.address() == "/?week=2"
-    expect alerts(tab) == [not_a_week] and is_in_sight(tab, role(:alert), 360, 640)
+    expect alerts(tab) == [not_a_week] and is_on_screen(tab, role(:alert), (360, 640))
   }
 
   tab.tap("Start the belt")
@@ -69,22 +65,22 @@ test "over a paused belt, the line is in the handbook until the belt goes on" {
   tab.visit(link)
   wait(1s)
   expect alerts(tab) == [line] and tab.texts(css("dialog [role=alert]")) == [line]
-  expect is_in_sight(tab, role(:alert), 360, 640)
+  expect is_on_screen(tab, role(:alert), (360, 640))
   tab.tap("Back to work")
   expect alerts(tab).is_empty()
 }
 
 test "at closing time the line takes no room from a phone's boxes, and goes with the newsletter" {
   set_time_limit(120s)
-  (width, height) = each((360, 640), (844, 390))
-  tab = at_work(touch_screen: (width, height))
+  size = each((360, 640), (844, 390))
+  tab = at_work(touch_screen: size)
   wait(80s)
   boxes = tab.bounding_boxes(css(".box"))
   tab.visit("/?week=7")
   wait(1s)
   expect alerts(tab) == [must_wait] and tab.bounding_boxes(css(".box")) == boxes
   expect not tab.bounding_box(role(:alert)).overlaps(tab.bounding_box(css(".closing")))
-  expect is_in_sight(tab, css("[role=alert], .closing, .box"), width, height)
+  expect is_on_screen(tab, css("[role=alert], .closing, .box"), size)
   tab.tap("Read the newsletter")
   expect alerts(tab).is_empty()
 }

@@ -3,7 +3,8 @@ import ../rules/managers { Plan, aiming, play, play_day }
 import ../rules/stamp { Stamp }
 import ../rules/week { Week, deal }
 import ../support/opening { at_verdict, at_work, saved_after, saved_at_newsletter }
-import ../support/playing { is_inside, on_belt, play_monday, read_newsletter, skip_to }
+import ../support/playing { on_belt, play_monday, read_newsletter, skip_to }
+import ../support/screen { is_inside }
 
 with test_tabs
 
