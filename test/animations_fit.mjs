@@ -32,19 +32,14 @@ for (const [width, height] of [[320, 568], [360, 640], [390, 844], [844, 390], [
     for (const name of names) seen.add(name)
   }
 
-  for (let day = 1; day <= 5; day++) {
-    await measure(`memo ${day}`)
-    await phone.press(".memo .brass", ".bench")
+  await phone.playWeek(async (screen, day) => {
+    if (screen !== "bench") return measure(`${screen} ${day}`)
+
     await phone.press("#box-3 .pack", ".cell")
     await measure(`packing ${day}`)
     await phone.press("#box-3 .reasons button", "#box-3 .rubber:enabled")
     await phone.press("#box-3 .rubber.yes", ".lid")
-    await phone.letAllFall()
-    await measure(`closing time ${day}`)
-    await phone.press(".closing .brass", ".newsletter")
-    await measure(`newsletter ${day}`)
-    await phone.press(".newsletter .brass", ".memo, .review")
-  }
+  })
 
   // The stamp's words are all that its size depends on.
   for (const verdict of verdicts) {

@@ -8,13 +8,7 @@ const pageWidth = () => Math.max(document.documentElement.scrollWidth, innerWidt
 
 for (const [width, height] of [[360, 640], [390, 844], [844, 390]]) {
   const phone = await openPhone(width, height)
-  for (let day = 0; day < 5; day++) {
-    await phone.press(".memo .brass", ".bench")
-    await phone.letAllFall()
-    await phone.press(".closing .brass", ".newsletter")
-    await phone.press(".newsletter .brass", ".memo, .review")
-  }
-
+  await phone.playWeek()
   assert.equal(await phone.run(pageWidth), width, "the page's width as the verdict opens")
   await sleep(5000)
   assert.equal(await phone.run(pageWidth), width, "the page's width five seconds later")

@@ -94,6 +94,21 @@ export async function openPhone(width, height) {
       await phone.waitFor(".closing")
     },
 
+    // Goes from Monday's memo to the verdict. It stops at four screens of each day to call `visit`,
+    // and lets whatever that leaves on the belt fall.
+    async playWeek(visit = () => {}) {
+      for (let day = 1; day <= 5; day++) {
+        await visit("memo", day)
+        await phone.press(".memo .brass", ".bench")
+        await visit("bench", day)
+        await phone.letAllFall()
+        await visit("closing time", day)
+        await phone.press(".closing .brass", ".newsletter")
+        await visit("newsletter", day)
+        await phone.press(".newsletter .brass", ".memo, .review")
+      }
+    },
+
     close: () => send("Target.disposeBrowserContext", { browserContextId }),
   }
 
