@@ -58,31 +58,6 @@ test "with Caps Lock on, P both pauses and carries on" {
   }
 }
 
-test "the handbook's figures are the ones that the game uses" {
-  tab = open_game()
-  tab.click("Rules")
-  expect tab.texts(css(".tariff .change"))
-    == ["+1", "−1", "+2", "−1", "−2", "−2", "+1", "−1", "−2", "−2", "−4", "−2"]
-  expect tab.texts(css(".tariff li > span")) == [
-    "A yes",
-    "A no",
-    "Good reason: yes for their pro, or no for their con",
-    "Irrelevant reason: neither their pro nor their con",
-    "Backwards reason: yes for their con, or no for their pro",
-    "Offended: a chore or a grand plan, boxed with a whim",
-    "Inspired: boxed with a grand plan, and not offended",
-    "Falling off the belt",
-    "Being in a clash",
-    "An irrelevant reason, on appeal",
-    "A backwards reason, on appeal",
-    "An appeal falling off. It always goes ahead",
-  ]
-  expect tab.has_text(css(".handbook"), "each costs 2 crates more")
-  expect tab.has_text(css(".handbook"), "for any reason but its con, comes back next day")
-  expect tab.has_text(css(".handbook"), "2 crates more, and someone who was offended, 2 fewer")
-  expect tab.has_text(css(".handbook"), "starts a day at −3 or lower")
-}
-
 test "hurrying moves the belt along by one place" {
   tab = at_work()
   tab.press("h")

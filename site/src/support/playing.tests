@@ -100,3 +100,7 @@ pub fn skip_to(tab: BrowserTab, weekday: Str) {
     if has_arrived { return }
   }
 }
+
+pub fn click_if_there(tab: BrowserTab, target: Str) {
+  if tab.is_visible(target) { tab.click(target) }
+}

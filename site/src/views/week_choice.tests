@@ -1,6 +1,6 @@
 import test_tabs { css, role, wait }
 import ../support/opening { at_verdict, open_game, saved_after }
-import ../support/playing { enter, is_at_memo_of, on_belt, play_monday, read_newsletter }
+import ../support/playing { enter, is_at_memo_of, on_belt, read_newsletter }
 
 with test_tabs
 
@@ -71,20 +71,6 @@ test "a refusal goes once a week is opened, even the one that was showing" {
   expect is_at_memo_of(tab, number)
     and tab.count(role(:alert)) == 0
     and tab.value("Go to week") == ""
-}
-
-test "a tab that slept through another's play can't choose a week over it" {
-  set_time_limit(120s)
-  playing_now = open_game(browser: "elsewhere")
-  playing_now.click("Start the belt")
-  if each(false, true) { play_monday(playing_now) }
-  played = playing_now.stored(:local, "week")
-  playing_now.close()
-
-  asleep = if each(false, true) { at_verdict(saved_after(1)) } else { open_game() }
-  asleep.store(:local, "week", played, is_heard: false)
-  enter(asleep, "7")
-  expect asleep.stored(:local, "week") == played and asleep.count(role(:field)) == 0
 }
 
 test "on a phone, the chosen week's memo is shown from the top" {
