@@ -1,6 +1,9 @@
+// Dragging a request from the belt to a box.
+import random
 import test_tabs { BrowserTab, css, wait }
+import ./support/forecasts { expect_forecast_to_come_true }
 import ./support/opening { at_work }
-import ./support/playing { chosen, on_belt, pack, senders_in, stamp }
+import ./support/playing { chosen, hurry, on_belt, pack, put_one_back, senders_in, stamp }
 
 with test_tabs
 
@@ -91,4 +94,67 @@ test "Escape cancels a drag that has come to rest on a packed request" {
   tab.press("escape")
   tab.pointer_up()
   expect senders_in(tab, 2) == ["Priya"]
+}
+
+fn rider(name: Str) -> Text { css(".rider .from b", text: name) }
+
+// The last request is still coming on, and may be off the screen.
+fn draw_rider(tab: BrowserTab, edit rng: random.Rng) -> Text {
+  riders = on_belt(tab)
+  riders[rng.below(riders.size - 1)]
+}
+
+// Something that a player's other hand might do in the middle of a drag.
+fn interfere(tab: BrowserTab, edit rng: random.Rng) {
+  other = draw_rider(tab, edit rng)
+  match rng.below(8) {
+    0 | 1 => tab.press("left")
+    2 | 3 => tab.press("right")
+    4 => tab.press_in(css(".rider", showing: other), "enter")
+    5 => {
+      tab.finger_down(rider(other), 3.0, 3.0, finger: 2)
+      tab.finger_up(finger: 2)
+    }
+    6 => put_one_back(tab, rng.below(3) + 1)
+    else => {
+      // Another tab's save pauses this one, which then takes up the game afresh.
+      saved = tab.stored(:local, "week") else panic("nothing was saved")
+      tab.store(:local, "week", saved + " ")
+      expect tab.is_visible("Back to work")
+      tab.press("p")
+    }
+  }
+}
+
+test "a held request stays the chosen one whatever else is done, and lands as forecast" {
+  set_time_limit(240s)
+  is_by_finger = each(false, true)
+  var rng = random.new(each(1..=3))
+  tab = at_work(pace: :gentle, touch_screen: (1280, 800), is_still: true)
+  hurry(tab)
+  for _ in 0..4 {
+    name = draw_rider(tab, edit rng)
+    box = rng.below(3) + 1
+    if is_by_finger {
+      tab.finger_down(rider(name), 3.0, 3.0)
+      tab.finger_move(css("#box-{box}"), 100.0, 150.0)
+    } else {
+      tab.point_at(rider(name), 3.0, 3.0)
+      tab.pointer_down()
+      tab.point_at(css("#box-{box}"), 100.0, 150.0)
+    }
+
+    for _ in 0..5 {
+      interfere(tab, edit rng)
+      expect tab.texts(css(".rider.lifted .from b")) == [name] and chosen(tab) == [name]
+    }
+
+    expect_forecast_to_come_true(tab, box, () => if is_by_finger {
+      tab.finger_up()
+    } else {
+      tab.pointer_up()
+    })
+
+    wait(600ms)
+  }
 }

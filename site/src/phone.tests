@@ -1,152 +1,29 @@
-// Playing by touch, on a small screen.
-import random
+// What fits on a small screen, while a day is played by touch.
 import test_tabs { BoundingBox, BrowserTab, css, wait }
-import ./rules/day { Day }
-import ./rules/managers
-import ./rules/play { Play }
-import ./rules/shift { BoxId, spacing }
-import ./rules/week { Week }
-import ./support/opening { at_work, saved_in_play }
-import ./support/playing { chosen, refuse_three, senders_in }
-import ./support/screen { each_match, is_inside, is_on_screen }
+import ./support/busy_days { busy_friday, busy_thursday }
+import ./support/opening { at_work, open_game, saved_in_play }
+import ./support/playing { chosen, pack_by_touch, read_newsletter, refuse_three, senders_in, stamp }
+import ./support/screen { is_inside, is_on_screen }
 
 with test_tabs
 
-const pipe_wording = "Fix the steam pipe that screams"
+// What's too wide for main is cut off there, and doesn't show in the page's width.
+fn fits(tab: BrowserTab) -> Bool { not tab.overflows_horizontally(css("html, main")) }
 
-fn pack_by_touch(tab: BrowserTab, name: Str, box: Int) {
-  tab.tap(css(".rider .from b", text: name))
-  tab.tap("Pack into box {box}")
-}
+fn is_at_top(tab: BrowserTab) -> Bool { tab.bounding_box(css("main")).y == 0.0 }
 
-test "a tap on a packed request shows its wording, until a tap elsewhere" {
-  set_time_limit(120s)
-  tab = at_work(touch_screen: (360, 640))
-  pack_by_touch(tab, "Otto", 1)
-  wait(23s)
-  expect tab.count(css(".put-back")) == 0 and not tab.is_visible(pipe_wording)
-
-  tab.tap(css("#box-1 .cell"))
-  expect tab.is_visible(pipe_wording)
-  expect senders_in(tab, 1) == ["Otto"] and tab.count(css(".lid")) == 0
-
-  // The belt goes on, and Dot's request falls after Priya's.
-  wait(7s)
-  expect tab.is_visible(pipe_wording) and tab.count(css(".fallen")) == 2
-  tab.tap(css(".queue"))
-  expect not tab.is_visible(pipe_wording)
-}
-
-test "the wording goes as soon as a finger is on the belt" {
-  set_time_limit(120s)
-  tab = at_work(touch_screen: (360, 640))
-  pack_by_touch(tab, "Otto", 1)
+test "on a phone, a tapped request is shown close up, and a day can be played without scrolling sideways" {
+  tab = open_game(touch_screen: (360, 740))
+  expect fits(tab) and is_at_top(tab)
+  tab.tap("Start the belt")
+  tab.tap(css(".rider .from b", text: "Otto"))
+  expect tab.texts(css(".close-up .ask")) == ["Fix the steam pipe that screams"]
+  tab.tap("Pack into box 3")
+  expect senders_in(tab, 3) == ["Otto"] and fits(tab)
+  stamp(tab, 3, "yes", "Safety")
+  read_newsletter(tab)
   wait(1s)
-  tab.tap(css("#box-1 .cell"))
-  expect tab.is_visible(pipe_wording)
-  tab.finger_down(css(".rider[aria-pressed=true] .sweet"), 15.0, 15.0)
-  expect not tab.is_visible(pipe_wording)
-}
-
-test "the wording goes when its request is put back or stamped, and doesn't come back with it" {
-  set_time_limit(120s)
-  tab = at_work(touch_screen: (360, 640))
-  pack_by_touch(tab, "Otto", 1)
-  tab.tap(css("#box-1 .reasons button", text: "Safety"))
-  wait(1s)
-  for _ in 0..2 { tab.tap(css("#box-1 .cell")) }
-  expect tab.texts(css(".floating-panel")) == [pipe_wording]
-
-  // By the keyboard, so that it isn't just a tap elsewhere that ends it.
-  tab.press_in(each("Put back the pipe repair", css("#box-1 .rubber.yes")), "enter")
-  expect tab.count(css(".floating-panel")) == 0
-  tab.press("2")
-  expect tab.count(css(".cell")) == 1 and tab.count(css(".floating-panel")) == 0
-}
-
-test "a tap on the wording puts it away, and doesn't press the Pack button beneath" {
-  set_time_limit(120s)
-  tab = at_work(touch_screen: (360, 640))
-  pack_by_touch(tab, "Otto", 2)
-  wait(1s)
-  tab.tap(css("#box-2 .cell"))
-  wording = css(".floating-panel")
-  expect tab.bounding_box(wording).overlaps(tab.bounding_box("Pack into box 2"))
-  tab.tap(wording)
-  expect tab.count(wording) == 0 and senders_in(tab, 2) == ["Otto"]
-}
-
-test "a tap on an empty place packs the chosen request, unless it puts a wording away" {
-  set_time_limit(120s)
-  tab = at_work(touch_screen: (360, 640))
-  wait(1s)
-  tab.tap(css("#box-1 .gap:last-child"))
-  expect senders_in(tab, 1) == ["Priya"]
-  wait(1s)
-  tab.tap(css("#box-1 .cell"))
-  expect tab.texts(css(".floating-panel")) == ["Launch my salted caramel. It tested superbly"]
-  expect tab.count(css(".cell")) == 1
-
-  tab.tap(css("#box-2 .gap:last-child"))
-  expect tab.count(css(".floating-panel")) == 0 and senders_in(tab, 2).is_empty()
-  tab.tap(css("#box-2 .gap:last-child"))
-  expect senders_in(tab, 2) == ["Otto"]
-}
-
-// A week's Friday, with three requests drawn for each box, one on the floor and four on the belt.
-fn busy_friday(number: Int) -> Play {
-  busy_day_after(number, managers.play(number, managers.absent).days[..4])
-}
-
-// The same for a Thursday after three days of refusals, so that it has appeals and changed worths.
-// It needs a week in which they bring it to fourteen requests.
-fn busy_thursday(number: Int) -> Play {
-  busy_day_after(number, managers.play(number, day => managers.always(:no, day)).days[..3])
-}
-
-fn busy_day_after(number: Int, days: [Day]) -> Play {
-  var week = Week(number)
-  for day in days { expect week.finish_day(day.shift) }
-  var game = Play(week)
-  game.turn_page()
-  game.start_belt()
-
-  var boxes: List<BoxId> = [0, 0, 0, 1, 1, 1, 2, 2, 2]
-  var rng = random.new(number)
-  rng.shuffle(edit boxes)
-  for i, box in boxes {
-    expect game.pack(i + 1, box)
-    game.advance(spacing)
-  }
-
-  game.advance(spacing + 100)
-  game
-}
-
-fn box_sizes(tab: BrowserTab) -> List<(F64, F64)> {
-  tab.bounding_boxes(css(".box")).map(box => (box.width, box.height))
-}
-
-// A button's tip only names it, and a tap there is meant to make its move.
-test "whatever a tooltip tells a mouse, a tap tells a finger, and changes nothing else" {
-  set_time_limit(120s)
-  size = each((360, 640), (844, 390))
-  game = busy_friday(each(1..=2))
-  tab = at_work(saved: saved_in_play(game), pace: :gentle, touch_screen: size, is_still: true)
-  whereabouts = css(".rider .from b, .numeral, .sender")
-  (before, sizes) = (tab.texts(whereabouts), box_sizes(tab))
-  tipped = each_match(tab, "[data-tip]:not(button)")
-  expect tipped.size >= 9
-
-  for selector in tipped {
-    tip = tab.attribute(css(selector), "data-tip") else panic("it was found by its tip")
-    tab.tap(css(selector))
-    expect tab.texts(css(".floating-panel")) == [tip]
-    expect is_on_screen(tab, css(".floating-panel"), size)
-    expect not tab.overflows_horizontally(css(".floating-panel"))
-    expect tab.texts(whereabouts) == before and box_sizes(tab) == sizes
-    wait(1s)
-  }
+  expect fits(tab) and is_at_top(tab)
 }
 
 // Whether the belt, the chosen request's whole tag and these are all on the screen at once.

@@ -28,6 +28,20 @@ pub fn pack(tab: BrowserTab, name: Str, box: Int) {
   tab.click("Pack into box {box}")
 }
 
+pub fn pack_by_touch(tab: BrowserTab, name: Str, box: Int) {
+  tab.tap(css(".rider .from b", text: name))
+  tab.tap("Pack into box {box}")
+}
+
+// By the keyboard, whose click comes up through the tray with no press before it.
+pub fn put_one_back(tab: BrowserTab, box: Int) {
+  button = css("#box-{box} .cell:first-child .put-back")
+  if tab.count(button) == 0 { return }
+  packed = tab.count(css(".cell"))
+  tab.press_in(button, "enter")
+  expect tab.count(css(".cell")) == packed - 1
+}
+
 // Moves the belt up a place, which brings more requests into sight.
 pub fn hurry(tab: BrowserTab) {
   tab.press("h")

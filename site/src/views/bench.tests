@@ -1,6 +1,6 @@
-import test_tabs { css, role, wait }
+import test_tabs { css, wait }
 import ../support/opening { at_work }
-import ../support/playing { choose, chosen, on_belt, pack, senders_in, stamp }
+import ../support/playing { chosen, on_belt, pack, senders_in }
 
 with test_tabs
 
@@ -16,32 +16,6 @@ test "a box's button packs the chosen request, and the one behind it is chosen n
   tab.click("Pack into box 3")
   wait(5s)
   expect on_belt(tab) == ["Priya", "Yuki"] and chosen(tab) == ["Priya"]
-}
-
-test "a click on a request and then on a box packs it, as the memo says" {
-  set_time_limit(120s)
-  tab = at_work()
-  choose(tab, "Priya")
-  tab.click(css("#box-1"))
-  expect senders_in(tab, 1) == ["Priya"] and chosen(tab) == ["Otto"]
-  tab.click(css("#box-1 .gap:last-child"))
-  expect senders_in(tab, 1) == ["Priya", "Otto is inspired"]
-
-  stamp(tab, 1, "yes", "Safety")
-  wait(1s)
-  tab.click(css("#box-1 .lid"))
-  expect on_belt(tab) == ["Dot", "Yuki"] and tab.count(css(".reply")) == 2
-}
-
-test "a press that slides off a packed request packs nothing" {
-  tab = at_work()
-  pack(tab, "Priya", 1)
-  wait(1s)
-  tab.hover(css("#box-1 .cell"))
-  tab.pointer_down()
-  tab.point_at(css("#box-1 .gap:last-child"), 20.0, 20.0)
-  tab.pointer_up()
-  expect senders_in(tab, 1) == ["Priya"]
 }
 
 test "a box says beforehand who would be inspired or offended, and is right" {
@@ -77,26 +51,4 @@ test "a request can be put back until its cup goes over the end" {
   expect tab.is_visible("Put back the salted caramel")
   wait(18s)
   expect not tab.is_visible("Put back the salted caramel") and senders_in(tab, 1) == ["Priya"]
-}
-
-test "a packed request's full wording can be read with the keyboard alone" {
-  tab = at_work()
-  tab.press("1")
-  wait(18s)
-  tab.press_in("Pack into box 1", "tab")
-  wait(1s)
-  expect tab.texts(role(:tooltip)) == ["Launch my salted caramel. It tested superbly"]
-}
-
-test "a tooltip that lies over the Pack button doesn't get in its way" {
-  tab = at_work()
-  tab.press("1")
-  wait(1s)
-  tab.hover(css(".cell"))
-  wait(1s)
-  tip = tab.bounding_box(role(:tooltip))
-  button = tab.bounding_box("Pack into box 1")
-  tab.point_at("Pack into box 1", tip.x + tip.width / 2.0 - button.x, tip.y + 5.0 - button.y)
-  tab.click("Pack into box 1")
-  expect senders_in(tab, 1) == ["Priya", "Otto is inspired"]
 }
