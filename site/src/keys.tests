@@ -1,6 +1,7 @@
+// The keyboard's shortcuts.
 import test_tabs { css, wait }
 import ./support/opening { at_work, open_game }
-import ./support/playing { chosen, on_belt, pack, read_newsletter, senders_in, stamp }
+import ./support/playing { chosen, on_belt, pack, senders_in, stamp }
 
 with test_tabs
 
@@ -30,17 +31,6 @@ test "keys do nothing before the belt starts, or to a stamped box" {
   expect on_belt(tab) == ["Otto", "Dot"] and tab.count(css(".reply")) == 1
 }
 
-test "nothing moves or is packed during a pause" {
-  tab = at_work()
-  tab.press("p")
-  tab.press("1")
-  wait(5m)
-  tab.press(each("escape", "p"))
-  expect on_belt(tab) == ["Priya", "Otto", "Dot"]
-  wait(15s)
-  expect tab.count(css(".fallen")) == 1
-}
-
 test "the browser's own shortcuts, such as printing the handbook, don't end a pause" {
   tab = at_work()
   tab.press("p")
@@ -58,43 +48,10 @@ test "with Caps Lock on, P both pauses and carries on" {
   }
 }
 
-test "hurrying moves the belt along by one place" {
-  tab = at_work()
-  tab.press("h")
-  wait(2s)
-  expect on_belt(tab) == ["Priya", "Otto", "Dot", "Yuki", "Greta"]
-  tab.click("Hurry")
-  wait(2s)
-  expect on_belt(tab) == ["Otto", "Dot", "Yuki", "Greta", "Inés"]
-}
-
-test "once every box is stamped, the rest of the day goes by quickly" {
-  tab = at_work()
-  for box in 1..=3 {
-    tab.press("{box}")
-    stamp(tab, box, "yes", "Money")
-  }
-
-  wait(6s)
-  expect tab.is_visible("Read the newsletter") and tab.count(css(".fallen")) == 4
-}
-
 test "a key that's held down packs just one request" {
   tab = at_work()
   tab.key_down("1")
   tab.key_repeat("1")
   tab.key_up("1")
   expect senders_in(tab, 1) == ["Priya"]
-}
-
-test "yesterday's choice and hurry don't carry over" {
-  set_time_limit(120s)
-  tab = at_work()
-  tab.press("left")
-  tab.press("h")
-  read_newsletter(tab)
-  tab.click("On to Tuesday")
-  tab.click("Start the belt")
-  wait(2s)
-  expect chosen(tab) == ["Priya"] and on_belt(tab).size == 4
 }

@@ -1,7 +1,6 @@
-// No control changes an answer. These tests find the controls on the page and the shortcuts in the
-// handbook, so they cover one that's added later, whatever it's called.
+// No control changes an answer, or brings back a fallen request.
 import test_tabs { BrowserTab, css, wait }
-import ./support/opening { open_game, settings_with }
+import ./support/opening { at_work, open_game, settings_with }
 import ./support/playing { pack, stamp }
 import ./support/screen { each_match }
 
@@ -84,6 +83,8 @@ fn key_named(cap: Text) -> Text {
   }
 }
 
+// It finds the controls on the page and the shortcuts in the handbook, so it covers one that's
+// added later, whatever it's called.
 test "no control or listed shortcut changes an answer, before a reload or after" {
   set_time_limit(10m)
   tab = open_game()
@@ -150,4 +151,35 @@ test "no key changes an answer, with any modifier" {
 
   tab.reload()
   expect is_otto_approved(tab)
+}
+
+fn has_refused_otto_and_dropped_one(tab: BrowserTab) -> Bool {
+  tab.texts(css("#box-1 .imprint, #box-1 .feelings b")) == ["NO We can’t afford it", "Otto"]
+    and tab.count(css(".fallen")) == 1
+}
+
+// The tests above try each control by itself, on a yes. This one uses several in a row, on a no,
+// and watches a fallen request too.
+test "a run of controls and keys takes back no stamp, and brings back no fallen request" {
+  tab = at_work()
+  pack(tab, "Otto", 1)
+  stamp(tab, 1, "no", "Money")
+  wait(15s)
+  always(
+    () => has_refused_otto_and_dropped_one(tab),
+    () => {
+      for key in ["1", "left", "right", "right", "escape", "p", "escape", "2"] { tab.press(key) }
+      for control in [
+        "Put back the milk race",
+        "Sound",
+        "Pause",
+        "Gentle",
+        "Start the week over",
+        "Cancel",
+        "Back to work",
+      ] {
+        tab.click(control)
+      }
+    },
+  )
 }

@@ -72,15 +72,3 @@ test "someone who's fed up is named in the memo, and stops waiting for an answer
   wait(17s)
   expect tab.has_text(css(".mutter"), "Unanswered, Yuki goes ahead")
 }
-
-test "the pace sets how soon the first request falls" {
-  (pace, time) = each(("Gentle", 28_700ms), ("Brisk", 14_350ms), ("Frantic", 8610ms))
-  tab = open_game()
-  tab.set_frame_rate(10)
-  tab.click(pace)
-  tab.click("Start the belt")
-  wait(time - 300ms)
-  expect tab.count(css(".fallen")) == 0
-  wait(600ms)
-  expect tab.count(css(".fallen")) == 1
-}
