@@ -25,6 +25,19 @@ test "the pace sets how soon the first request falls" {
   expect tab.count(css(".fallen")) == 1
 }
 
+// Priya's request has 2.05 gaps to go. The first takes 7 seconds, and the rest 14.7.
+test "a change of pace in the middle of a day counts from then on" {
+  set_time_limit(120s)
+  tab = at_work()
+  wait(7s)
+  for button in ["Pause", "Gentle", "Back to work"] { tab.click(button) }
+  wait(14s)
+  expect tab.count(css(".fallen")) == 0
+  wait(1500ms)
+  expect tab.count(css(".fallen")) == 1
+  expect tab.is_visible("Unanswered, Priya goes ahead with the salted caramel.")
+}
+
 test "the belt waits while the tab is hidden, and goes on from where it was" {
   set_time_limit(120s)
   tab = at_work()

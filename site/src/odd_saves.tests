@@ -1,12 +1,12 @@
 // Saves that are damaged, out of date or at the limits: how much comes back, and the apology.
 import json
 import random
-import test_tabs { css }
+import test_tabs { css, role }
 import ./rules/managers
 import ./rules/save { SavedDay, SavedWeek }
 import ./rules/shift { Shift }
-import ./support/opening { at_work, open_game }
-import ./support/playing { click_if_there, on_belt, play_monday }
+import ./support/opening { at_work, open_game, saved_after }
+import ./support/playing { click_if_there, is_at_memo_of, on_belt, play_monday }
 
 with test_tabs
 
@@ -25,6 +25,17 @@ test "a save that's damaged, or that breaks the rules, isn't played" {
     expect tab.is_visible("Start the belt") and on_belt(tab) == ["Priya", "Otto", "Dot"]
     tab.reload()
   }
+}
+
+// A belt that hasn't moved can't have dropped anything.
+test "one broken day costs the whole save and its week's number, but the save isn't erased" {
+  sound = saved_after(7)
+  tuesday = json.decode<SavedWeek>(sound).shifts[1]
+  broken = sound.replace(`"travel":` + "{tuesday.travel}", `"travel":0`)
+
+  tab = open_game(saved: broken)
+  expect is_at_memo_of(tab, 1) and tab.count(css(".apology")) == 1 and tab.address() == "/?week=1"
+  expect tab.stored(:local, "week") == broken
 }
 
 test "stamps that were given to other requests aren't put on today's" {
@@ -101,4 +112,15 @@ test "a save with any week number, and a belt that has gone any distance, can be
   }
 
   expect tab.has_text(css(".letterhead"), "Week {number}")
+}
+
+test "settings that can't be read go back to the usual ones, and cost the week nothing" {
+  tab = open_game(saved: saved_after(7))
+  tab.store(:local, "settings", "not JSON", is_heard: false)
+  tab.visit("/")
+  expect tab.is_visible("Friday evening, week 7")
+  expect tab.count(css(".apology")) == 0 and tab.count(role(:alert)) == 0
+  expect tab.attribute("Sound", "aria-pressed") == "true"
+  tab.click("Rules")
+  expect tab.texts(css(".paces [aria-pressed=true]")) == ["Brisk"]
 }

@@ -12,7 +12,10 @@ import ./support/screen { each_match, is_inside, is_on_screen, press_at }
 
 with test_tabs
 
+const caramel_wording = "Launch my salted caramel. It tested superbly"
 const pipe_wording = "Fix the steam pipe that screams"
+
+fn wordings(tab: BrowserTab) -> List<Text> { tab.texts(css(".floating-panel")) }
 
 test "a click on a request and then on a box packs it, as the memo says" {
   set_time_limit(120s)
@@ -48,7 +51,7 @@ test "a tap on an empty place packs the chosen request, unless it puts a wording
   expect senders_in(tab, 1) == ["Priya"]
   wait(1s)
   tab.tap(css("#box-1 .cell"))
-  expect tab.texts(css(".floating-panel")) == ["Launch my salted caramel. It tested superbly"]
+  expect wordings(tab) == [caramel_wording]
   expect tab.count(css(".cell")) == 1
 
   tab.tap(css("#box-2 .gap:last-child"))
@@ -74,13 +77,13 @@ test "a press anywhere in a tray packs as forecast, unless it's on a request or 
     x = tray.x + 2.0 + rng.float() * (tray.width - 4.0)
     y = tray.y + 2.0 + rng.float() * (tray.height - 4.0)
     spot = BoundingBox { x: x - 2.0, y: y - 2.0, width: 4.0, height: 4.0 }
-    (wordings, cells) = (touching(tab, ".wording", spot), touching(tab, ".cell", spot))
+    (panels, cells) = (touching(tab, ".wording", spot), touching(tab, ".cell", spot))
 
     // Edges and corners are rounded, so a point that's on one may count as on either side.
-    if not (wordings + cells).all(part => is_inside(spot, part)) { continue }
-    if wordings.is_empty() and not touching(tab, ".put-back", spot).is_empty() { continue }
+    if not (panels + cells).all(part => is_inside(spot, part)) { continue }
+    if panels.is_empty() and not touching(tab, ".put-back", spot).is_empty() { continue }
 
-    is_on_request = wordings.is_empty() and not cells.is_empty()
+    is_on_request = panels.is_empty() and not cells.is_empty()
     if is_on_request or tab.count(css(".wording")) > 0 {
       before = (on_belt(tab), tab.texts(css(".numeral, .sender")))
       press_at(tab, x, y, is_mouse: true)
@@ -132,7 +135,7 @@ test "the wording goes when its request is put back or stamped, and doesn't come
   tab.tap(css("#box-1 .reasons button", text: "Safety"))
   wait(1s)
   for _ in 0..2 { tab.tap(css("#box-1 .cell")) }
-  expect tab.texts(css(".floating-panel")) == [pipe_wording]
+  expect wordings(tab) == [pipe_wording]
 
   // By the keyboard, so that it isn't just a tap elsewhere that ends it.
   tab.press_in(each("Put back the pipe repair", css("#box-1 .rubber.yes")), "enter")
@@ -153,6 +156,60 @@ test "a tap on the wording puts it away, and doesn't press the Pack button benea
   expect tab.count(wording) == 0 and senders_in(tab, 2) == ["Otto"]
 }
 
+test "one wording shows at a time, and a click on a Pack button both puts it away and packs" {
+  set_time_limit(120s)
+  tab = at_work()
+  pack(tab, "Priya", 1)
+  pack(tab, "Otto", 2)
+  wait(1s)
+  for box in [1, 2] { tab.click(css("#box-{box} .cell")) }
+  expect wordings(tab) == [pipe_wording]
+  tab.click("Pack into box 3")
+  expect wordings(tab).is_empty() and senders_in(tab, 3) == ["Dot"]
+}
+
+test "a key leaves a wording showing, and once a reason has put it away the next click packs" {
+  set_time_limit(120s)
+  tab = at_work()
+  pack(tab, "Priya", 1)
+  wait(1s)
+  tab.click(css("#box-1 .cell"))
+  tab.press("2")
+  expect senders_in(tab, 2) == ["Otto"] and wordings(tab) == [caramel_wording]
+
+  tab.click(css("#box-1 .reasons button", text: "Taste"))
+  expect wordings(tab).is_empty()
+  expect tab.texts(css("#box-1 .rubber.yes")) == ["YES It’ll taste better"]
+  tab.click(css("#box-3 .gap:last-child"))
+  expect senders_in(tab, 3) == ["Dot"]
+}
+
+test "a wording stays while another request is put back by a key, and that one gets none" {
+  set_time_limit(120s)
+  tab = at_work()
+  pack(tab, "Priya", 1)
+  pack(tab, "Otto", 2)
+  wait(1s)
+  tab.click(css("#box-1 .cell"))
+  put_one_back(tab, 2)
+  expect wordings(tab) == [caramel_wording]
+  tab.press("2")
+  expect senders_in(tab, 2) == ["Otto"] and wordings(tab) == [caramel_wording]
+}
+
+test "a wording outlasts another tab's save only if its request is still in that box" {
+  set_time_limit(120s)
+  tab = at_work()
+  pack(tab, "Priya", 1)
+  wait(1s)
+  tab.click(css("#box-1 .cell"))
+  saved = tab.stored(:local, "week") else panic("nothing was saved")
+  (place, showing) = each((`{"boxed":0} `, 1), (`{"boxed":1}`, 0), (`"belt"`, 0))
+  tab.store(:local, "week", saved.replace(`{"boxed":0}`, place))
+  tab.press("p")
+  expect not tab.is_visible("Back to work") and wordings(tab).size == showing
+}
+
 fn box_sizes(tab: BrowserTab) -> List<(F64, F64)> {
   tab.bounding_boxes(css(".box")).map(box => (box.width, box.height))
 }
@@ -171,7 +228,7 @@ test "whatever a tooltip tells a mouse, a tap tells a finger, and changes nothin
   for selector in tipped {
     tip = tab.attribute(css(selector), "data-tip") else panic("it was found by its tip")
     tab.tap(css(selector))
-    expect tab.texts(css(".floating-panel")) == [tip]
+    expect wordings(tab) == [tip]
     expect is_on_screen(tab, css(".floating-panel"), size)
     expect not tab.overflows_horizontally(css(".floating-panel"))
     expect tab.texts(whereabouts) == before and box_sizes(tab) == sizes
@@ -185,7 +242,7 @@ test "a packed request's full wording can be read with the keyboard alone" {
   wait(18s)
   tab.press_in("Pack into box 1", "tab")
   wait(1s)
-  expect tab.texts(role(:tooltip)) == ["Launch my salted caramel. It tested superbly"]
+  expect tab.texts(role(:tooltip)) == [caramel_wording]
 }
 
 test "a tooltip that lies over the Pack button doesn't get in its way" {

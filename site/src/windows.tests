@@ -5,9 +5,15 @@ import test_tabs { BrowserTab, css, role, wait }
 import ./rules/save { SavedWeek }
 import ./support/drawn_moves { decided, draw_move, make }
 import ./support/opening { at_verdict, at_work, open_game, saved_after }
-import ./support/playing { enter, on_belt, pack, play_monday, senders_in, skip_to }
+import ./support/playing {
+  enter, is_at_memo_of, on_belt, pack, play_monday, senders_in, skip_to, stamp,
+}
 
 with test_tabs
+
+fn is_running(tab: BrowserTab) -> Bool {
+  tab.count(css(".hurry:enabled")) == 1 and tab.count(css(".handbook")) == 0
+}
 
 test "with two tabs in sight, the belt runs only in the one that's being played" {
   first = at_work()
@@ -42,8 +48,15 @@ test "going back to work in one window pauses the other at once, and opening one
   expect second.is_visible("Back to work") and not first.is_visible("Back to work")
 }
 
-fn is_running(tab: BrowserTab) -> Bool {
-  tab.count(css(".hurry:enabled")) == 1 and tab.count(css(".handbook")) == 0
+test "closing a handbook that was opened over the memo takes the belt from another window" {
+  set_time_limit(120s)
+  first = open_game()
+  first.click("Rules")
+  second = at_work()
+  wait(2s)
+  expect is_running(second) and first.is_visible("Back to work")
+  first.click("Back to work")
+  expect is_running(first) and second.is_visible("Back to work")
 }
 
 // Sets the belt going, in any of the ways that this window offers.
@@ -119,6 +132,24 @@ test "a tab in the middle of a long day can be taken to the middle of a short on
   tab.store(:local, "week", monday)
   tab.click("Back to work")
   expect on_belt(tab) == ["Priya", "Otto", "Dot"] and tab.count(css(".cell, .fallen")) == 0
+}
+
+test "Start over applies to the week that another window has chosen since the question" {
+  set_time_limit(120s)
+  first = at_work()
+  for button in ["Pause", "Start the week over"] { first.click(button) }
+  second = open_game()
+  for button in ["Start the week over", "Start over"] { second.click(button) }
+  enter(second, "7")
+  second.click("Start the belt")
+  second.press("1")
+  stamp(second, 1, "yes", "Money")
+
+  first.click("Start over")
+  for tab in [first, second] {
+    expect is_at_memo_of(tab, 7)
+    expect tab.texts(css(".standing")) == ["Crates 0 of 51", "Morale 0"]
+  }
 }
 
 fn is_saved_as_judged(tab: BrowserTab) -> Bool {

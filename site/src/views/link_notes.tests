@@ -1,6 +1,9 @@
 import test_tabs { BrowserTab, css, role, wait }
-import ../support/opening { at_work, open_game, saved_after }
-import ../support/playing { enter, is_at_memo_of, read_newsletter, skip_to }
+import ../rules/managers
+import ../rules/play { Play }
+import ../rules/week { Week }
+import ../support/opening { at_work, open_game, saved_after, saved_in_play }
+import ../support/playing { enter, is_at_memo_of, read_newsletter, senders_in, skip_to }
 import ../support/screen { is_on_screen }
 
 with test_tabs
@@ -50,6 +53,34 @@ test "the line goes when the player moves on in another tab" {
   expect alerts(tab).is_empty()
 }
 
+test "the line stays while another tab plays on in the same day" {
+  set_time_limit(120s)
+  other = at_work()
+  tab = open_game(address: "/?week=7")
+  other.press("1")
+  expect senders_in(tab, 1) == ["Priya"] and alerts(tab) == [must_wait]
+}
+
+test "the line stays if Start the belt only finds that another tab has got there first" {
+  set_time_limit(120s)
+  tab = open_game(address: "/?week=seven")
+  var started = Play(Week(1))
+  started.start_belt()
+  tab.store(:local, "week", saved_in_play(started), is_heard: false)
+  tab.click("Start the belt")
+  expect tab.is_visible("Back to work") and alerts(tab) == [not_a_week]
+}
+
+test "the line goes at a turn of the page, even if another tab's save turns it back" {
+  tab = open_game(address: "/?week=seven", saved: saved_after(1))
+  var judged = Play(managers.play(1, managers.absent))
+  judged.turn_page()
+  tab.store(:local, "week", saved_in_play(judged), is_heard: false)
+  expect alerts(tab) == [not_a_week]
+  tab.click("Face the board")
+  expect tab.is_visible("Friday evening, week 1") and alerts(tab).is_empty()
+}
+
 test "on a newsletter, the line goes when the page is turned" {
   (link, line) = each(("/?week=seven", not_a_week), ("/?week=7", must_wait))
   tab = open_game(address: link, saved: saved_after(1))
@@ -83,6 +114,22 @@ test "at closing time the line takes no room from a phone's boxes, and goes with
   expect is_on_screen(tab, css("[role=alert], .closing, .box"), size)
   tab.tap("Read the newsletter")
   expect alerts(tab).is_empty()
+}
+
+test "at closing time the line is on the page once, whether or not the handbook is open" {
+  set_time_limit(120s)
+  tab = at_work()
+  wait(80s)
+  tab.visit("/?week=7")
+  for (button, in_handbook) in [("Rules", 1), ("Back to work", 0)] {
+    expect alerts(tab) == [must_wait]
+    tab.click(button)
+    expect tab.texts(css(".unfollowed")) == [must_wait] and tab.count(css(".unfollowed")) == 1
+    expect tab.count(css(".handbook .unfollowed")) == in_handbook
+  }
+
+  tab.click("Read the newsletter")
+  expect tab.count(css(".unfollowed")) == 0
 }
 
 test "once the week has been started over, the line points to where its number goes" {
