@@ -1,7 +1,5 @@
 // The manager's bench, with the day's boxes on it.
-import browser
 import icons { Icon }
-import page
 import widgets/floating
 import widgets/tooltips
 import ../game
@@ -9,6 +7,7 @@ import ../hand
 import ../rules/reaction { Company }
 import ../rules/shift { BoxId, box_count, box_size }
 import ../rules/stamp { Reason }
+import ../taps
 import ../words/phrases { capitalized, listed }
 import ./chocolate { Chocolate, ReasonChip, ResourceChip }
 import ./marks { Marks }
@@ -45,30 +44,14 @@ view OpenBox(box: BoxId) {
   <Stamps box={box} reason={edit @reason}/>
 }
 
-// Its empty part does what the Pack button does.
 view Tray(box: BoxId, reason: Reason?) {
-  // This is settled as a press begins. By its click, a wording has gone, and a press that has slid
-  // off a request looks like one on the tray.
-  var is_press_to_pack = false
   live packed = game.day.shift.tickets_at(:boxed(box))
 
   // allow(a11y): the keyboard has the Pack button.
-  <ul
-    class="tray"
-    on.pointerdown={@is_press_to_pack = not is_on_request(event) and page.rect(".wording") is none}
-    on.click={if @is_press_to_pack and not is_on_request(event) { game.pack_chosen(box) }}
-  >
+  <ul class="tray" on.click={taps.click_tray(box, event)}>
     for ticket in @packed { <Cell ticket={ticket} box={box} reason={reason}/> }
     for gap in @packed.size..box_size { <li class="gap" aria-hidden="true"></li> }
   </ul>
-}
-
-fn is_on_request(event: PointerEvent) -> Bool {
-  browser.event_of(event.handle) is some(press) and is_within(press, ".cell")
-}
-
-fn is_within(event: Event, selector: Str) -> Bool {
-  event.target?.as<Element>()?.closest(selector) is not none
 }
 
 view PackButton(box: BoxId) {
@@ -106,10 +89,10 @@ fn stirred(box: BoxId, feeling: Company) -> Text {
 
 // Its pro or its con lights up if that's the `reason` that the manager has in mind.
 view Cell(ticket: Int, box: BoxId, reason: Reason?) {
-  var is_tapped = false
   live request = game.day.requests[ticket]
   live company = game.day.company(ticket, box)
   live is_contested = game.day.is_contested(ticket)
+  live shows_wording = taps.wording_ticket == ticket
   live can_unpack = game.day.shift.can_unpack(ticket)
 
   // allow(a11y): the keyboard gets the same words from the tooltip.
@@ -118,9 +101,9 @@ view Cell(ticket: Int, box: BoxId, reason: Reason?) {
     class.on-appeal={@request.is_appeal}
     id="cell-{ticket}"
     tabindex="0"
-    data-tip={if @is_tapped { none } else { some(@request.ask) }}
+    data-tip={if @shows_wording { none } else { some(@request.ask) }}
     data-tip-side="top"
-    on.click={@is_tapped = true}
+    on.click={taps.click_request(ticket, box)}
   >
     <span class="nest">
       <Chocolate request={@request}/>
@@ -152,28 +135,19 @@ view Cell(ticket: Int, box: BoxId, reason: Reason?) {
         <Icon name={icons.undo_2}/>
       </button>
     }
-    if @is_tapped {
-      <Wording ticket={ticket} on.dismiss={@is_tapped = false}/>
-    }
+    if @shows_wording { <Wording ticket={ticket}/> }
   </li>
 }
 
 // A tooltip hides at a press, so a finger gets the wording here. It takes a tap that lands on it,
 // which would otherwise press the button beneath.
-view Wording(ticket: Int, on.dismiss) {
-  task dismiss_at_press_elsewhere {
-    // A tray has to see that a wording was showing, so a press there waits to reach the window.
-    window.on_pointerdown(press => if not is_within(press, "#cell-{ticket}") { on.dismiss() })
-    await Window.wait_for_press_outside("#cell-{ticket}, .tray")
-    await on.dismiss()
-  }
-
+view Wording(ticket: Int) {
   <floating.Panel
     id="wording-{ticket}"
     anchor={:element("#cell-{ticket}")}
     placement={floating.Placement { side: :top, align: :center, gap: 0 }}
     popup_class="wording"
   >
-    <p role="presentation" on.click={on.dismiss()}>{game.day.requests[ticket].ask}</p>
+    <p role="presentation" on.click={taps.put_wording_away()}>{game.day.requests[ticket].ask}</p>
   </floating.Panel>
 }
