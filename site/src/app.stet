@@ -39,7 +39,7 @@ view Page() {
     on.pointerdown={slips.begin_press(event)}
   >
     <TopBar/>
-    if game.phase != :working and not game.is_paused { <UnfollowedLink/> }
+    <UnfollowedLink at={:under_top_bar}/>
     match game.phase {
       :briefing | :working => {
         <Belt/>

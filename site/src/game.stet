@@ -3,7 +3,6 @@ import ./hand
 import ./rules/link
 import ./rules/shift { BoxId, spacing }
 import ./rules/stamp { Reason, Stamp }
-import ./rules/week { read_choice }
 import ./rules/worker { Worker }
 import ./saving
 import ./sound
@@ -16,10 +15,9 @@ const hurried_steps_per_ms = 2.0
 var session = saving.restore()
 var cursor = 0
 
-pub type Unfollowed = not_a_week | must_wait(number: Int)
-
-// What was wrong with the link that opened the page, until the player moves on.
-pub var unfollowed: Unfollowed? = none
+// Whether the player has turned a page or chosen a week since this tab opened, or another tab has
+// taken it to another screen.
+pub var has_moved_on = false
 
 // The belt hurries until it has traveled this far.
 var hurry_until = 0
@@ -37,6 +35,7 @@ pub live is_belt_running = @phase == :working and @day.shift.places.has(:belt)
 
 // A belt that was running when the page was closed waits for the player.
 pub var is_paused = @is_belt_running
+pub live is_belt_moving = @is_belt_running and not @is_paused
 
 // The request that the boxes forecast, and the only one that can be packed. If it falls, the one
 // behind it is chosen.
@@ -108,37 +107,29 @@ pub fn seal(box: BoxId, given: Stamp) {
 
 pub fn open_newsletter() {
   if not @session.open_newsletter() { return }
-  @unfollowed = none
+  move_on()
   save()
 }
 
 // Goes on to the next morning, or after Friday to the board's verdict.
 pub fn turn_page() {
   @session.turn_page()
-  @unfollowed = none
-  clear_desk()
+  move_on()
   if @phase == :review { save() }
 }
 
 pub fn start_week(number: Int) {
   if not @session.start_week(number) { return }
-  @unfollowed = none
-  clear_desk()
+  move_on()
   save()
 }
 
-// This is for a page that has just opened, whose game is the saved one.
-pub fn follow_link(entry: Str) {
-  number = read_choice(entry) else {
-    @unfollowed = :not_a_week
-    return
-  }
-
-  if link.follow(edit @session, saving.readable_week, number) {
-    save()
-  } else if number != @week.number {
-    @unfollowed = :must_wait(number)
-  }
+// This is for a page that has just opened, whose game is the saved one. Returns false if that game
+// has to be kept.
+pub fn start_linked_week(number: Int) -> Bool {
+  if not link.follow(edit @session, saving.readable_week, number) { return false }
+  save()
+  true
 }
 
 pub fn start_over() {
@@ -152,12 +143,16 @@ pub fn start_over() {
 pub fn catch_up() {
   screen = (@week.number, @phase)
   @session = saving.restore()
-  if (@week.number, @phase) != screen { @unfollowed = none }
-  clear_desk()
+  if (@week.number, @phase) != screen { move_on() } else { clear_desk() }
   if @is_belt_running { pause() }
 }
 
 fn save() { saving.save(@session) }
+
+fn move_on() {
+  @has_moved_on = true
+  clear_desk()
+}
 
 fn clear_desk() {
   @cursor = 0
@@ -174,10 +169,9 @@ fn steps_per_ms() -> F64 {
 }
 
 task run_belt {
-  run while @is_belt_running and not @is_paused
+  run while @is_belt_moving
 
   windows.pause_others()
-  @unfollowed = none
   var last_frame = await Window.next_frame()
   var steps_owed = 0.0
   loop {

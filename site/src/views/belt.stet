@@ -22,10 +22,8 @@ pub view Belt() {
     if game.chosen is some(ticket) { <div class="close-up"><RequestTag ticket={ticket}/></div> }
     <div class="boss"><scenery.Manager strain={game.riding.size}/></div>
     <Floor/>
-    if game.phase == :working and not game.is_belt_running {
-      <ClosingTime/>
-      if not game.is_paused { <UnfollowedLink/> }
-    }
+    if game.phase == :working and not game.is_belt_running { <ClosingTime/> }
+    <UnfollowedLink at={:factory_floor}/>
   </section>
   if hand.held is some(ticket) {
     <div class="in-hand" style.left="{hand.pointer.x}px" style.top="{hand.pointer.y}px">

@@ -25,7 +25,7 @@ pub view Handbook() {
       <h2>"The manager’s handbook"</h2>
       <button class="brass" autofocus on.click={game.resume()}>"Back to work"</button>
     </header>
-    <UnfollowedLink/>
+    <UnfollowedLink at={:handbook}/>
     <div class="chapters">
       <Moods/>
       <Tomorrow/>

@@ -9,9 +9,25 @@ pub view LinkHint() {
   }
 }
 
-// Why the link that opened the page didn't open a week.
-pub view UnfollowedLink() {
-  reason = game.unfollowed else return
+pub type Spot = under_top_bar | factory_floor | handbook
+
+// The handbook covers the page, and a line under the top bar would take room from the boxes.
+live spot: Spot? = if game.is_paused {
+  :handbook
+} else if game.phase != :working {
+  :under_top_bar
+} else if not game.is_belt_running {
+  :factory_floor
+} else {
+  none
+}
+
+// Why the link that opened the page didn't open a week. Each Spot has one of these, and only the
+// one that's `at` the right spot shows.
+pub view UnfollowedLink(at: Spot) {
+  if @spot != at { return }
+
+  reason = address.unfollowed else return
 
   <p class="unfollowed" role="alert">
     match reason {
