@@ -2,6 +2,7 @@
 // it can still fall off while it's held.
 import page
 import extra/sortable/dragging
+import ./cursor
 import ./game
 import ./rules/shift { BoxId, box_count }
 
@@ -45,7 +46,7 @@ pub fn cancel() {
 
 fn lift(ticket: Int) {
   @lifted = ticket
-  game.choose(ticket)
+  cursor.choose(ticket)
   aim()
 }
 

@@ -1,5 +1,7 @@
 // The keyboard's shortcuts.
 import widgets/shortcuts { Command }
+import ./clock
+import ./cursor
 import ./game
 import ./hand
 import ./rules/shift { BoxId }
@@ -26,9 +28,9 @@ pub fn press(event: KeyEvent) {
 
   match @listener.press(event, @commands) else return {
     :pack(box) => game.pack_chosen(box)
-    :behind => game.choose_behind()
-    :ahead => game.choose_ahead()
-    :hurry => game.hurry()
+    :behind => cursor.choose_behind()
+    :ahead => cursor.choose_ahead()
+    :hurry => clock.hurry()
     :cancel_drag => hand.cancel()
     :pause => game.pause()
   }

@@ -1,5 +1,7 @@
 // The factory floor: the belt, what's riding on it, and what has fallen off.
 import icons { Icon }
+import ../clock
+import ../cursor
 import ../game
 import ../hand
 import ./chocolate { Chocolate, Tag }
@@ -19,7 +21,7 @@ pub view Belt() {
       <div class="track"><scenery.Conveyor travel={game.day.shift.travel}/></div>
     </div>
     // A narrow screen has no room for tags on the belt, so it shows the chosen one's above it.
-    if game.chosen is some(ticket) { <div class="close-up"><RequestTag ticket={ticket}/></div> }
+    if cursor.chosen is some(ticket) { <div class="close-up"><RequestTag ticket={ticket}/></div> }
     <div class="boss"><scenery.Manager strain={game.riding.size}/></div>
     <Floor/>
     if game.phase == :working and not game.is_belt_running { <ClosingTime/> }
@@ -39,10 +41,10 @@ view Rider(ticket: Int) {
     class="plain rider"
     class.teetering={@progress > 4300}
     style.--progress="{@progress}"
-    aria-pressed={game.chosen == ticket}
+    aria-pressed={cursor.chosen == ticket}
     disabled={game.phase != :working}
     class.lifted={hand.held == ticket}
-    on.click={game.choose(ticket)}
+    on.click={cursor.choose(ticket)}
     on.pointerdown={hand.grab(ticket, event)}
   >
     <RequestTag ticket={ticket}/>
@@ -67,7 +69,7 @@ view Floor() {
   live fallen = game.day.shift.tickets_at(:floor)
 
   <div class="floor">
-    <button class="plain hurry" disabled={not game.is_belt_running} on.click={game.hurry()}>
+    <button class="plain hurry" disabled={not game.is_belt_running} on.click={clock.hurry()}>
       "Hurry" <Icon name={icons.fast_forward}/>
     </button>
     <p class="queue">

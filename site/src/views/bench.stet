@@ -2,6 +2,7 @@
 import icons { Icon }
 import widgets/floating
 import widgets/tooltips
+import ../cursor
 import ../game
 import ../hand
 import ../rules/reaction { Company }
@@ -58,13 +59,13 @@ view PackButton(box: BoxId) {
   live offended = stirred(box, :offended)
   live inspired = stirred(box, :inspired)
   live has_room = game.day.shift.has_room(box)
-  live topic = game.chosen.map(ticket => game.day.requests[ticket].topic)
+  live topic = cursor.chosen.map(ticket => game.day.requests[ticket].topic)
 
   <button
     class="plain pack"
     aria-label="Pack into box {box + 1}"
     aria-describedby="forecast-{box + 1}"
-    disabled={game.chosen is none or not @has_room}
+    disabled={cursor.chosen is none or not @has_room}
     on.click={game.pack_chosen(box)}
   >
     <span class="numeral">"{box + 1}"</span>
@@ -83,7 +84,7 @@ view PackButton(box: BoxId) {
 }
 
 fn stirred(box: BoxId, feeling: Company) -> Text {
-  ticket = game.chosen else return ""
+  ticket = cursor.chosen else return ""
   listed(game.day.stirred_by(ticket, box, feeling).map(worker => "{worker.first_name}"))
 }
 
