@@ -10,7 +10,7 @@ import ./sound
 
 // Change this only by its methods. No claim would notice an earlier copy being put back, so
 // stamps_are_final.tests tries every control for that.
-var session = saving.restore()
+var session = saving.load()
 
 // Whether the player has turned a page or chosen a week since this tab opened, or another tab has
 // taken it to another screen.
@@ -117,7 +117,7 @@ pub fn start_over() {
 // Takes up the game as another tab has saved it. That tab has the belt until this one is resumed.
 pub fn catch_up() {
   screen = (@week.number, @phase)
-  @session = saving.restore()
+  @session = saving.load()
   if (@week.number, @phase) != screen { move_on() } else { clear_desk() }
   if @is_belt_running { pause() }
 }

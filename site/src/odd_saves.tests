@@ -2,7 +2,6 @@
 import json
 import random
 import test_tabs { css, role }
-import ./rules/managers
 import ./rules/save { SavedDay, SavedWeek }
 import ./rules/shift { Shift }
 import ./support/opening { at_work, open_game, saved_after }
@@ -61,7 +60,7 @@ test "a save that holds no requests opens at its week's Monday, with an apology 
 
 // A save from the middle of Wednesday.
 fn midweek() -> SavedWeek {
-  whole = SavedWeek.of(managers.play(1, managers.absent))
+  whole = json.decode<SavedWeek>(saved_after(1))
   requests = whole.requests else panic("a new save has its requests")
   SavedWeek {
     shifts: whole.shifts[..2],
@@ -95,7 +94,7 @@ test "there's no apology on a first visit, or for a save that's sound" {
 // These are the only numbers in a save that nothing bounds.
 test "a save with any week number, and a belt that has gone any distance, can be played out" {
   number = each(Int.min_value(), -1, 0, Int.max_value())
-  whole = SavedWeek.of(managers.play(number, managers.absent))
+  whole = json.decode<SavedWeek>(saved_after(number))
   requests = whole.requests else panic("a new save has its requests")
   friday = SavedWeek {
     number,

@@ -20,6 +20,11 @@ pub live readable_week: SavedWeek? = if @saved_week.is_unreadable {
   @saved_week.value
 }
 
+// At a memo, this means that the morning is being played again, since the save can't be read or got
+// further than the game that came back from it.
+pub live owes_apology =
+  @saved_week.is_unreadable or @saved_week.value.holds_a_day(after: game.week.days.size)
+
 pub live pace = @settings.value.pace
 pub live is_muted = @settings.value.is_muted
 
@@ -32,7 +37,7 @@ type Overtaken {}
 // A tab that was frozen may not have heard of another's save. If so it hears of it now, and its own
 // move is dropped.
 pub fn save(current: Play) {
-  (seen, next) = (@saved_week.value, SavedWeek.of_game(current))
+  (seen, next) = (@saved_week.value, SavedWeek.of(current))
   @saved_week.change(newest => {
     if newest != seen { fail Overtaken {} }
     newest = next
@@ -41,10 +46,4 @@ pub fn save(current: Play) {
   }
 }
 
-// Whether something was saved after this many days, or what was saved can't be read at all.
-pub fn goes_beyond(day_count: Int) -> Bool {
-  saved = @saved_week.value
-  @saved_week.is_unreadable or saved.shifts.size > day_count or saved.today is not none
-}
-
-pub fn restore() -> Play { @saved_week.value.resume() }
+pub fn load() -> Play { @saved_week.value.to_game() }

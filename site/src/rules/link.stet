@@ -2,7 +2,7 @@
 import ./play { Play }
 import ./save { SavedWeek }
 
-// Begins a week in place of the game that has just been resumed from `saved`, which is none if it
+// Begins a week in place of the game that has just been loaded from `saved`, which is none if it
 // couldn't be read. Returns false if that would cost the player anything.
 pub fn follow(edit game: Play, saved: SavedWeek?, number: Int) -> Bool {
   claim if result { game.is_at_start_of(number) } else { identical(game, old game) }
@@ -17,9 +17,9 @@ pub fn follow(edit game: Play, saved: SavedWeek?, number: Int) -> Bool {
 
   kept = saved else return false
   if kept.is_judged and game.week.days.size == 5 {
-    // A judged week resumes at its last newsletter.
+    // A judged week reopens at its last newsletter.
     game.turn_page()
-  } else if not kept.shifts.is_empty() or kept.today is not none {
+  } else if kept.holds_a_day() {
     return false
   }
 
@@ -29,7 +29,7 @@ pub fn follow(edit game: Play, saved: SavedWeek?, number: Int) -> Bool {
 // Wherever a game was left, a link is followed just when an entry would have been taken there, and
 // gives the same game.
 pub proof fn is_like_an_entry(game: Play, number: Int) {
-  spec saved = SavedWeek.of_game(game)
+  spec saved = SavedWeek.of(game)
   spec linked = after_link(saved, number)
   claim linked == after_entry(game, number)
 
@@ -37,7 +37,7 @@ pub proof fn is_like_an_entry(game: Play, number: Int) {
 }
 
 spec fn after_link(saved: SavedWeek, number: Int) -> Play? {
-  var game = saved.resume()
+  var game = saved.to_game()
   if follow(edit game, saved, number) { game } else { none }
 }
 

@@ -1,4 +1,4 @@
-// A week as it's saved, and how much of it can be restored.
+// A week as it's saved, and how much of it can be used again.
 import json { Json }
 import ./play { Play }
 import ./request { Request }
@@ -13,7 +13,7 @@ pub data SavedWeek {
   requests: List<List<Request>>? = none,
   // The day that was being worked, which isn't on the record yet.
   today: SavedDay? = none,
-  // Whether the verdict has been seen. A week resumes at Friday's newsletter either way.
+  // Whether the verdict has been seen. A week reopens at Friday's newsletter either way.
   is_judged: Bool = false,
 }
 
@@ -32,16 +32,15 @@ fn gist(requests: [Request]) -> List<Request> {
   requests.map(request => Request { ..request, ask: "", story: "" })
 }
 
-pub fn SavedWeek.of(week: Week) -> SavedWeek {
-  SavedWeek {
-    number: week.number,
-    shifts: week.days.map(day => day.shift),
-    requests: week.days.map(day => gist(day.requests)),
+// All that's kept of a game: the days on its record, and the one that's being worked.
+pub fn SavedWeek.of(game: Play) -> SavedWeek {
+  record = SavedWeek {
+    number: game.week.number,
+    shifts: game.week.days.map(day => day.shift),
+    requests: game.week.days.map(day => gist(day.requests)),
+    is_judged: game.phase == :review,
   }
-}
 
-pub fn SavedWeek.of_game(game: Play) -> SavedWeek {
-  record = SavedWeek { ..SavedWeek.of(game.week), is_judged: game.phase == :review }
   if game.phase != :working { return record }
   SavedWeek {
     ..record,
@@ -49,28 +48,34 @@ pub fn SavedWeek.of_game(game: Play) -> SavedWeek {
   }
 }
 
+// Whether it holds more than this many finished days, or one that was being worked. They needn't be
+// days that can be used.
+pub fn SavedWeek.holds_a_day(self, after: Int = 0) -> Bool {
+  @shifts.size > after or @today is not none
+}
+
 // The day that was being worked comes back only after all those before it, and on its own requests.
-pub fn SavedWeek.resume(self) -> Play {
-  claim result.week == @restore()
+pub fn SavedWeek.to_game(self) -> Play {
+  claim result.week == @usable_week()
   claim if result.phase == :working {
     result.week.days.size == @shifts.size
       and @today == SavedDay { requests: gist(result.day.requests), shift: result.day.shift }
   }
 
-  restored = @restore()
+  usable = @usable_week()
   if @today is some(today)
-      and restored.days.size == @shifts.size
-      and restored.next_day() is some(next)
+      and usable.days.size == @shifts.size
+      and usable.next_day() is some(next)
       and today.requests == gist(next.requests) {
-    return Play(restored, under_way: today.shift)
+    return Play(usable, under_way: today.shift)
   }
 
-  Play(restored)
+  Play(usable)
 }
 
 // The week goes on from the first morning whose saved shift couldn't have been that day's, or was
 // played on other requests. A save that has no requests keeps only its week's number.
-pub fn SavedWeek.restore(self) -> Week {
+fn SavedWeek.usable_week(self) -> Week {
   claim result.number == @number and result.days.size <= @shifts.size
   claim every i, day in result.days { day.shift == @shifts[i] }
 
@@ -82,40 +87,40 @@ pub fn SavedWeek.restore(self) -> Week {
   // No day is dropped without cause.
   claim not @can_extend(result)
 
-  var restored = Week(@number)
-  played = @requests else return restored
+  var usable = Week(@number)
+  played = @requests else return usable
   for finished in @shifts {
-    next = restored.next_day() else break
-    is_same_deal = played.get(restored.days.size) == gist(next.requests)
-    if not (is_same_deal and restored.finish_day(finished)) { break }
+    next = usable.next_day() else break
+    is_same_deal = played.get(usable.days.size) == gist(next.requests)
+    if not (is_same_deal and usable.finish_day(finished)) { break }
   }
 
-  restored
+  usable
 }
 
-spec fn SavedWeek.can_extend(self, restored: Week) -> Bool {
-  i = restored.days.size
+spec fn SavedWeek.can_extend(self, usable: Week) -> Bool {
+  i = usable.days.size
   i < @shifts.size
     and @shifts[i].is_over()
-    and restored.could_be_next(@shifts[i])
+    and usable.could_be_next(@shifts[i])
     and @requests is some(played)
-    and played.get(i) == gist(line_up(@number, Weekday.all[i], restored.days))
+    and played.get(i) == gist(line_up(@number, Weekday.all[i], usable.days))
 }
 
 // Closing the page takes nothing back. A game comes back with all of its days, including one that's
 // being worked, and each has its own requests and stamps.
 pub proof fn comes_back(game: Play) {
-  spec resumed = SavedWeek.of_game(game).resume()
-  claim resumed.week.number == game.week.number and resumed.week.days.size == game.week.days.size
+  spec reopened = SavedWeek.of(game).to_game()
+  claim reopened.week.number == game.week.number and reopened.week.days.size == game.week.days.size
   claim every i, day in game.week.days {
-    resumed.week.days[i].requests == day.requests and resumed.week.days[i].shift == day.shift
+    reopened.week.days[i].requests == day.requests and reopened.week.days[i].shift == day.shift
   }
 
   // The next morning brings the same appeals and worths too.
-  claim resumed.week.next_day()?.requests == game.week.next_day()?.requests
+  claim reopened.week.next_day()?.requests == game.week.next_day()?.requests
 
-  claim (resumed.phase == :working) == (game.phase == :working)
+  claim (reopened.phase == :working) == (game.phase == :working)
   claim if game.phase == :working {
-    resumed.day.requests == game.day.requests and resumed.day.shift == game.day.shift
+    reopened.day.requests == game.day.requests and reopened.day.shift == game.day.shift
   }
 }

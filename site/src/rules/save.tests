@@ -5,7 +5,7 @@ fn refused_week(number: Int) -> Week { play(number, day => always(:no, day)) }
 
 test "a week comes back from its JSON just as it was, with the same workers fed up" (number: u16) {
   week = refused_week(number)
-  expect json.decode<SavedWeek>(json.encode(SavedWeek.of(week))).restore() == week
+  expect json.decode<SavedWeek>(json.encode(SavedWeek.of(Play(week)))).usable_week() == week
 }
 
 test "a day whose requests have changed is played again, and so are the days after it" {
@@ -27,16 +27,17 @@ test "a day whose requests have changed is played again, and so are the days aft
     else => wednesday.truncate(10)
   }
 
-  expect SavedWeek { ..SavedWeek.of(week), requests: played }.restore().days == week.days[..2]
+  expect SavedWeek { ..SavedWeek.of(Play(week)), requests: played }.usable_week().days
+    == week.days[..2]
 }
 
 test "a save with no requests keeps its week's number, and none of its days" (number: u16) {
-  expect SavedWeek { ..SavedWeek.of(refused_week(number)), requests: none }.restore()
+  expect SavedWeek { ..SavedWeek.of(Play(refused_week(number))), requests: none }.usable_week()
     == Week(number)
 }
 
 test "a save doesn't depend on how a tag or a story is worded" {
-  text = json.encode(SavedWeek.of(refused_week(1)))
+  text = json.encode(SavedWeek.of(Play(refused_week(1))))
   pipe = week.deal(1, :monday)[1]
   expect text.contains(pipe.topic) and not text.contains(pipe.ask) and not text.contains(pipe.story)
 }
@@ -56,14 +57,14 @@ test "a day that's being worked comes back from its JSON, with the same appeals,
   game = on_tuesday()
   expect game.day.fed_up == [:priya, :yuki]
   expect game.day.requests[0].is_appeal and game.day.requests[0].spirits == :bad
-  expect json.decode<SavedWeek>(json.encode(SavedWeek.of_game(game))).resume() == game
+  expect json.decode<SavedWeek>(json.encode(SavedWeek.of(game))).to_game() == game
 }
 
 test "a day that's being worked is played again if its requests, or an earlier day's, have changed" {
   game = on_tuesday()
-  saved = SavedWeek.of_game(game)
+  saved = SavedWeek.of(game)
   reordered = SavedDay { requests: gist(game.day.requests).reversed(), shift: game.day.shift }
   too_short = SavedDay { requests: gist(game.day.requests), shift: Shift(3) }
-  expect SavedWeek { ..saved, today: each(reordered, too_short) }.resume() == Play(game.week)
-  expect SavedWeek { ..saved, requests: [] }.resume() == Play(Week(1))
+  expect SavedWeek { ..saved, today: each(reordered, too_short) }.to_game() == Play(game.week)
+  expect SavedWeek { ..saved, requests: [] }.to_game() == Play(Week(1))
 }

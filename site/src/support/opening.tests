@@ -56,7 +56,7 @@ pub fn at_verdict(saved: Str) -> BrowserTab {
 
 pub fn settings_with(pace: Pace) -> Text { "\{\"pace\":\"{pace.name}\"}" }
 
-pub fn saved_in_play(game: Play) -> Text { json.encode(SavedWeek.of_game(game)) }
+pub fn saved_in_play(game: Play) -> Text { json.encode(SavedWeek.of(game)) }
 
 pub fn saved_at_newsletter(week: Week) -> Text { saved_in_play(Play(week)) }
 

@@ -15,7 +15,7 @@ pub view Briefing() {
     <div class="message">
       <p class="letterhead">"Pemberton’s Chocolates · Memo · Week {game.week.number}"</p>
       <h2>{greeting(game.weekday)}</h2>
-      if saving.goes_beyond(game.week.days.size) {
+      if saving.owes_apology {
         <p class="apology" role="status">
           "Sorry: your saved game couldn’t be used from this day on, so it’s played again from here."
         </p>
