@@ -1,5 +1,8 @@
 .factory { --end: 13em; position: relative; height: 20.9em; border-bottom: .4em solid #8a5636; overflow: clip; user-select: none }
-.lane { position: absolute; inset: 0 var(--end) 3.6em 0; container-type: inline-size }
+
+/* --step is how far one of the rules' steps looks. In the belt's length, a rider goes from just out
+   of sight, with its middle 10cqw short of the lane, to having its middle over the far end. */
+.lane { --step: calc(110cqw / var(--belt-length)); position: absolute; inset: 0 var(--end) 3.6em 0; container-type: inline-size }
 .track { position: absolute; inset: auto -1em 0 0 }
 
 /* The belt's legs. */
@@ -11,13 +14,12 @@
   background: linear-gradient(90deg, transparent calc(100% - .9em), #4d382e 0) right / 25% 100%;
 }
 
-/* In 5,000 steps, a rider goes from just out of sight to having its middle over the end. */
 .rider {
   position: absolute;
   bottom: 1.95em;
   left: -20.5cqw;
   width: 21cqw;
-  translate: calc(var(--progress) * .022cqw);
+  translate: calc(var(--progress) * var(--step));
   display: grid;
   grid-template-columns: 100%;
   gap: 0;
@@ -43,7 +45,7 @@
   left: calc(-10cqw - 2em);
   width: 4em;
   height: 1em;
-  translate: calc(var(--progress) * .022cqw);
+  translate: calc(var(--progress) * var(--step));
   background: repeating-linear-gradient(90deg, #8a5636 0 .3em, #5e3520 0 .45em);
   clip-path: polygon(0 0, 100% 0, 88% 100%, 12% 100%);
 }
@@ -90,7 +92,7 @@
 
 /* The chosen tag waits just inside the edge for its chocolate, and passes in front of the manager. */
 @media (width >= 1000px) {
-  .rider[aria-pressed=true] > :global(.tag) { left: max(0px, 20.5cqw + .5em - var(--progress) * .022cqw) }
+  .rider[aria-pressed=true] > :global(.tag) { left: max(0px, 20.5cqw + .5em - var(--progress) * var(--step)) }
   .lane, .closing { z-index: 2 }
 }
 

@@ -4,14 +4,18 @@ import ../clock
 import ../cursor
 import ../game
 import ../hand
+import ../rules/shift { belt_length }
 import ./chocolate { Chocolate, Tag }
 import ./link_notes { UnfollowedLink }
 import ./scenery
 
+// A chocolate rocks for this many steps before it falls, as a warning.
+const teetering_steps = 700
+
 pub view Belt() {
   <section class="factory" aria-label="The belt">
     <scenery.Wall/>
-    <div class="lane">
+    <div class="lane" style.--belt-length="{belt_length}">
       for ticket in game.riding { <Rider ticket={ticket}/> }
       for ticket in 0..game.day.requests.size {
         if game.day.shift.can_unpack(ticket) {
@@ -39,7 +43,7 @@ view Rider(ticket: Int) {
 
   <button
     class="plain rider"
-    class.teetering={@progress > 4300}
+    class.teetering={@progress > belt_length - teetering_steps}
     style.--progress="{@progress}"
     aria-pressed={cursor.chosen == ticket}
     disabled={game.phase != :working}

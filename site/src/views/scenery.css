@@ -8,7 +8,7 @@
 .dial { fill: var(--paper); stroke: #b0764a; stroke-width: 5 }
 .needle { stroke: var(--no); stroke-width: 3; stroke-linecap: round; animation: wobble 2.3s ease-in-out infinite alternate }
 
-/* A step is 0.022% of the lane, as in belt.css, so the treads keep pace with what rides on them. */
+/* The treads move by belt.css's --step, so they keep pace with what rides on them. */
 .conveyor {
   display: flex;
   justify-content: space-between;
@@ -18,7 +18,7 @@
   border-left: 0;
   border-radius: 0 1.05em 1.05em 0;
   background:
-    linear-gradient(90deg, #2a1a14 70%, #7d6354 0) calc(var(--travel) * .022cqw) 0 / 1.4em .35em repeat-x,
+    linear-gradient(90deg, #2a1a14 70%, #7d6354 0) calc(var(--travel) * var(--step)) 0 / 1.4em .35em repeat-x,
     #4d382e;
 }
 .conveyor svg { height: 100%; width: auto; rotate: calc(var(--travel) * .6deg); fill: #d9a05f; stroke: var(--ink); stroke-width: 2 }
