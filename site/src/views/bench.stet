@@ -9,7 +9,7 @@ import ../rules/reaction { Company }
 import ../rules/shift { BoxId, box_count, box_size }
 import ../rules/stamp { Reason }
 import ../taps
-import ../words/phrases { capitalized, listed }
+import ../words/phrases { capitalized, first_names }
 import ./chocolate { Chocolate, ReasonChip, ResourceChip }
 import ./marks { Marks }
 import ./stamping { Lid, Stamps }
@@ -85,7 +85,7 @@ view PackButton(box: BoxId) {
 
 fn stirred(box: BoxId, feeling: Company) -> Text {
   ticket = cursor.chosen else return ""
-  listed(game.day.stirred_by(ticket, box, feeling).map(worker => "{worker.first_name}"))
+  first_names(game.day.stirred_by(ticket, box, feeling))
 }
 
 // Its pro or its con lights up if that's the `reason` that the manager has in mind.

@@ -5,7 +5,7 @@ import ../rules/week { Pace, Weekday }
 import ../saving
 import ../slips
 import ../words/edition { appellants }
-import ../words/phrases { listed }
+import ../words/phrases { first_names }
 import ./link_notes { LinkHint }
 import ./staff { Staff }
 import ./week_choice { WeekChoice }
@@ -66,7 +66,7 @@ view Induction() {
 }
 
 view Update() {
-  live fed_up = listed(game.day.fed_up.map(worker => "{worker.first_name}"))
+  live fed_up = first_names(game.day.fed_up)
   live appeals = appellants(game.day.appeals())
 
   <p class="advice">{advice(game.weekday)}</p>

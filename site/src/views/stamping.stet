@@ -4,7 +4,7 @@ import ../game
 import ../rules/day { Outcome }
 import ../rules/shift { BoxId }
 import ../rules/stamp { Answer, Reason, Stamp }
-import ../words/phrases { listed }
+import ../words/phrases { first_names, listed }
 import ../words/remarks
 import ./change { Change }
 import ./chocolate { reason_icon }
@@ -52,7 +52,7 @@ pub view Stamps(box: BoxId, edit reason: Reason?) {
 
 view AppealForecast(box: BoxId, reason: Reason) {
   appellants = game.appellants_if_refused(box, reason) else return
-  names = listed(appellants.map(worker => "{worker.first_name}"))
+  names = first_names(appellants)
 
   <p class="appellants" class.nobody={appellants.is_empty()} role="status">
     "{if appellants.is_empty() { "Nobody" } else { names }} would appeal a NO"
