@@ -2,7 +2,21 @@
 
 @palette { color: #7c1f2e; gray: warm }
 
-/* Each view's own styles are in the .css file beside it. */
+/* Each view's own styles are in the .css file beside it, and they all share these layouts.
+
+   wide               (width >= 1000px)
+     Whole tags ride on the belt, and a box has two rows of two.
+   narrow             (width < 1000px)
+     Only names ride on the belt, with the chosen tag above it. A box has one column.
+   phone              (width < 1000px) and (height < 900px)
+     It's narrow, and the belt and the top bar give up height to the boxes.
+   upright phone      (width < 560px) and (height < 900px)
+     It's a phone, and drops the title and the crates' meter while the boxes are out.
+   phone on its side  (560px <= width < 1000px) and (height < 560px)
+     It's a phone, with the chosen tag beside the belt, and two rows of two in a box again.
+
+   A media query can't use a variable, so each sheet repeats the queries that it needs, in this order
+   from narrow on, and marks each with its layout's name. To move a breakpoint, change them all. */
 :root {
   --font-heading: "Iowan Old Style", "Palatino Linotype", Palatino, Georgia, "Liberation Serif", serif;
   --ink: #341a10;
@@ -42,7 +56,7 @@ main {
 
 .letterhead { color: var(--wine); font-size: .8em; font-weight: 700; letter-spacing: .14em; text-transform: uppercase }
 
-@media (width < 1000px) {
+@media (width < 1000px) { /* narrow */
   main { font-size: clamp(12px, min(2.4vw, 1.55vh), 18px) }
 }
 

@@ -91,12 +91,12 @@
 .factory :global(.unfollowed) { position: absolute; z-index: 2; inset: auto 0 0 }
 
 /* The chosen tag waits just inside the edge for its chocolate, and passes in front of the manager. */
-@media (width >= 1000px) {
+@media (width >= 1000px) { /* wide */
   .rider[aria-pressed=true] > :global(.tag) { left: max(0px, 20.5cqw + .5em - var(--progress) * var(--step)) }
   .lane, .closing { z-index: 2 }
 }
 
-@media (width < 1000px) {
+@media (width < 1000px) { /* narrow */
   .factory { --end: 6em; height: 23em }
   .lane { bottom: 3.9em }
   .close-up { display: block; position: absolute; top: .5em; left: 50%; translate: -50%; width: min(94%, 25em); border-radius: .6em; box-shadow: 0 0 0 .25em var(--gold); font-size: 1.15em }
@@ -121,7 +121,7 @@
 }
 
 /* A phone needs most of its height for the boxes. */
-@media (width < 1000px) and (height < 900px) {
+@media (width < 1000px) and (height < 900px) { /* phone */
   .factory { --end: 5em; height: clamp(14.9em, 100dvh - 43em, 23em); border-bottom-width: .2em }
   .lane { bottom: 2.5em }
   .close-up { top: .4em; width: min(96%, 32em); font-size: 1.05em }
@@ -143,7 +143,7 @@
 }
 
 /* On its side, the belt comes out from behind a board, where the tag hangs. */
-@media (560px <= width < 1000px) and (height < 560px) {
+@media (560px <= width < 1000px) and (height < 560px) { /* phone on its side */
   .factory { height: 9.2em }
   .factory::before { content: ""; position: absolute; z-index: 1; inset: 0 auto 2.4em 0; width: 28em; border-right: 2px solid var(--ink); background: #8a5636 }
   .close-up, .closing { z-index: 1 }

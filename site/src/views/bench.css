@@ -64,7 +64,7 @@
 .cell :global(.wording) { width: max-content; min-width: 0; padding: 0; border: 0; border-radius: .4em; background: var(--ink); color: var(--paper); box-shadow: 0 0 0 1.5px var(--gold) }
 .cell p { padding: .15em .5em; font: 700 1.1em/1.2 var(--font-heading) }
 
-@media (width < 1000px) {
+@media (width < 1000px) { /* narrow */
   /* The boxes take what's left of the window, so that their stamps are in sight with the belt. */
   .bench { flex: 1; gap: .4em; padding: .6em .4em 1em }
   .box { gap: .35em; min-height: 0; padding: .35em }
@@ -89,7 +89,7 @@
 }
 
 /* On a phone, a request's words get the cell's whole width, and its pictures go in the corners. */
-@media (width < 1000px) and (height < 900px) {
+@media (width < 1000px) and (height < 900px) { /* phone */
   .bench { gap: .3em; padding: .3em .3em .5em }
   .box { gap: .25em; padding: .3em }
   .pack { position: relative; height: 3.8em }
@@ -110,12 +110,11 @@
 }
 
 /* On an upright phone, a full box has no other room to say who would appeal. */
-@media (width < 560px) and (height < 900px) {
+@media (width < 560px) and (height < 900px) { /* upright phone */
   .box:has(:global(.appellants)):not(:has(.gap)) .pack { height: 1.5em }
 }
 
-/* A phone on its side. */
-@media (560px <= width < 1000px) and (height < 560px) {
+@media (560px <= width < 1000px) and (height < 560px) { /* phone on its side */
   .pack { height: 2.6em }
   .forecast small { display: inline }
   .tray { grid-template: repeat(2, minmax(min-content, 1fr)) / repeat(2, minmax(0, 1fr)) }

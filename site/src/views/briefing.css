@@ -28,7 +28,7 @@ h2 { font: 700 2.2em/1.05 var(--font-heading) }
 .paces button { flex: 1; justify-content: center; padding: .45em 0; border-radius: .3em; font: 700 .9em var(--font-sans); text-align: center }
 .paces [aria-pressed=true] { background: var(--ink); color: var(--paper) }
 
-@media (width < 1000px) {
+@media (width < 1000px) { /* narrow */
   .memo { flex-direction: column; gap: 1em; width: calc(100% - 1.2em); margin: 1em auto; padding: 1.1em; font-size: 1.1em; rotate: none }
   h2 { font-size: 1.7em }
   .steps { grid-template-columns: 1fr; gap: .6em }

@@ -52,7 +52,7 @@ small { display: block; color: var(--faded); font: .78rem/1.4 var(--font-sans) }
 footer { position: sticky; bottom: 0; padding: 1.2em 0 1em; background: linear-gradient(#f8f0dc00, #f8f0dc 45%); text-align: center; pointer-events: none }
 footer button { pointer-events: auto }
 
-@media (width < 1000px) {
+@media (width < 1000px) { /* narrow */
   .newsletter { margin-top: .8em; padding: .8em 1em 0 }
   .dateline { justify-content: center }
   .dateline span + span { display: none }

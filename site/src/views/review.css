@@ -25,7 +25,7 @@ header { display: grid; justify-items: center; gap: 1.1em; text-align: center }
 .review :global(td) { white-space: normal }
 h3 { margin-top: .6em; font: 700 1.5em var(--font-heading) }
 
-@media (width < 1000px) {
+@media (width < 1000px) { /* narrow */
   .review { padding: 1.5em; font-size: max(1em, 14px) }
   .figures { display: grid; grid-template-columns: 1fr 1fr; gap: .6em }
 }

@@ -2,6 +2,6 @@
 li { display: grid; justify-items: center; margin: 0; line-height: 1.25; --portrait: min(100%, 6em) }
 span { font-size: .85em }
 
-@media (width < 1000px) {
+@media (width < 1000px) { /* narrow */
   .staff { grid-template-columns: repeat(7, minmax(0, 1fr)) }
 }

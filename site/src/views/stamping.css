@@ -59,11 +59,11 @@
 .words q { font: italic 1em/1.1 var(--font-heading) }
 
 /* Replies about appeals are longer, and mustn't push the other boxes' stamps down. */
-@media (width >= 1000px) {
+@media (width >= 1000px) { /* wide */
   .lid ul { flex: 1; align-content: start; contain: size; overflow: hidden auto; scrollbar-width: thin }
 }
 
-@media (width < 1000px) {
+@media (width < 1000px) { /* narrow */
   .reasons, .stamps { display: grid; grid-template-columns: repeat(2, minmax(0, 1fr)); gap: .25em }
   .reasons button { flex-direction: column; gap: 0; height: 3.3em; padding: 0; font-size: .82em }
   .rubber { flex-direction: column; justify-content: center; gap: 0; height: auto; min-height: 0; padding: .2em; line-height: 1; text-align: center }
@@ -89,11 +89,11 @@
   .rubber:enabled:is(:hover, :active) { filter: none; translate: none }
 }
 
-@media (width < 1000px) and (height < 900px) {
+@media (width < 1000px) and (height < 900px) { /* phone */
   .reasons button { height: 2.7em }
 }
 
-@media (560px <= width < 1000px) and (height < 560px) {
+@media (560px <= width < 1000px) and (height < 560px) { /* phone on its side */
   .reasons { display: flex }
   .reasons button { flex-direction: row; gap: .2em }
   .rubber { flex-direction: row; gap: .4em }

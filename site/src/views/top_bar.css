@@ -16,7 +16,7 @@ h1 i { font-weight: 400 }
 .tools button { display: flex; align-items: center; gap: .35em; height: 2.1em; padding: 0 .7em; border: 1.5px solid #8a6a4c; border-radius: .45em; background: none; color: inherit; font: inherit }
 .tools button:hover { background: #fff2 }
 
-@media (width < 1000px) {
+@media (width < 1000px) { /* narrow */
   .top-bar { flex-wrap: wrap; gap: .1em 1em; padding: .35em .6em }
   h1 { flex: 1 0 55% }
   .days, .standing { order: 1 }
@@ -24,12 +24,12 @@ h1 i { font-weight: 400 }
 }
 
 /* While the boxes are out, a phone can spare only one line for this. */
-@media (width < 1000px) and (height < 900px) {
+@media (width < 1000px) and (height < 900px) { /* phone */
   .at-work { flex-wrap: nowrap; gap: .7em; min-height: 0; padding-block: .2em }
   .at-work h1 { flex: none }
   .at-work .tools { order: 2 }
 }
 
-@media (width < 560px) and (height < 900px) {
+@media (width < 560px) and (height < 900px) { /* upright phone */
   .at-work h1, .at-work .meter { display: none }
 }
