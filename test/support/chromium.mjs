@@ -21,10 +21,15 @@ const server = createServer((request, response) => {
 }).listen(0, "127.0.0.1")
 await once(server, "listening")
 
+// Chromium keeps its sandbox unless it can't start with one. That's so for root, and in some
+// containers, where the page tests need this variable too.
+const lacksSandbox = process.getuid?.() === 0 || process.env.STET_NO_BROWSER_SANDBOX === "1"
+
 const profile = mkdtempSync(join(tmpdir(), "chromium-"))
 const chromium = spawn(
   process.env.CHROME_PATH ?? process.env.CHROME ?? "chromium",
-  ["--headless", "--no-sandbox", "--mute-audio", "--remote-debugging-pipe", `--user-data-dir=${profile}`],
+  ["--headless", "--mute-audio", "--remote-debugging-pipe", `--user-data-dir=${profile}`]
+    .concat(lacksSandbox ? ["--no-sandbox"] : []),
   { stdio: ["ignore", "ignore", "ignore", "pipe", "pipe"] },
 )
 process.on("exit", () => chromium.kill())
