@@ -66,7 +66,8 @@ pub fn stamp(tab: BrowserTab, box: Int, answer: Str, reason: Str) {
 }
 
 // Box 1 approves Priya and Otto for safety, and box 2 refuses Dot and Greta for taste. Yuki, Inés
-// and Jun fall off. That makes 16 crates, and changes morale by 0.
+// and Jun fall off. That makes 16 crates, and changes morale by 0. It's the Monday that README.md
+// works through, and views/newsletter.tests has its figures.
 pub fn play_monday(tab: BrowserTab) {
   pack(tab, "Priya", 1)
   pack(tab, "Otto", 1)
