@@ -135,7 +135,7 @@ Nothing tests how the noises sound, most of the stories' and voices' wording, or
 
 ## Running the checks
     stet prove --thorough               # takes under a minute
-    stet test --thorough --scripts      # takes about twelve minutes
+    stet test --thorough --scripts      # takes about a quarter of an hour
     stet test site/src/taps.tests       # runs one file's tests
 
 The tests need Node, and Chromium on the PATH or named by CHROME_PATH. Where Chromium can't have its sandbox, as for root, set STET_NO_BROWSER_SANDBOX=1. Page tests skip animations, so the scripts in test/ drive Chromium themselves to check the page's width.

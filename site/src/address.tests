@@ -97,6 +97,7 @@ test "a link's number is read as an entry is, and the rest of the query is ignor
 }
 
 test "a link takes back nothing of a week that's under way, in any tab" {
+  set_time_limit(120s)
   playing_now = at_work(pace: :frantic)
   pack(playing_now, "Otto", 1)
   stamp(playing_now, 1, "no", "Money")

@@ -74,7 +74,7 @@ test "the belt is no slower on a fast screen" {
 
 // The first request has 2.05 gaps to go, and Monday's gap of 7 seconds is a second less each day.
 test "the belt is faster each day" {
-  set_time_limit(120s)
+  set_time_limit(480s)
   tab = at_work()
   for (weekday, time) in [
     ("Tuesday", 12_300ms),

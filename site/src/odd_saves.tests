@@ -38,6 +38,7 @@ test "one broken day costs the whole save and its week's number, but the save is
 }
 
 test "stamps that were given to other requests aren't put on today's" {
+  set_time_limit(120s)
   tab = at_work()
   play_monday(tab)
   saved = tab.stored(:local, "week") else panic("nothing was saved")

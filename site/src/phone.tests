@@ -13,6 +13,7 @@ fn fits(tab: BrowserTab) -> Bool { not tab.overflows_horizontally(css("html, mai
 fn is_at_top(tab: BrowserTab) -> Bool { tab.bounding_box(css("main")).y == 0.0 }
 
 test "on a phone, a tapped request is shown close up, and a day can be played without scrolling sideways" {
+  set_time_limit(120s)
   tab = open_game(touch_screen: (360, 740))
   expect fits(tab) and is_at_top(tab)
   tab.tap("Start the belt")

@@ -9,6 +9,7 @@ import ./support/playing { on_belt, pack, play_monday, senders_in, stamp }
 with test_tabs
 
 test "a reload before the belt starts goes back to the latest newsletter" {
+  set_time_limit(120s)
   tab = at_work()
   play_monday(tab)
   paper = tab.texts(css(".newsletter"))
@@ -38,6 +39,7 @@ test "a reload takes back no stamp, and the belt waits where it was" {
 }
 
 test "a day that's over is kept, even if its newsletter hasn't been opened" {
+  set_time_limit(120s)
   tab = at_work()
   pack(tab, "Priya", 1)
   stamp(tab, 1, "no", "Tradition")

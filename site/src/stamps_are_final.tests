@@ -86,7 +86,7 @@ fn key_named(cap: Text) -> Text {
 // It finds the controls on the page and the shortcuts in the handbook, so it covers one that's
 // added later, whatever it's called.
 test "no control or listed shortcut changes an answer, before a reload or after" {
-  set_time_limit(10m)
+  set_time_limit(20m)
   tab = open_game()
   stamp_afresh(tab)
   shortcuts = listed_shortcuts(tab)

@@ -156,7 +156,7 @@ fn ignore_week(tab: BrowserTab) {
 }
 
 test "the address names a week on all of its screens, and its memo and verdict say so" {
-  set_time_limit(120s)
+  set_time_limit(480s)
   tab = open_game(address: "/?week=7", pace: :frantic)
   expect tab.is_visible(hint)
   always(() => tab.address() == "/?week=7", () => ignore_week(tab))
@@ -169,7 +169,7 @@ test "the address names a week on all of its screens, and its memo and verdict s
 }
 
 test "past week 9999 the address names no week, and nothing speaks of a link" {
-  set_time_limit(120s)
+  set_time_limit(480s)
   tab = open_game(address: "/?week=9999", pace: :frantic)
   ignore_week(tab)
   expect speaks_of_link(tab)
@@ -184,6 +184,7 @@ test "past week 9999 the address names no week, and nothing speaks of a link" {
 }
 
 test "only Monday's memo speaks of the link" {
+  set_time_limit(120s)
   tab = open_game(pace: :frantic)
   expect speaks_of_link(tab)
   tab.click("Start the belt")

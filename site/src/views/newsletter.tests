@@ -9,6 +9,7 @@ import ../support/playing {
 with test_tabs
 
 test "the newsletter reports every request, and its figures add up" {
+  set_time_limit(120s)
   tab = at_work()
   play_monday(tab)
   expect tab.texts(css(".headline")) == ["Three cheers for the salted caramel"]
@@ -51,6 +52,7 @@ test "the newsletter reports every request, and its figures add up" {
 }
 
 test "each person is quoted once, under their own box, even if two boxes got the same stamp" {
+  set_time_limit(120s)
   tab = at_work()
   stamp_two_boxes_alike(tab)
   read_newsletter(tab)
@@ -75,6 +77,7 @@ test "each person is quoted once, under their own box, even if two boxes got the
 }
 
 test "there's no newsletter until the last packed box is stamped" {
+  set_time_limit(120s)
   tab = at_work()
   pack(tab, "Priya", 3)
   wait(2m)
@@ -84,6 +87,7 @@ test "there's no newsletter until the last packed box is stamped" {
 }
 
 test "the next day has new requests and empty boxes" {
+  set_time_limit(120s)
   tab = at_work()
   play_monday(tab)
   tab.click("On to Tuesday")

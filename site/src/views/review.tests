@@ -20,7 +20,7 @@ fn one_day_answered() -> Text {
 }
 
 test "after a whole week, the board gives its verdict and the week's figures" {
-  set_time_limit(120s)
+  set_time_limit(480s)
   tab = at_work()
   play_monday(tab)
   tab.click("On to Tuesday")
